@@ -1,0 +1,3 @@
+// Parent links that apply over periods of time, and form a forest on every date.
+
+pub module

@@ -1,0 +1,49 @@
+// A stretch of time, in any type that has an order.
+
+// A period includes its start and not its end, so one can end on the date when the next begins. If
+// it has no end, it lasts forever. It's never empty.
+pub data Period<Time: Ordered + Copy + Owned> { start: Time, end: Time? }
+  where is_before_end(start, end)
+
+// A period was asked for that has no dates in it.
+pub data EmptyPeriod {}
+
+EmptyPeriod is Shown {
+  fn text(self) -> Text { "a period has to start before it ends" }
+}
+
+Period<Time: Ordered + Copy + Owned + Shown> is Shown {
+  fn text(self) -> Text {
+    if @end is some(end) { "from {@start} until {end}" } else { "from {@start} on" }
+  }
+}
+
+// The period that begins at `start` and never ends.
+pub fn Period.since(start: Time) -> Period<Time> { Period { start, end: none } }
+
+// The period from `start` up to `end`, which it doesn't include.
+pub fn Period.between(start: Time, end: Time) -> Period<Time> fails EmptyPeriod {
+  if not start < end { fail EmptyPeriod {} }
+  Period { start, end }
+}
+
+pub fn Period.has(self, date: Time) -> Bool { @start <= date and is_before_end(date, @end) }
+
+// The dates that are in both periods, or none if there aren't any.
+pub fn Period.overlap(self, other: Period<Time>) -> Period<Time>? {
+  claim every date: Time {
+    (result is some(both) and both.has(date)) == (@has(date) and other.has(date))
+  }
+
+  start = if @start < other.start { other.start } else { @start }
+  end = earlier_end(@end, other.end)
+  if is_before_end(start, end) { Period { start, end } } else { none }
+}
+
+internal fn is_before_end<Time: Ordered>(date: Time, end: Time?) -> Bool {
+  end is none or (end is some(limit) and date < limit)
+}
+
+internal fn earlier_end<Time: Ordered + Copy + Owned>(a: Time?, b: Time?) -> Time? {
+  if a is some(date) and is_before_end(date, b) { a } else { b }
+}

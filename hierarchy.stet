@@ -2,7 +2,9 @@
 
 pub module
 
+import ./history
 import ./period as periods
 
 pub type Period<Time> = periods.Period<Time>
 pub type EmptyPeriod = periods.EmptyPeriod
+pub type Place<Id> = history.Place<Id>

@@ -1,0 +1,60 @@
+// Where one node is at each time. Nothing here knows about other nodes.
+
+import ./period { Period, is_before_end }
+
+// Where a node is on some date: not alive, alive with no parent, or alive under a parent.
+pub type Place<Id: Key + Copy + Owned> = absent | root | under(Id)
+
+// A step lasts until the next one starts.
+type Step<Id: Key + Copy + Owned, Time: Ordered + Copy + Owned> { start: Time, place: Place<Id> }
+
+// A node is absent before its first step. Each step has a different place from the one before it.
+internal type History<Id: Key + Copy + Owned, Time: Ordered + Copy + Owned> {
+  steps: List<Step<Id, Time>>,
+}
+  claim every j in 0..@steps.size {
+    every i in 0..j { @steps[i].start < @steps[j].start }
+  }
+
+internal fn History.new() -> History<Id, Time> { History { steps: [] } }
+
+internal fn History.place(self, date: Time) -> Place<Id> { last_place(@steps[..@started_by(date)]) }
+
+// The first time after `date` when the node's place changes, if it ever does.
+internal fn History.next_change(self, date: Time) -> Time? {
+  claim is_before_end(date, result)
+  claim every later: Time {
+    if date <= later and is_before_end(later, result) { @place(later) == @place(date) }
+  }
+
+  @steps.get(@started_by(date))?.start
+}
+
+// Puts the node in a place for the whole of a period, whatever was there before.
+internal fn History.set(edit self, period: Period<Time>, place: Place<Id>) {
+  claim every date: Time {
+    @place(date) == if period.has(date) { place } else { (old self).place(date) }
+  }
+
+  var later = List<Step<Id, Time>>()
+  if period.end is some(end) {
+    resumed = @place(end)
+    later = @steps.split_off(@started_by(end))
+    if resumed != place { later.insert(0, Step { start: end, place: resumed }) }
+  }
+
+  @steps.truncate(@steps.partition_point(step => step.start < period.start))
+  if last_place(@steps) != place { @steps.push(Step { start: period.start, place }) }
+  @steps.append(later)
+}
+
+// How many steps start on or before a date.
+fn History.started_by(self, date: Time) -> Size {
+  @steps.partition_point(step => step.start <= date)
+}
+
+fn last_place<Id: Key + Copy + Owned, Time: Ordered + Copy + Owned>(
+  steps: [Step<Id, Time>],
+) -> Place<Id> {
+  steps.last()?.place else :absent
+}

@@ -2,9 +2,33 @@
 
 pub module
 
-import ./history
-import ./period as periods
+part changes, conditions
+
+import ./history { History }
+import ./period as periods { is_before_end, earlier_end }
+import ./refusal
 
 pub type Period<Time> = periods.Period<Time>
 pub type EmptyPeriod = periods.EmptyPeriod
 pub type Place<Id> = history.Place<Id>
+pub type Refusal<Id, Time> = refusal.Refusal<Id, Time>
+pub type Reason<Id> = refusal.Reason<Id>
+
+// The caller names each node with an Id, and dates each change with a Time.
+pub type Hierarchy<Id: Key + Copy + Owned, Time: Ordered + Copy + Owned> {
+  histories: Map<Id, History<Id, Time>>,
+}
+
+pub fn Hierarchy.new() -> Hierarchy<Id, Time> { Hierarchy { histories: Map() } }
+
+// Where a node is on a date. One that was never added is absent on every date.
+pub fn Hierarchy.place(self, node: Id, date: Time) -> Place<Id> {
+  if @histories.get(node) is some(known) { known.place(date) } else { :absent }
+}
+
+pub fn Hierarchy.is_alive(self, node: Id, date: Time) -> Bool { @place(node, date) != :absent }
+
+// The first time after `date` when a node is added, moved or removed, if it ever is.
+pub fn Hierarchy.next_change(self, node: Id, date: Time) -> Time? {
+  (try @histories.get(node)).next_change(date)
+}

@@ -1,0 +1,25 @@
+// Why a change to a hierarchy wasn't made.
+
+import ./period { Period }
+
+// The reason holds on every date of the period, which lies within the period of the change. If it
+// holds during several, this is the first.
+pub data Refusal<Id: Key + Copy + Owned, Time: Ordered + Copy + Owned> {
+  reason: Reason<Id>,
+  period: Period<Time>,
+}
+
+pub type Reason<Id: Key + Copy + Owned> =
+  // The node that was to be added is alive already.
+  | already_alive(Id)
+  // This child, which comes first, would be under this parent while the parent isn't alive.
+  | orphan(Id, Id)
+
+Refusal<Id: Key + Copy + Owned + Shown, Time: Ordered + Copy + Owned + Shown> is Shown {
+  fn text(self) -> Text {
+    match @reason {
+      :already_alive(node) => "{node} is already alive {@period}"
+      :orphan(child, parent) => "{child} would be left without its parent {parent} {@period}"
+    }
+  }
+}

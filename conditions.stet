@@ -3,7 +3,11 @@
 
 part of hierarchy
 
-type Condition<Id: Key + Copy + Owned> = alive(Id) | absent(Id)
+type Condition<Id: Key + Copy + Owned> =
+  | alive(Id)
+  | absent(Id)
+  // The first node is somewhere under the second.
+  | below(Id, Id)
 
 // Whether a condition holds on some date, and when that may next change.
 type Reading<Time: Ordered + Copy + Owned> { holds: Bool, until: Time? }
@@ -31,7 +35,21 @@ fn Hierarchy.read(self, condition: Condition<Id>, date: Time) -> Reading<Time> {
   match condition {
     :alive(node) => Reading { holds: @is_alive(node, date), until: @next_change(node, date) }
     :absent(node) => Reading { holds: not @is_alive(node, date), until: @next_change(node, date) }
+    :below(node, ancestor) => @read_below(node, ancestor, date)
   }
+}
+
+// Climbs from a node until it meets the ancestor or runs out of parents. The answer stands until
+// one of the nodes that it climbed from changes.
+fn Hierarchy.read_below(self, node: Id, ancestor: Id, date: Time) -> Reading<Time> {
+  var current = copy node, until = @next_change(node, date)
+  while @place(current, date) is :under(parent) {
+    if parent == ancestor { return Reading { holds: true, until } }
+    until = earlier_end(until, @next_change(parent, date))
+    current = parent
+  }
+
+  Reading { holds: false, until }
 }
 
 // Adds a period that's later than the others, and joins it to the last if they touch.

@@ -32,3 +32,27 @@ pub fn Hierarchy.is_alive(self, node: Id, date: Time) -> Bool { @place(node, dat
 pub fn Hierarchy.next_change(self, node: Id, date: Time) -> Time? {
   (try @histories.get(node)).next_change(date)
 }
+
+// A node and then its ancestors on a date, ending with a root. It's empty if the node isn't alive.
+pub fn Hierarchy.chain(self, node: Id, date: Time) -> List<Id> {
+  if not @is_alive(node, date) { return [] }
+
+  var nodes: List<Id> = [node]
+  while @place(nodes[nodes.size - 1], date) is :under(parent) { nodes.push(parent) }
+  nodes
+}
+
+// The periods during which a node is alive, in order, with a gap between each and the next.
+pub fn Hierarchy.lifetime(self, node: Id) -> List<Period<Time>> {
+  start = @first_alive(node) else return []
+  @periods_when(:alive(node), Period.since(start))
+}
+
+// The periods during which a node is somewhere under another, in order, with a gap between each and
+// the next. No node is under itself.
+pub fn Hierarchy.periods_under(self, node: Id, ancestor: Id) -> List<Period<Time>> {
+  start = @first_alive(node) else return []
+  @periods_when(:below(node, ancestor), Period.since(start))
+}
+
+fn Hierarchy.first_alive(self, node: Id) -> Time? { (try @histories.get(node)).start() }

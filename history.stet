@@ -20,6 +20,15 @@ internal fn History.new() -> History<Id, Time> { History { steps: [] } }
 
 internal fn History.place(self, date: Time) -> Place<Id> { last_place(@steps[..@started_by(date)]) }
 
+// When the node is first alive, if it ever is.
+internal fn History.start(self) -> Time? {
+  claim every date: Time {
+    if is_before_end(date, result) { @place(date) == :absent }
+  }
+
+  @steps.first()?.start
+}
+
 // The first time after `date` when the node's place changes, if it ever does.
 internal fn History.next_change(self, date: Time) -> Time? {
   claim is_before_end(date, result)

@@ -1,0 +1,35 @@
+import ./helpers { Org, acme, between, since }
+
+// The fair is held three times, twice in a row in the north, and then in the south.
+fn with_fair() -> Org {
+  var org = acme()
+  org.add("fair", "oslo", between(2021, 2022))
+  org.add("fair", "north", between(2022, 2023))
+  org.add("fair", "south", since(2025))
+  org
+}
+
+test "a chain runs from a node up to its root" {
+  org = with_fair()
+  expect org.chain("fair", 2021) == ["fair", "oslo", "north", "acme"]
+  expect org.chain("fair", 2025) == ["fair", "south", "acme"]
+  expect org.chain("acme", 2025) == ["acme"]
+  expect org.chain("fair", 2024).is_empty() and org.chain("unknown", 2024).is_empty()
+}
+
+test "a lifetime is broken by a gap, and not by a change of parent" {
+  expect with_fair().lifetime("fair") == [between(2021, 2023), since(2025)]
+  expect with_fair().lifetime("unknown").is_empty()
+}
+
+test "a period under an ancestor runs on while the route to it changes" {
+  org = with_fair()
+  expect org.periods_under("fair", "oslo") == [between(2021, 2022)]
+  expect org.periods_under("fair", "north") == [between(2021, 2023)]
+  expect org.periods_under("fair", "acme") == [between(2021, 2023), since(2025)]
+}
+
+test "a node is never under itself, its child or a stranger" {
+  expect with_fair().periods_under("north", each("north", "oslo", "south", "unknown")).is_empty()
+  expect with_fair().periods_under("unknown", "acme").is_empty()
+}

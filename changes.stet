@@ -9,7 +9,31 @@ pub fn Hierarchy.add(edit self, node: Id, parent: Id?, period: Period<Time>)
   @refuse_if(:alive(node), period, :already_alive(node))
   if parent is some(above) { @refuse_if(:absent(above), period, :orphan(node, above)) }
 
-  @histories.get_or_insert(node, History.new()).set(period, place_under(parent))
+  @write(node, period, place_under(parent))
+}
+
+// Gives a node a new parent, or none, from a date until its next recorded change. So a backdated
+// move leaves later moves in force. The node's descendants go with it.
+pub fn Hierarchy.move(edit self, node: Id, parent: Id?, date: Time) fails Refusal<Id, Time> {
+  @move_during(node, parent, Period { start: date, end: @next_change(node, date) })
+}
+
+// Gives a node a new parent, or none, for exactly this period, in place of any that it had then.
+// The node has to be alive throughout.
+pub fn Hierarchy.move_during(edit self, node: Id, parent: Id?, period: Period<Time>)
+    fails Refusal<Id, Time> {
+  @refuse_if(:absent(node), period, :not_alive(node))
+  if parent is some(above) {
+    if above == node { fail Refusal { reason: :cycle(node, above), period } }
+    @refuse_if(:absent(above), period, :orphan(node, above))
+    @refuse_if(:below(above, node), period, :cycle(node, above))
+  }
+
+  @write(node, period, place_under(parent))
+}
+
+fn Hierarchy.write(edit self, node: Id, period: Period<Time>, place: Place<Id>) {
+  @histories.get_or_insert(node, History.new()).set(period, place)
 }
 
 fn Hierarchy.refuse_if(

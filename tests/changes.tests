@@ -34,8 +34,70 @@ test "a node can't be added under itself, or under one that was never added" {
     == refusal(:orphan("fair", parent), since(2020))
 }
 
+test "a move takes the node's descendants with it, and leaves the past alone" {
+  var org = acme()
+  org.move("north", "south", 2024)
+  expect org.chain("oslo", 2023) == ["oslo", "north", "acme"]
+  expect org.chain("oslo", 2024) == ["oslo", "north", "south", "acme"]
+  org.move("north", none, 2025)
+  expect org.chain("oslo", 2025) == ["oslo", "north"]
+}
+
+test "a backdated move lasts until the next one, or until the node's end" {
+  var org = acme()
+  org.add("fair", "north", between(2020, 2030))
+  org.move("fair", "oslo", 2026)
+  org.move("fair", "south", 2022)
+  expect org.periods_under("fair", "south") == [between(2022, 2026)]
+  expect org.periods_under("fair", "oslo") == [between(2026, 2030)]
+}
+
+test "a move for a period replaces the moves in it, and then gives way" {
+  var org = acme()
+  org.move("oslo", "acme", 2023)
+  org.move_during("oslo", "south", between(2022, 2025))
+  expect org.periods_under("oslo", "south") == [between(2022, 2025)]
+  expect org.place("oslo", 2025) == :under("acme")
+}
+
+test "a move that would form a loop years later is refused, with those years" {
+  var org = acme()
+  org.move_during("south", "oslo", between(2040, 2045))
+  expect refused(() => org.move("north", "south", 2024))
+    == refusal(:cycle("north", "south"), between(2040, 2045))
+  expect org.place("north", 2024) == :under("acme")
+}
+
+test "two nodes can each be under the other, at different times" {
+  var org = acme()
+  org.move("south", "north", 2030)
+  org.move_during("north", "south", between(2020, 2030))
+  expect org.chain("north", 2029) == ["north", "south", "acme"]
+  expect org.chain("south", 2030) == ["south", "north", "acme"]
+}
+
+test "a node can't be its own parent" {
+  var org = acme()
+  expect refused(() => org.move("oslo", "oslo", 2024))
+    == refusal(:cycle("oslo", "oslo"), since(2024))
+}
+
+test "a move needs both nodes alive throughout" {
+  var org = acme()
+  org.add("fair", "south", between(2022, 2024))
+  expect refused(() => org.move("fair", "north", 2021))
+    == refusal(:not_alive("fair"), between(2021, 2022))
+  expect refused(() => org.move_during("fair", "north", since(2023)))
+    == refusal(:not_alive("fair"), since(2024))
+  expect refused(() => org.move("oslo", "fair", 2023))
+    == refusal(:orphan("oslo", "fair"), since(2024))
+}
+
 test "a refusal says what's wrong, and when" {
   expect "{refusal(:already_alive("oslo"), since(2020))}" == "oslo is already alive from 2020 on"
+  expect "{refusal(:not_alive("oslo"), since(2020))}" == "oslo isn't alive from 2020 on"
+  expect "{refusal(:cycle("north", "oslo"), since(2020))}"
+    == "moving north under oslo would form a loop from 2020 on"
   expect "{refusal(:orphan("oslo", "north"), between(2020, 2021))}"
     == "oslo would be left without its parent north from 2020 until 2021"
 }

@@ -32,8 +32,35 @@ pub fn Hierarchy.move_during(edit self, node: Id, parent: Id?, period: Period<Ti
   @write(node, period, place_under(parent))
 }
 
+// Takes a node out for a period, along with any moves that were recorded in it. To close a node for
+// good, pass a period with no end. Its children have to be moved or removed first.
+pub fn Hierarchy.remove(edit self, node: Id, period: Period<Time>) fails Refusal<Id, Time> {
+  // A misspelled name would otherwise seem to work, and leave the real node alive.
+  if @periods_when(:alive(node), period).is_empty() {
+    fail Refusal { reason: :not_alive(node), period }
+  }
+
+  if @first_orphan(node, period) is some(orphaned) { fail orphaned }
+
+  @write(node, period, :absent)
+}
+
+// The earliest child that would be left without its parent if that were removed for a period.
+fn Hierarchy.first_orphan(self, parent: Id, within: Period<Time>) -> Refusal<Id, Time>? {
+  var earliest: Refusal<Id, Time>? = none
+  for child in try @possible_children.get(parent) {
+    period = @periods_when(:child_of(child, parent), within).first() else continue
+    if is_before_end(period.start, earliest?.period.start) {
+      earliest = Refusal { reason: :orphan(child, parent), period }
+    }
+  }
+
+  earliest
+}
+
 fn Hierarchy.write(edit self, node: Id, period: Period<Time>, place: Place<Id>) {
   @histories.get_or_insert(node, History.new()).set(period, place)
+  if place is :under(parent) { @possible_children.get_or_insert(parent, Set()).add(node) }
 }
 
 fn Hierarchy.refuse_if(

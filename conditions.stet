@@ -6,6 +6,8 @@ part of hierarchy
 type Condition<Id: Key + Copy + Owned> =
   | alive(Id)
   | absent(Id)
+  // The first node is directly under the second.
+  | child_of(Id, Id)
   // The first node is somewhere under the second.
   | below(Id, Id)
 
@@ -35,6 +37,10 @@ fn Hierarchy.read(self, condition: Condition<Id>, date: Time) -> Reading<Time> {
   match condition {
     :alive(node) => Reading { holds: @is_alive(node, date), until: @next_change(node, date) }
     :absent(node) => Reading { holds: not @is_alive(node, date), until: @next_change(node, date) }
+    :child_of(node, parent) => Reading {
+      holds: @place(node, date) is :under(above) and above == parent,
+      until: @next_change(node, date),
+    }
     :below(node, ancestor) => @read_below(node, ancestor, date)
   }
 }

@@ -17,9 +17,14 @@ pub type Reason<Id> = refusal.Reason<Id>
 // The caller names each node with an Id, and dates each change with a Time.
 pub type Hierarchy<Id: Key + Copy + Owned, Time: Ordered + Copy + Owned> {
   histories: Map<Id, History<Id, Time>>,
+  // Every node that was ever put under each parent, so that finding its children needs no search of
+  // the whole hierarchy. One stays listed even if that link is overwritten.
+  possible_children: Map<Id, Set<Id>>,
 }
 
-pub fn Hierarchy.new() -> Hierarchy<Id, Time> { Hierarchy { histories: Map() } }
+pub fn Hierarchy.new() -> Hierarchy<Id, Time> {
+  Hierarchy { histories: Map(), possible_children: Map() }
+}
 
 // Where a node is on a date. One that was never added is absent on every date.
 pub fn Hierarchy.place(self, node: Id, date: Time) -> Place<Id> {

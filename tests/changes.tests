@@ -93,6 +93,46 @@ test "a move needs both nodes alive throughout" {
     == refusal(:orphan("oslo", "fair"), since(2024))
 }
 
+test "closing a node keeps its past, and cancels its later moves" {
+  var org = acme()
+  org.move("oslo", "south", 2030)
+  org.remove("oslo", since(2025))
+  expect org.lifetime("oslo") == [between(2020, 2025)]
+  expect org.periods_under("oslo", "south").is_empty()
+  org.remove("south", since(2025))
+}
+
+test "a node can be taken out for a while, or altogether" {
+  var org = acme()
+  org.remove("oslo", between(2022, 2023))
+  expect org.lifetime("oslo") == [between(2020, 2022), since(2023)]
+  org.remove("oslo", since(1900))
+  expect org.lifetime("oslo").is_empty()
+}
+
+test "a node can't be closed if it has a child years later, and the earliest is named" {
+  var org = acme()
+  org.add("fair", "south", between(2050, 2051))
+  org.move_during("oslo", "south", between(2040, 2045))
+  expect refused(() => org.remove("south", since(2025)))
+    == refusal(:orphan("oslo", "south"), between(2040, 2045))
+}
+
+test "a node can close on the date that its last child leaves" {
+  var org = acme()
+  org.move("oslo", "south", 2025)
+  expect refused(() => org.remove("north", since(2024)))
+    == refusal(:orphan("oslo", "north"), between(2024, 2025))
+  org.remove("north", since(2025))
+}
+
+test "a removal that would remove nothing is refused" {
+  var org = acme()
+  expect refused(() => org.remove("olso", since(2025))) == refusal(:not_alive("olso"), since(2025))
+  expect refused(() => org.remove("oslo", between(2010, 2020)))
+    == refusal(:not_alive("oslo"), between(2010, 2020))
+}
+
 test "a refusal says what's wrong, and when" {
   expect "{refusal(:already_alive("oslo"), since(2020))}" == "oslo is already alive from 2020 on"
   expect "{refusal(:not_alive("oslo"), since(2020))}" == "oslo isn't alive from 2020 on"

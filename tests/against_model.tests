@@ -1,0 +1,79 @@
+import hierarchy { Period }
+import random
+import ./model { Change, Date, Model, Node, Org, date_count, node_count, runs }
+
+test "any changes have the same effects as in the model" (changes: List<Change>) {
+  var org = Org.new(), plain = Model.new()
+  for change in changes { _ = apply_to_both(edit org, edit plain, change) }
+  expect_same(org, plain)
+}
+
+// A short generated list seldom builds a tree that's deep enough for an indirect loop.
+test "long runs of changes have the same effects as in the model" {
+  var outcomes = Set<Text>()
+  for seed in 0..20 {
+    var rng = random.new(seed), org = Org.new(), plain = Model.new()
+    for _ in 0..150 {
+      outcomes.add(apply_to_both(edit org, edit plain, random_change(edit rng)))
+      expect_same(org, plain)
+    }
+  }
+
+  expect outcomes == Set.of(["made", "already alive", "not alive", "orphan", "own parent", "loop"])
+}
+
+fn random_change(edit rng: random.Rng) -> Change {
+  node: Node = rng.below(node_count)
+  parent = Node.of(rng.below(node_count + 1))
+  start: Date = rng.below(date_count)
+  period = Period<Date> { start, end: Date.of(start + 1 + rng.below(date_count)) }
+  match rng.below(8) {
+    0..=2 => :add(node, parent, period)
+    3..=4 => :move(node, parent, start)
+    5..=6 => :move_during(node, parent, period)
+    else => :remove(node, period)
+  }
+}
+
+// Returns what kind of outcome the change had.
+fn apply_to_both(edit org: Org, edit plain: Model, change: Change) -> Text {
+  plain.apply(change) catch expected {
+    apply(edit org, change) catch refusal {
+      expect expected.allowed.has(refusal)
+      return match refusal.reason {
+        :already_alive(_) => "already alive"
+        :not_alive(_) => "not alive"
+        :orphan(_, _) => "orphan"
+        :cycle(node, parent) => if node == parent { "own parent" } else { "loop" }
+      }
+    }
+
+    panic("a change was made that the model refuses")
+  }
+
+  apply(edit org, change)
+  "made"
+}
+
+fn apply(edit org: Org, change: Change) {
+  match change {
+    :add(node, parent, period) => org.add(node, parent, period)
+    :move(node, parent, date) => org.move(node, parent, date)
+    :move_during(node, parent, period) => org.move_during(node, parent, period)
+    :remove(node, period) => org.remove(node, period)
+  }
+}
+
+fn expect_same(org: Org, plain: Model) {
+  for node in 0..node_count {
+    expect org.lifetime(node) == runs(date => plain.is_alive(node, date))
+    for date in 0..date_count {
+      expect org.place(node, date) == plain.places[date][node]
+      expect org.chain(node, date) == plain.chain(node, date)
+    }
+
+    for above in 0..node_count {
+      expect org.periods_under(node, above) == runs(date => plain.ancestors(node, date).has(above))
+    }
+  }
+}

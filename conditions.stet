@@ -38,7 +38,7 @@ fn Hierarchy.read(self, condition: Condition<Id>, date: Time) -> Reading<Time> {
     :alive(node) => Reading { holds: @is_alive(node, date), until: @next_change(node, date) }
     :absent(node) => Reading { holds: not @is_alive(node, date), until: @next_change(node, date) }
     :child_of(node, parent) => Reading {
-      holds: @place(node, date) is :under(above) and above == parent,
+      holds: @is_child(node, parent, date),
       until: @next_change(node, date),
     }
     :below(node, ancestor) => @read_below(node, ancestor, date)

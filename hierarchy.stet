@@ -2,7 +2,7 @@
 
 pub module
 
-part changes, conditions
+part changes, conditions, tree
 
 import ./history { History }
 import ./period as periods { is_before_end, earlier_end }
@@ -58,6 +58,10 @@ pub fn Hierarchy.lifetime(self, node: Id) -> List<Period<Time>> {
 pub fn Hierarchy.periods_under(self, node: Id, ancestor: Id) -> List<Period<Time>> {
   start = @first_alive(node) else return []
   @periods_when(:below(node, ancestor), Period.since(start))
+}
+
+fn Hierarchy.is_child(self, node: Id, parent: Id, date: Time) -> Bool {
+  @place(node, date) is :under(above) and above == parent
 }
 
 fn Hierarchy.first_alive(self, node: Id) -> Time? { (try @histories.get(node)).start() }

@@ -65,6 +65,7 @@ fn apply(edit org: Org, change: Change) {
 }
 
 fn expect_same(org: Org, plain: Model) {
+  for date in 0..date_count { expect_same_tree(org, plain, date) }
   for node in 0..node_count {
     expect org.lifetime(node) == runs(date => plain.is_alive(node, date))
     for date in 0..date_count {
@@ -76,4 +77,24 @@ fn expect_same(org: Org, plain: Model) {
       expect org.periods_under(node, above) == runs(date => plain.ancestors(node, date).has(above))
     }
   }
+}
+
+fn expect_same_tree(org: Org, plain: Model, date: Date) {
+  tree = org.tree_on(date)
+  expect tree.roots.sorted() == plain.nodes_at(:root, date)
+  for node in 0..node_count {
+    expect tree.children(node).sorted() == plain.nodes_at(:under(node), date)
+    expect org.children(node, date).sorted() == plain.nodes_at(:under(node), date)
+  }
+
+  // Reading the outline's indentation back gives each living node's chain, once.
+  var path = List<Node>(), listed = Set<Node>()
+  for row in tree.outline() {
+    path.truncate(row.depth)
+    path.push(row.node)
+    expect path.size == row.depth + 1 and path.reversed() == plain.chain(row.node, date)
+    expect listed.add(row.node)
+  }
+
+  expect listed.size == node_count - plain.nodes_at(:absent, date).size
 }

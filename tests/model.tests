@@ -30,6 +30,15 @@ pub fn Model.new() -> Model {
 
 pub fn Model.is_alive(self, node: Node, date: Date) -> Bool { @places[date][node] != :absent }
 
+pub fn Model.nodes_at(self, place: Place<Node>, date: Date) -> List<Node> {
+  var found = List<Node>()
+  for node in 0..node_count {
+    if @places[date][node] == place { found.push(node) }
+  }
+
+  found
+}
+
 // This gives up after as many steps as there are nodes, which only happens in a loop.
 pub fn Model.ancestors(self, node: Node, date: Date) -> List<Node> {
   var found = List<Node>(), current = node

@@ -33,3 +33,23 @@ test "a node is never under itself, its child or a stranger" {
   expect with_fair().periods_under("north", each("north", "oslo", "south", "unknown")).is_empty()
   expect with_fair().periods_under("unknown", "acme").is_empty()
 }
+
+fn outline(org: Org, year: Int) -> Text {
+  org.tree_on(year).outline().map(row => "{"-".repeat(row.depth)}{row.node}").join(" ")
+}
+
+test "the tree on a date has the nodes that are alive then, under their parents of the time" {
+  var org = with_fair()
+  org.move("north", none, 2026)
+  expect outline(org, 2019) == ""
+  expect outline(org, 2021) == "acme -north --oslo ---fair -south"
+  expect outline(org, 2024) == "acme -north --oslo -south"
+  expect outline(org, 2026) == "acme -south --fair north -oslo"
+}
+
+test "a node's children leave out those of other times" {
+  org = with_fair()
+  expect org.children("north", 2022).sorted() == ["fair", "oslo"]
+  expect org.children("north", 2023) == ["oslo"]
+  expect org.children("fair", 2022).is_empty()
+}

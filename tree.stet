@@ -1,0 +1,50 @@
+// A hierarchy as it stands on one date.
+
+part of hierarchy
+
+// There may be several roots, or none. Roots and siblings are in the order in which they were first
+// added to the hierarchy.
+pub type Tree<Id: Key + Copy + Owned> { pub readonly roots: List<Id>, branches: Map<Id, List<Id>> }
+
+// One line of an outline. A root's depth is 0.
+pub data Row<Id: Key + Copy + Owned> { node: Id, depth: Int }
+
+// The living nodes and their links on a date. This looks at every node.
+pub fn Hierarchy.tree_on(self, date: Time) -> Tree<Id> {
+  var tree = Tree<Id> { roots: [], branches: Map() }
+  for node, known in @histories {
+    match known.place(date) {
+      :absent => {}
+      :root => tree.roots.push(node)
+      :under(parent) => tree.branches.get_or_insert(parent, []).push(node)
+    }
+  }
+
+  tree
+}
+
+// One node's children on a date, in no particular order, without building the whole tree.
+pub fn Hierarchy.children(self, node: Id, date: Time) -> List<Id> {
+  possible = @possible_children.get(node) else return []
+  possible.keys().filter(child => @is_child(child, node, date))
+}
+
+pub fn Tree.children(self, node: Id) -> [Id] {
+  if @branches.get(node) is some(children) { children } else { [] }
+}
+
+// Every node, each followed by its descendants, as an indented list would show them.
+pub fn Tree.outline(self) -> List<Row<Id>> {
+  // This keeps its own stack, so that no tree is too deep for it.
+  var rows = List<Row<Id>>(), pending = List<Row<Id>>()
+  for root in reverse @roots { pending.push(Row { node: root, depth: 0 }) }
+  while pending.pop() is some(row) {
+    for child in reverse @children(row.node) {
+      pending.push(Row { node: child, depth: row.depth + 1 })
+    }
+
+    rows.push(row)
+  }
+
+  rows
+}

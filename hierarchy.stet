@@ -2,7 +2,7 @@
 
 pub module
 
-part changes, conditions, tree
+part changes, conditions, tree, totals
 
 import ./history { History }
 import ./period as periods { is_before_end, earlier_end }

@@ -1,4 +1,4 @@
-import hierarchy { Period }
+import hierarchy { Credit, Fact, Period, Unplaced }
 import random
 import ./model { Change, Date, Model, Node, Org, date_count, node_count, runs }
 
@@ -20,6 +20,34 @@ test "long runs of changes have the same effects as in the model" {
   }
 
   expect outcomes == Set.of(["made", "already alive", "not alive", "orphan", "own parent", "loop"])
+}
+
+test "any facts have the same totals as in the model" (
+  seed: u8,
+  drawn: List<(Node, Date, i32)>,
+  credit: Credit<Date>,
+) {
+  var rng = random.new(seed), org = Org.new(), plain = Model.new()
+  for _ in 0..40 {
+    _ = apply_to_both(edit org, edit plain, random_change(edit rng))
+  }
+
+  facts = drawn.map(((node, date, amount)) => Fact { node, date, amount: Int(amount) })
+  if facts.find_where(fact => plain.credited(fact.node, fact.date, credit).is_empty()) is some(at) {
+    expect org.totals(facts, credit) fails Unplaced { index, .. } and index == at
+  }
+
+  placed = facts.filter(fact => not plain.credited(fact.node, fact.date, credit).is_empty())
+  totals = org.totals(placed, credit)
+  for node in 0..node_count {
+    below = placed.filter(fact => plain.credited(fact.node, fact.date, credit).has(node))
+    own = below.filter(fact => plain.credited(fact.node, fact.date, credit)[0] == node)
+    expect totals.total(node) == below.sum(fact => fact.amount)
+    expect totals.own(node) == own.sum(fact => fact.amount)
+    expect totals.nodes().has(node) == not below.is_empty()
+  }
+
+  expect totals.nodes().sum(node => totals.own(node)) == placed.sum(fact => fact.amount)
 }
 
 fn random_change(edit rng: random.Rng) -> Change {

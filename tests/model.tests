@@ -1,7 +1,7 @@
 // A plain model of a hierarchy, written from the spec: a whole tree for each of a few dates. It
 // makes a change, and then looks at every node on every date to see whether that broke anything.
 
-import hierarchy { Hierarchy, Period, Place, Reason, Refusal }
+import hierarchy { Credit, Hierarchy, Period, Place, Reason, Refusal }
 
 pub const node_count = 6
 pub const date_count = 8
@@ -52,6 +52,20 @@ pub fn Model.ancestors(self, node: Node, date: Date) -> List<Node> {
 
 pub fn Model.chain(self, node: Node, date: Date) -> List<Node> {
   if @is_alive(node, date) { [node].list() + @ancestors(node, date) } else { [] }
+}
+
+pub fn Model.credited(self, node: Node, date: Date, credit: Credit<Date>) -> List<Node> {
+  match credit {
+    :then => @chain(node, date)
+    :on(chosen) => @chain(node, chosen)
+    :on_or_inherited(chosen) => {
+      for heir in [node].list() + @ancestors(node, date) {
+        if @is_alive(heir, chosen) { return @chain(heir, chosen) }
+      }
+
+      []
+    }
+  }
 }
 
 // The unbroken runs of dates that pass a test.

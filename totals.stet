@@ -1,0 +1,90 @@
+// Adds up dated facts under their nodes' ancestors.
+
+part of hierarchy
+
+// An amount is any number, such as an Int or a Decimal, or a Duration. It may be negative.
+pub data Fact<Id: Key + Copy + Owned, Time: Ordered + Copy + Owned, Amount: Addable> {
+  node: Id,
+  date: Time,
+  amount: Amount,
+}
+
+// Which ancestors get the credit for a fact.
+pub type Credit<Time: Ordered + Copy + Owned> =
+  // Those that its node had on the fact's own date.
+  | then
+  // Those that its node has on this date, whatever the fact's own date is.
+  | on(Time)
+  // The same, but if its node isn't alive on this date, the fact passes to the nearest that is,
+  // among the ancestors that the node had on the fact's own date.
+  | on_or_inherited(Time)
+
+// A fact has no chain to be counted under, because its node isn't alive on this date. The index is
+// the fact's position in the list.
+pub data Unplaced<Id: Key + Copy + Owned, Time: Ordered + Copy + Owned> {
+  index: Int,
+  node: Id,
+  date: Time,
+}
+
+Unplaced<Id: Key + Copy + Owned + Shown, Time: Ordered + Copy + Owned + Shown> is Shown {
+  fn text(self) -> Text {
+    "fact {@index} can't be counted, as {@node} isn't alive on {@date}"
+  }
+}
+
+pub type Totals<Id: Key + Copy + Owned, Amount: Addable> {
+  own_amounts: Map<Id, Amount>,
+  total_amounts: Map<Id, Amount>,
+}
+
+// The sum of the facts that were credited to the node itself, and not through a descendant.
+pub fn Totals.own(self, node: Id) -> Amount { @own_amounts.get(node) else 0 }
+
+// The sum of the facts that were credited to the node or to anything under it.
+pub fn Totals.total(self, node: Id) -> Amount { @total_amounts.get(node) else 0 }
+
+// The nodes that were credited with any fact, even if their total is 0.
+pub fn Totals.nodes(self) -> List<Id> { @total_amounts.keys() }
+
+// Counts each fact under the one chain that `credited_chain` gives it, and fails at the first that
+// has none. The facts can be in any order. As with `sum`, it panics if a sum overflows its type.
+pub fn Hierarchy.totals<Id: Key + Copy + Owned, Time: Ordered + Copy + Owned, Amount: Addable>(
+  self,
+  facts: [Fact<Id, Time, Amount>],
+  credit: Credit<Time>,
+) -> Totals<Id, Amount> fails Unplaced<Id, Time> {
+  var sums = Totals<Id, Amount> { own_amounts: Map(), total_amounts: Map() }
+  for index, fact in facts {
+    nodes = @credited_chain(fact.node, fact.date, credit)
+    if nodes.is_empty() {
+      fail Unplaced { index, node: fact.node, date: credit.tree_date(fact.date) }
+    }
+
+    sums.own_amounts.get_or_insert(nodes[0], 0) += fact.amount
+    for node in nodes { sums.total_amounts.get_or_insert(node, 0) += fact.amount }
+  }
+
+  sums
+}
+
+// The nodes that a fact about this node and date counts toward, from the lowest up to a root. It's
+// empty if the fact can't be placed.
+pub fn Hierarchy.credited_chain(self, node: Id, date: Time, credit: Credit<Time>) -> List<Id> {
+  tree_date = credit.tree_date(date)
+  if credit is :on_or_inherited(_) and not @is_alive(node, tree_date) {
+    ancestors = @chain(node, date)
+    heir = ancestors.first_where(above => @is_alive(above, tree_date)) else return []
+    return @chain(heir, tree_date)
+  }
+
+  @chain(node, tree_date)
+}
+
+// The date of the tree that a fact is counted in.
+fn Credit.tree_date(self, fact_date: Time) -> Time {
+  match self {
+    :then => fact_date
+    :on(date) | :on_or_inherited(date) => date
+  }
+}

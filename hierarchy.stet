@@ -2,7 +2,7 @@
 
 pub module
 
-part changes, conditions, tree, totals
+part changes, conditions, links, totals, tree
 
 import ./history { History }
 import ./period as periods { is_before_end, earlier_end }

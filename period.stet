@@ -1,9 +1,16 @@
 // A stretch of time, in any type that has an order.
 
+import bytes { Bytes }
+import json { Json }
+
 // A period includes its start and not its end, so one can end on the date when the next begins. If
 // it has no end, it lasts forever. It's never empty.
 pub data Period<Time: Ordered + Copy + Owned> { start: Time, end: Time? }
   where is_before_end(start, end)
+
+// Without this, a caller couldn't save anything that holds a period, since it has its own text.
+pub Period<Time: Json> is Json
+pub Period<Time: Bytes<For>> is Bytes
 
 // A period was asked for that has no dates in it.
 pub data EmptyPeriod {}

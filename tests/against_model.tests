@@ -50,6 +50,18 @@ test "any facts have the same totals as in the model" (
   expect totals.nodes().sum(node => totals.own(node)) == placed.sum(fact => fact.amount)
 }
 
+test "a hierarchy is rebuilt from its links, in any order" (seed: u8) {
+  var rng = random.new(seed), org = Org.new(), plain = Model.new()
+  for _ in 0..40 {
+    _ = apply_to_both(edit org, edit plain, random_change(edit rng))
+  }
+
+  var links = org.links()
+  expect Org.from_links(links).links() == links
+  rng.shuffle(edit links)
+  expect_same(Org.from_links(links), plain)
+}
+
 fn random_change(edit rng: random.Rng) -> Change {
   node: Node = rng.below(node_count)
   parent = Node.of(rng.below(node_count + 1))

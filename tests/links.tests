@@ -1,0 +1,59 @@
+import bytes { Bytes }
+import hierarchy { Hierarchy, Link, Period }
+import json { Json }
+import time { Date }
+import ./helpers { Org, acme, between, refusal, refused, since }
+
+fn link(node: Str, parent: Text?, period: Period<Int>) -> Link<Text, Int> {
+  Link { node, parent, period }
+}
+
+test "a node's links are joined where its parent stays the same" {
+  var org = acme()
+  org.move("oslo", "north", 2022)
+  org.move("oslo", none, 2024)
+  org.remove("oslo", between(2026, 2027))
+  expect org.links_of("oslo") == [
+    link("oslo", "north", between(2020, 2024)),
+    link("oslo", none, between(2024, 2026)),
+    link("oslo", none, since(2027)),
+  ]
+}
+
+test "links load even if each of two nodes was once the other's parent" {
+  org = Org.from_links([
+    link("a", "b", between(2020, 2022)),
+    link("a", none, since(2022)),
+    link("b", "a", since(2022)),
+    link("b", none, between(2020, 2022)),
+  ])
+  expect org.chain("a", 2021) == ["a", "b"] and org.chain("b", 2022) == ["b", "a"]
+}
+
+fn load_refusal(links: [Link<Text, Int>]) -> hierarchy.Refusal<Text, Int>? {
+  refused(() => { _ = Org.from_links(links) })
+}
+
+test "links that overlap, lack a parent or form a loop don't load" {
+  expect load_refusal([link("a", none, between(2020, 2023)), link("a", none, since(2022))])
+    == refusal(:already_alive("a"), between(2022, 2023))
+  expect load_refusal([link("a", "b", since(2020)), link("b", none, since(2021))])
+    == refusal(:orphan("a", "b"), between(2020, 2021))
+  expect load_refusal([link("a", "b", since(2020)), link("b", "a", since(2020))])
+    == refusal(:cycle("b", "a"), since(2020))
+}
+
+data Saved { links: List<Link<Text, Date>> }
+Saved is Json, Bytes
+
+test "links can be saved as JSON or bytes, and an empty period isn't read back" {
+  var org = Hierarchy<Text, Date>.new()
+  org.add("acme", none, Period.since(Date { year: 2020, month: 1, day: 1 }))
+  text = json.encode(Saved { links: org.links() })
+  expect Hierarchy.from_links(json.decode<Saved>(text).links).links() == org.links()
+  expect bytes.try_decode<Saved>(bytes.encode(Saved { links: org.links() }))?.links == org.links()
+
+  empty = `{"links":[{"node":"acme","period":{"start":"2020-01-01","end":"2020-01-01"}}]}`
+  expect json.decode<Saved>(empty) fails _
+  expect json.decode<Saved>(empty.replace(`"end":"2020`, `"end":"2021`)).links.size == 1
+}

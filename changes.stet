@@ -6,6 +6,9 @@ part of hierarchy
 // added again for any period when it isn't alive.
 pub fn Hierarchy.add(edit self, node: Id, parent: Id?, period: Period<Time>)
     fails Refusal<Id, Time> {
+  claim if succeeds { @is_edit_of(old self, node, period, place_under(parent)) }
+  claim if fails { identical(self, old self) }
+
   @refuse_if(:alive(node), period, :already_alive(node))
   if parent is some(above) { @refuse_if(:absent(above), period, :orphan(node, above)) }
 
@@ -15,6 +18,10 @@ pub fn Hierarchy.add(edit self, node: Id, parent: Id?, period: Period<Time>)
 // Gives a node a new parent, or none, from a date until its next recorded change. So a backdated
 // move leaves later moves in force. The node's descendants go with it.
 pub fn Hierarchy.move(edit self, node: Id, parent: Id?, date: Time) fails Refusal<Id, Time> {
+  spec period = Period { start: date, end: (old self).next_change(node, date) }
+  claim if succeeds { @is_edit_of(old self, node, period, place_under(parent)) }
+  claim if fails { identical(self, old self) }
+
   @move_during(node, parent, Period { start: date, end: @next_change(node, date) })
 }
 
@@ -22,6 +29,9 @@ pub fn Hierarchy.move(edit self, node: Id, parent: Id?, date: Time) fails Refusa
 // The node has to be alive throughout.
 pub fn Hierarchy.move_during(edit self, node: Id, parent: Id?, period: Period<Time>)
     fails Refusal<Id, Time> {
+  claim if succeeds { @is_edit_of(old self, node, period, place_under(parent)) }
+  claim if fails { identical(self, old self) }
+
   @refuse_if(:absent(node), period, :not_alive(node))
   if parent is some(above) {
     if above == node { fail Refusal { reason: :cycle(node, above), period } }
@@ -35,6 +45,9 @@ pub fn Hierarchy.move_during(edit self, node: Id, parent: Id?, period: Period<Ti
 // Takes a node out for a period, along with any moves that were recorded in it. To close a node for
 // good, pass a period with no end. Its children have to be moved or removed first.
 pub fn Hierarchy.remove(edit self, node: Id, period: Period<Time>) fails Refusal<Id, Time> {
+  claim if succeeds { @is_edit_of(old self, node, period, :absent) }
+  claim if fails { identical(self, old self) }
+
   // A misspelled name would otherwise seem to work, and leave the real node alive.
   if @periods_when(:alive(node), period).is_empty() {
     fail Refusal { reason: :not_alive(node), period }
@@ -59,6 +72,8 @@ fn Hierarchy.first_orphan(self, parent: Id, within: Period<Time>) -> Refusal<Id,
 }
 
 fn Hierarchy.write(edit self, node: Id, period: Period<Time>, place: Place<Id>) {
+  claim @is_edit_of(old self, node, period, place)
+
   @histories.get_or_insert(node, History.new()).set(period, place)
   if place is :under(parent) { @possible_children.get_or_insert(parent, Set()).add(node) }
 }
@@ -74,4 +89,20 @@ fn Hierarchy.refuse_if(
 
 fn place_under<Id: Key + Copy + Owned>(parent: Id?) -> Place<Id> {
   if parent is some(above) { :under(above) } else { :root }
+}
+
+// The node is in this place throughout the period, and all else is as it was before.
+spec fn Hierarchy.is_edit_of(
+  self,
+  before: Hierarchy<Id, Time>,
+  node: Id,
+  period: Period<Time>,
+  place: Place<Id>,
+) -> Bool {
+  every other: Id {
+    every date: Time {
+      @place(other, date)
+        == if other == node and period.has(date) { place } else { before.place(other, date) }
+    }
+  }
 }

@@ -16,25 +16,41 @@ pub type Reason<Id> = refusal.Reason<Id>
 
 // The caller names each node with an Id, and dates each change with a Time.
 pub type Hierarchy<Id: Key + Copy + Owned, Time: Ordered + Copy + Owned> {
-  histories: Map<Id, History<Id, Time>>,
+  histories: Histories<Id, Time>,
   // Every node that was ever put under each parent, so that finding its children needs no search of
   // the whole hierarchy. One stays listed even if that link is overwritten.
   possible_children: Map<Id, Set<Id>>,
 }
+  claim every node: Id {
+    every date: Time {
+      if place_in(@histories, node, date) is :under(parent) {
+        @possible_children.get(parent) is some(listed) and listed.has(node)
+      }
+    }
+  }
+
+type Histories<Id, Time> = Map<Id, History<Id, Time>>
 
 pub fn Hierarchy.new() -> Hierarchy<Id, Time> {
+  claim every node: Id {
+    every date: Time { result.place(node, date) == :absent }
+  }
+
   Hierarchy { histories: Map(), possible_children: Map() }
 }
 
 // Where a node is on a date. One that was never added is absent on every date.
-pub fn Hierarchy.place(self, node: Id, date: Time) -> Place<Id> {
-  if @histories.get(node) is some(known) { known.place(date) } else { :absent }
-}
+pub fn Hierarchy.place(self, node: Id, date: Time) -> Place<Id> { place_in(@histories, node, date) }
 
 pub fn Hierarchy.is_alive(self, node: Id, date: Time) -> Bool { @place(node, date) != :absent }
 
 // The first time after `date` when a node is added, moved or removed, if it ever is.
 pub fn Hierarchy.next_change(self, node: Id, date: Time) -> Time? {
+  claim is_before_end(date, result)
+  claim every later: Time {
+    if date <= later and is_before_end(later, result) { @place(node, later) == @place(node, date) }
+  }
+
   (try @histories.get(node)).next_change(date)
 }
 
@@ -65,3 +81,11 @@ fn Hierarchy.is_child(self, node: Id, parent: Id, date: Time) -> Bool {
 }
 
 fn Hierarchy.first_alive(self, node: Id) -> Time? { (try @histories.get(node)).start() }
+
+fn place_in<Id: Key + Copy + Owned, Time: Ordered + Copy + Owned>(
+  histories: Histories<Id, Time>,
+  node: Id,
+  date: Time,
+) -> Place<Id> {
+  if histories.get(node) is some(known) { known.place(date) } else { :absent }
+}

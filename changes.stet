@@ -6,20 +6,26 @@ part of hierarchy
 // added again for any period when it isn't alive.
 pub fn Hierarchy.add(edit self, node: Id, parent: Id?, period: Period<Time>)
     fails Refusal<Id, Time> {
-  claim if succeeds { @is_edit_of(old self, node, period, place_under(parent)) }
+  claim if succeeds {
+    @chart.is_edit_of(old @chart, node, period, place_under(parent))
+  }
+
   claim if fails { identical(self, old self) }
 
   @refuse_if(:alive(node), period, :already_alive(node))
   if parent is some(above) { @refuse_if(:absent(above), period, :orphan(node, above)) }
 
-  @write(node, period, place_under(parent))
+  @chart.write(node, period, place_under(parent))
 }
 
 // Gives a node a new parent, or none, from a date until its next recorded change. So a backdated
 // move leaves later moves in force. The node's descendants go with it.
 pub fn Hierarchy.move(edit self, node: Id, parent: Id?, date: Time) fails Refusal<Id, Time> {
   spec period = Period { start: date, end: (old self).next_change(node, date) }
-  claim if succeeds { @is_edit_of(old self, node, period, place_under(parent)) }
+  claim if succeeds {
+    @chart.is_edit_of(old @chart, node, period, place_under(parent))
+  }
+
   claim if fails { identical(self, old self) }
 
   @move_during(node, parent, Period { start: date, end: @next_change(node, date) })
@@ -29,7 +35,10 @@ pub fn Hierarchy.move(edit self, node: Id, parent: Id?, date: Time) fails Refusa
 // The node has to be alive throughout.
 pub fn Hierarchy.move_during(edit self, node: Id, parent: Id?, period: Period<Time>)
     fails Refusal<Id, Time> {
-  claim if succeeds { @is_edit_of(old self, node, period, place_under(parent)) }
+  claim if succeeds {
+    @chart.is_edit_of(old @chart, node, period, place_under(parent))
+  }
+
   claim if fails { identical(self, old self) }
 
   @refuse_if(:absent(node), period, :not_alive(node))
@@ -39,13 +48,13 @@ pub fn Hierarchy.move_during(edit self, node: Id, parent: Id?, period: Period<Ti
     @refuse_if(:below(above, node), period, :cycle(node, above))
   }
 
-  @write(node, period, place_under(parent))
+  @chart.write(node, period, place_under(parent))
 }
 
 // Takes a node out for a period, along with any moves that were recorded in it. To close a node for
 // good, pass a period with no end. Its children have to be moved or removed first.
 pub fn Hierarchy.remove(edit self, node: Id, period: Period<Time>) fails Refusal<Id, Time> {
-  claim if succeeds { @is_edit_of(old self, node, period, :absent) }
+  claim if succeeds { @chart.is_edit_of(old @chart, node, period, :absent) }
   claim if fails { identical(self, old self) }
 
   // A misspelled name would otherwise seem to work, and leave the real node alive.
@@ -55,13 +64,13 @@ pub fn Hierarchy.remove(edit self, node: Id, period: Period<Time>) fails Refusal
 
   if @first_orphan(node, period) is some(orphaned) { fail orphaned }
 
-  @write(node, period, :absent)
+  @chart.write(node, period, :absent)
 }
 
 // The earliest child that would be left without its parent if that were removed for a period.
 fn Hierarchy.first_orphan(self, parent: Id, within: Period<Time>) -> Refusal<Id, Time>? {
   var earliest: Refusal<Id, Time>? = none
-  for child in try @possible_children.get(parent) {
+  for child in try @chart.possible_children.get(parent) {
     period = @periods_when(:child_of(child, parent), within).first() else continue
     if is_before_end(period.start, earliest?.period.start) {
       earliest = Refusal { reason: :orphan(child, parent), period }
@@ -69,13 +78,6 @@ fn Hierarchy.first_orphan(self, parent: Id, within: Period<Time>) -> Refusal<Id,
   }
 
   earliest
-}
-
-fn Hierarchy.write(edit self, node: Id, period: Period<Time>, place: Place<Id>) {
-  claim @is_edit_of(old self, node, period, place)
-
-  @histories.get_or_insert(node, History.new()).set(period, place)
-  if place is :under(parent) { @possible_children.get_or_insert(parent, Set()).add(node) }
 }
 
 fn Hierarchy.refuse_if(
@@ -89,20 +91,4 @@ fn Hierarchy.refuse_if(
 
 fn place_under<Id: Key + Copy + Owned>(parent: Id?) -> Place<Id> {
   if parent is some(above) { :under(above) } else { :root }
-}
-
-// The node is in this place throughout the period, and all else is as it was before.
-spec fn Hierarchy.is_edit_of(
-  self,
-  before: Hierarchy<Id, Time>,
-  node: Id,
-  period: Period<Time>,
-  place: Place<Id>,
-) -> Bool {
-  every other: Id {
-    every date: Time {
-      @place(other, date)
-        == if other == node and period.has(date) { place } else { before.place(other, date) }
-    }
-  }
 }

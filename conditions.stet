@@ -49,7 +49,7 @@ fn Hierarchy.read(self, condition: Condition<Id>, date: Time) -> Reading<Time> {
 // one of the nodes that it climbed from changes.
 fn Hierarchy.read_below(self, node: Id, ancestor: Id, date: Time) -> Reading<Time> {
   // With this, loading a deep tree from the top down doesn't climb it again for each link.
-  if not @possible_children.has(ancestor) { return Reading { holds: false, until: none } }
+  if not @chart.possible_children.has(ancestor) { return Reading { holds: false, until: none } }
 
   var current = copy node, until = @next_change(node, date)
   while @place(current, date) is :under(parent) {

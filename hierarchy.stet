@@ -4,7 +4,8 @@ pub module
 
 part changes, conditions, links, totals, tree
 
-import ./history { History }
+import ./chart { Chart }
+import ./history
 import ./period as periods { is_before_end, earlier_end }
 import ./refusal
 
@@ -15,32 +16,18 @@ pub type Refusal<Id, Time> = refusal.Refusal<Id, Time>
 pub type Reason<Id> = refusal.Reason<Id>
 
 // The caller names each node with an Id, and dates each change with a Time.
-pub type Hierarchy<Id: Key + Copy + Owned, Time: Ordered + Copy + Owned> {
-  histories: Histories<Id, Time>,
-  // Every node that was ever put under each parent, so that finding its children needs no search of
-  // the whole hierarchy. One stays listed even if that link is overwritten.
-  possible_children: Map<Id, Set<Id>>,
-}
-  claim every node: Id {
-    every date: Time {
-      if place_in(@histories, node, date) is :under(parent) {
-        @possible_children.get(parent) is some(listed) and listed.has(node)
-      }
-    }
-  }
-
-type Histories<Id, Time> = Map<Id, History<Id, Time>>
+pub type Hierarchy<Id: Key + Copy + Owned, Time: Ordered + Copy + Owned> { chart: Chart<Id, Time> }
 
 pub fn Hierarchy.new() -> Hierarchy<Id, Time> {
   claim every node: Id {
     every date: Time { result.place(node, date) == :absent }
   }
 
-  Hierarchy { histories: Map(), possible_children: Map() }
+  Hierarchy { chart: Chart.new() }
 }
 
 // Where a node is on a date. One that was never added is absent on every date.
-pub fn Hierarchy.place(self, node: Id, date: Time) -> Place<Id> { place_in(@histories, node, date) }
+pub fn Hierarchy.place(self, node: Id, date: Time) -> Place<Id> { @chart.place(node, date) }
 
 pub fn Hierarchy.is_alive(self, node: Id, date: Time) -> Bool { @place(node, date) != :absent }
 
@@ -51,7 +38,7 @@ pub fn Hierarchy.next_change(self, node: Id, date: Time) -> Time? {
     if date <= later and is_before_end(later, result) { @place(node, later) == @place(node, date) }
   }
 
-  (try @histories.get(node)).next_change(date)
+  (try @chart.histories.get(node)).next_change(date)
 }
 
 // A node and then its ancestors on a date, ending with a root. It's empty if the node isn't alive.
@@ -80,12 +67,4 @@ fn Hierarchy.is_child(self, node: Id, parent: Id, date: Time) -> Bool {
   @place(node, date) is :under(above) and above == parent
 }
 
-fn Hierarchy.first_alive(self, node: Id) -> Time? { (try @histories.get(node)).start() }
-
-fn place_in<Id: Key + Copy + Owned, Time: Ordered + Copy + Owned>(
-  histories: Histories<Id, Time>,
-  node: Id,
-  date: Time,
-) -> Place<Id> {
-  if histories.get(node) is some(known) { known.place(date) } else { :absent }
-}
+fn Hierarchy.first_alive(self, node: Id) -> Time? { (try @chart.histories.get(node)).start() }

@@ -12,7 +12,7 @@ pub data Row<Id: Key + Copy + Owned> { node: Id, depth: Int }
 // The living nodes and their links on a date. This looks at every node.
 pub fn Hierarchy.tree_on(self, date: Time) -> Tree<Id> {
   var tree = Tree<Id> { roots: [], branches: Map() }
-  for node, known in @histories {
+  for node, known in @chart.histories {
     match known.place(date) {
       :absent => {}
       :root => tree.roots.push(node)
@@ -25,7 +25,7 @@ pub fn Hierarchy.tree_on(self, date: Time) -> Tree<Id> {
 
 // One node's children on a date, in no particular order, without building the whole tree.
 pub fn Hierarchy.children(self, node: Id, date: Time) -> List<Id> {
-  possible = @possible_children.get(node) else return []
+  possible = @chart.possible_children.get(node) else return []
   possible.keys().filter(child => @is_child(child, node, date))
 }
 

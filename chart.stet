@@ -1,0 +1,47 @@
+// Every node's history, with no rule about how they fit together. A Hierarchy adds the rules.
+
+import ./history { History, Place }
+import ./period { Period }
+
+internal type Chart<Id: Key + Copy + Owned, Time: Ordered + Copy + Owned> {
+  internal readonly histories: Map<Id, History<Id, Time>>,
+  // Every node that was ever put under each parent, so that finding its children needs no search of
+  // the whole chart. One stays listed even if that link is overwritten.
+  internal readonly possible_children: Map<Id, Set<Id>>,
+}
+  claim every node, known in @histories {
+    every date: Time {
+      if known.place(date) is :under(parent) {
+        @possible_children.get(parent) is some(listed) and listed.has(node)
+      }
+    }
+  }
+
+internal fn Chart.new() -> Chart<Id, Time> { Chart { histories: Map(), possible_children: Map() } }
+
+internal fn Chart.place(self, node: Id, date: Time) -> Place<Id> {
+  if @histories.get(node) is some(known) { known.place(date) } else { :absent }
+}
+
+internal fn Chart.write(edit self, node: Id, period: Period<Time>, place: Place<Id>) {
+  claim @is_edit_of(old self, node, period, place)
+
+  @histories.get_or_insert(node, History.new()).set(period, place)
+  if place is :under(parent) { @possible_children.get_or_insert(parent, Set()).add(node) }
+}
+
+// The node is in this place throughout the period, and all else is as it was before.
+internal spec fn Chart.is_edit_of(
+  self,
+  before: Chart<Id, Time>,
+  node: Id,
+  period: Period<Time>,
+  place: Place<Id>,
+) -> Bool {
+  every other: Id {
+    every date: Time {
+      @place(other, date)
+        == if other == node and period.has(date) { place } else { before.place(other, date) }
+    }
+  }
+}

@@ -13,9 +13,18 @@ pub fn Hierarchy.add(edit self, node: Id, parent: Id?, period: Period<Time>)
   claim if fails { identical(self, old self) }
 
   @refuse_if(:alive(node), period, :already_alive(node))
-  if parent is some(above) { @refuse_if(:absent(above), period, :orphan(node, above)) }
+  if parent is some(above) {
+    @refuse_if(:absent(above), period, :orphan(node, above))
 
-  @chart.write(node, period, place_under(parent))
+    // A node that isn't alive has nothing below it, so adding it can't form a loop.
+    prove every date: Time {
+      if period.has(date) { not @chart.is_below(above, node, date) }
+    } by {
+      @chart.ancestor_is_parent(above, node, date)
+    }
+  }
+
+  @write(node, period, place_under(parent))
 }
 
 // Gives a node a new parent, or none, from a date until its next recorded change. So a backdated
@@ -48,7 +57,7 @@ pub fn Hierarchy.move_during(edit self, node: Id, parent: Id?, period: Period<Ti
     @refuse_if(:below(above, node), period, :cycle(node, above))
   }
 
-  @chart.write(node, period, place_under(parent))
+  @write(node, period, place_under(parent))
 }
 
 // Takes a node out for a period, along with any moves that were recorded in it. To close a node for
@@ -64,13 +73,32 @@ pub fn Hierarchy.remove(edit self, node: Id, period: Period<Time>) fails Refusal
 
   if @first_orphan(node, period) is some(orphaned) { fail orphaned }
 
-  @chart.write(node, period, :absent)
+  @write(node, period, :absent)
 }
 
 // The earliest child that would be left without its parent if that were removed for a period.
 fn Hierarchy.first_orphan(self, parent: Id, within: Period<Time>) -> Refusal<Id, Time>? {
+  claim if result is none {
+    every child: Id {
+      every date: Time {
+        not (within.has(date) and @place(child, date) == :under(parent))
+      }
+    }
+  }
+
   var earliest: Refusal<Id, Time>? = none
-  for child in try @chart.possible_children.get(parent) {
+  possible = try @chart.possible_children.get(parent)
+  for child in possible {
+    invariant if earliest is none {
+      every done: Id {
+        every date: Time {
+          if possible.has(done) and not _rest.has(done) and within.has(date) {
+            @place(done, date) != :under(parent)
+          }
+        }
+      }
+    }
+
     period = @periods_when(:child_of(child, parent), within).first() else continue
     if is_before_end(period.start, earliest?.period.start) {
       earliest = Refusal { reason: :orphan(child, parent), period }
@@ -80,12 +108,27 @@ fn Hierarchy.first_orphan(self, parent: Id, within: Period<Time>) -> Refusal<Id,
   earliest
 }
 
+// Every change comes through here, and has to have shown that it leaves a forest.
+fn Hierarchy.write(edit self, node: Id, period: Period<Time>, place: Place<Id>) {
+  proved require every date: Time {
+    if period.has(date) { @chart.can_put(node, place, date) }
+  }
+
+  claim @chart.is_edit_of(old @chart, node, period, place)
+
+  spec before = @chart
+  @chart.write(node, period, place)
+  proof before.edit_keeps_forest(@chart, node, period, place)
+}
+
 fn Hierarchy.refuse_if(
   self,
   condition: Condition<Id>,
   within: Period<Time>,
   take reason: Reason<Id>,
 ) fails Refusal<Id, Time> {
+  claim succeeds == every date: Time { not (within.has(date) and @holds(condition, date)) }
+
   if @periods_when(condition, within).first() is some(period) { fail Refusal { reason, period } }
 }
 

@@ -1,5 +1,7 @@
 // Every node's history, with no rule about how they fit together. A Hierarchy adds the rules.
 
+part forest, proofs/chains
+
 import ./history { History, Place }
 import ./period { Period }
 

@@ -20,8 +20,20 @@ fn Hierarchy.periods_when(
   condition: Condition<Id>,
   within: Period<Time>,
 ) -> List<Period<Time>> {
+  claim every date: Time {
+    covers(result, date) == (within.has(date) and @holds(condition, date))
+  }
+
+  claim are_apart(result)
+
   var found = List<Period<Time>>(), date = within.start
   loop {
+    invariant within.has(date) and are_apart(found)
+    invariant every period in found { period.end is some(end) and end <= date }
+    invariant every past: Time {
+      covers(found, past) == (within.start <= past < date and @holds(condition, past))
+    }
+
     reading = @read(condition, date)
     if reading.holds {
       add_period(edit found, Period { start: date, end: earlier_end(reading.until, within.end) })
@@ -34,6 +46,13 @@ fn Hierarchy.periods_when(
 }
 
 fn Hierarchy.read(self, condition: Condition<Id>, date: Time) -> Reading<Time> {
+  claim is_before_end(date, result.until)
+  claim every later: Time {
+    if date <= later and is_before_end(later, result.until) {
+      @holds(condition, later) == result.holds
+    }
+  }
+
   match condition {
     :alive(node) => Reading { holds: @is_alive(node, date), until: @next_change(node, date) }
     :absent(node) => Reading { holds: not @is_alive(node, date), until: @next_change(node, date) }
@@ -48,24 +67,71 @@ fn Hierarchy.read(self, condition: Condition<Id>, date: Time) -> Reading<Time> {
 // Climbs from a node until it meets the ancestor or runs out of parents. The answer stands until
 // one of the nodes that it climbed from changes.
 fn Hierarchy.read_below(self, node: Id, ancestor: Id, date: Time) -> Reading<Time> {
-  // With this, loading a deep tree from the top down doesn't climb it again for each link.
-  if not @chart.possible_children.has(ancestor) { return Reading { holds: false, until: none } }
-
-  var current = copy node, until = @next_change(node, date)
-  while @place(current, date) is :under(parent) {
-    if parent == ancestor { return Reading { holds: true, until } }
-    until = earlier_end(until, @next_change(parent, date))
-    current = parent
+  claim is_before_end(date, result.until)
+  claim every later: Time {
+    if date <= later and is_before_end(later, result.until) {
+      @chart.is_below(node, ancestor, later) == result.holds
+    }
   }
 
-  Reading { holds: false, until }
+  // With this, loading a deep tree from the top down doesn't climb it again for each link.
+  if not @chart.possible_children.has(ancestor) {
+    prove every later: Time { not @chart.is_below(node, ancestor, later) } by {
+      @chart.ancestor_is_parent(node, ancestor, later)
+    }
+
+    return Reading { holds: false, until: none }
+  }
+
+  var current = copy node, until: Time? = none
+  loop {
+    invariant is_before_end(date, until)
+    invariant every later: Time {
+      if date <= later and is_before_end(later, until) {
+        @chart.is_below(node, ancestor, later) == @chart.is_below(current, ancestor, later)
+      }
+    }
+
+    prove every later: Time {
+      @chart.is_below(current, ancestor, later)
+        == (@place(current, later) is :under(above)
+          and (above == ancestor or @chart.is_below(above, ancestor, later)))
+    } by {
+      @chart.below_step(current, ancestor, later)
+    }
+
+    until = earlier_end(until, @next_change(current, date))
+    :under(parent) = @place(current, date) else return Reading { holds: false, until }
+    if parent == ancestor { return Reading { holds: true, until } }
+    current = parent
+  }
 }
 
 // Adds a period that's later than the others, and joins it to the last if they touch.
 fn add_period<Time: Ordered + Copy + Owned>(edit found: List<Period<Time>>, period: Period<Time>) {
+  proved require are_apart(found)
+  proved require every earlier in found { earlier.end is some(end) and end <= period.start }
+  claim are_apart(found)
+  claim every date: Time {
+    covers(found, date) == (covers(old found, date) or period.has(date))
+  }
+
+  claim if period.end is some(limit) {
+    every each_period in found { each_period.end is some(end) and end <= limit }
+  }
+
   if found.last() is some(last) and last.end == period.start {
     found[found.size - 1] = Period { start: last.start, end: period.end }
   } else {
     found.push(period)
+  }
+}
+
+spec fn Hierarchy.holds(self, condition: Condition<Id>, date: Time) -> Bool {
+  match condition {
+    :alive(node) => @place(node, date) != :absent
+    :absent(node) => @place(node, date) == :absent
+    :child_of(node, parent) => @place(node, date) == :under(parent)
+    :below(node, ancestor) => @chart.is_below(node, ancestor, date)
   }
 }

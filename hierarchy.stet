@@ -6,7 +6,7 @@ part changes, conditions, links, totals, tree
 
 import ./chart { Chart }
 import ./history
-import ./period as periods { is_before_end, earlier_end }
+import ./period as periods { are_apart, covers, earlier_end, is_before_end }
 import ./refusal
 
 pub type Period<Time> = periods.Period<Time>
@@ -17,6 +17,7 @@ pub type Reason<Id> = refusal.Reason<Id>
 
 // The caller names each node with an Id, and dates each change with a Time.
 pub type Hierarchy<Id: Key + Copy + Owned, Time: Ordered + Copy + Owned> { chart: Chart<Id, Time> }
+  claim @chart.is_forest()
 
 pub fn Hierarchy.new() -> Hierarchy<Id, Time> {
   claim every node: Id {

@@ -54,3 +54,14 @@ internal fn is_before_end<Time: Ordered>(date: Time, end: Time?) -> Bool {
 internal fn earlier_end<Time: Ordered + Copy + Owned>(a: Time?, b: Time?) -> Time? {
   if a is some(date) and is_before_end(date, b) { a } else { b }
 }
+
+internal spec fn covers<Time: Ordered + Copy + Owned>(periods: [Period<Time>], date: Time) -> Bool {
+  any period in periods { period.has(date) }
+}
+
+// The periods are in order, with a gap between each and the next.
+internal spec fn are_apart<Time: Ordered + Copy + Owned>(periods: [Period<Time>]) -> Bool {
+  every j in 0..periods.size {
+    every i in 0..j { periods[i].end is some(end) and end < periods[j].start }
+  }
+}

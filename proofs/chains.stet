@@ -1,0 +1,195 @@
+// Lemmas about the chains of a forest, and about the writes that leave it one.
+
+part of chart
+
+// A path that came back to a node would be a loop.
+proof fn Chart.path_has_no_repeats(self, nodes: [Id], date: Time, i: Int, j: Int) {
+  require @is_forest(), @is_path(nodes, date)
+  require 0 <= i < j < nodes.size, nodes.size <= @histories.size + 1
+  claim nodes[i] != nodes[j]
+
+  if nodes[i] == nodes[j] {
+    ring = nodes[i..j]
+    prove every k in 0..ring.size {
+      @place(ring[k], date) == :under(if k + 1 < ring.size { ring[k + 1] } else { ring[0] })
+    }
+
+    prove @has_no_way_up(ring, date)
+  }
+}
+
+proof fn Chart.path_is_short(self, nodes: [Id], date: Time) {
+  require @is_forest(), @is_path(nodes, date)
+  require nodes.size <= @histories.size + 1, every node in nodes { @place(node, date) != :absent }
+  claim nodes.size <= @histories.size
+  claim nodes.all_distinct(node => node)
+
+  prove every j in 0..nodes.size {
+    every i in 0..j { nodes[i] != nodes[j] }
+  } by {
+    @path_has_no_repeats(nodes, date, i, j)
+  }
+
+  prove every node in nodes { @histories.has(node) }
+
+  pigeonhole(nodes, node => node, @histories.keys())
+}
+
+proof fn Chart.climb_is_path(self, node: Id, date: Time, limit: Int) {
+  require @is_forest(), @place(node, date) != :absent, limit >= 0
+  decreases limit
+
+  spec nodes = @climb(node, date, limit)
+  claim 0 < nodes.size <= limit + 1 and nodes[0] == node
+  claim @is_path(nodes, date)
+  claim every above in nodes { @place(above, date) != :absent }
+  claim nodes.size == limit + 1 or @place(nodes[nodes.size - 1], date) == :root
+
+  if @place(node, date) is :under(parent) and limit > 0 { @climb_is_path(parent, date, limit - 1) }
+}
+
+proof fn Chart.climb_stops(self, node: Id, date: Time, limit: Int) {
+  require limit >= 1, @climb(node, date, limit).size <= limit
+  decreases limit
+  claim @climb(node, date, limit) == @climb(node, date, limit - 1)
+
+  if @place(node, date) is :under(parent) and limit > 1 { @climb_stops(parent, date, limit - 1) }
+}
+
+// A living node's chain is a path from it to a root, through living nodes, with none of them twice.
+internal proof fn Chart.chain_is_path(self, node: Id, date: Time) {
+  require @is_forest(), @place(node, date) != :absent
+
+  spec nodes = @chain(node, date)
+  claim 0 < nodes.size <= @histories.size and nodes[0] == node
+  claim @is_path(nodes, date) and @place(nodes[nodes.size - 1], date) == :root
+  claim every above in nodes { @place(above, date) != :absent }
+  claim nodes.all_distinct(above => above)
+
+  unfold @chain(node, date)
+  @climb_is_path(node, date, @histories.size)
+  @path_is_short(nodes, date)
+}
+
+// A chain is its node followed by its parent's chain.
+internal proof fn Chart.chain_step(self, node: Id, date: Time) {
+  require @is_forest()
+  claim @chain(node, date) == match @place(node, date) {
+    :absent => []
+    :root => [node]
+    :under(parent) => [node] + @chain(parent, date)
+  }
+
+  unfold @chain(node, date)
+  if @place(node, date) is :under(parent) {
+    unfold @chain(parent, date)
+    @chain_is_path(parent, date)
+    @climb_stops(parent, date, @histories.size)
+  }
+}
+
+internal proof fn Chart.below_step(self, node: Id, ancestor: Id, date: Time) {
+  require @is_forest()
+  claim @is_below(node, ancestor, date)
+    == (@place(node, date) is :under(parent)
+      and (parent == ancestor or @is_below(parent, ancestor, date)))
+
+  if @place(node, date) is :under(parent) { @chain_step(parent, date) }
+}
+
+// Whatever has a node below it is alive, and is known to have had a child.
+internal proof fn Chart.ancestor_is_parent(self, node: Id, ancestor: Id, date: Time) {
+  require @is_forest()
+  decreases @chain(node, date).size
+  claim if @is_below(node, ancestor, date) {
+    @place(ancestor, date) != :absent and @possible_children.has(ancestor)
+  }
+
+  @below_step(node, ancestor, date)
+  @chain_step(node, date)
+  if @place(node, date) is :under(parent) { @ancestor_is_parent(parent, ancestor, date) }
+}
+
+// If only one node has moved, and a chain didn't pass through it, that chain still leads to a root.
+proof fn Chart.chain_leads_up(
+  self,
+  after: Chart<Id, Time>,
+  moved: Id,
+  start: Id,
+  nodes: [Id],
+  date: Time,
+) {
+  require @is_forest(), after.has_no_way_up(nodes, date)
+  require every other: Id {
+    other == moved or after.place(other, date) == @place(other, date)
+  }
+
+  require @place(start, date) != :absent, not @chain(start, date).has(moved)
+  decreases @chain(start, date).size
+  claim not nodes.has(start)
+
+  @chain_step(start, date)
+  if @place(start, date) is :under(parent) { @chain_leads_up(after, moved, parent, nodes, date) }
+}
+
+proof fn Chart.write_makes_no_loop(
+  self,
+  after: Chart<Id, Time>,
+  moved: Id,
+  nodes: List<Id>,
+  date: Time,
+) {
+  require @is_forest(), nodes.size <= 1 << 48
+  require every other: Id {
+    other == moved or after.place(other, date) == @place(other, date)
+  }
+
+  require after.place(moved, date) == @place(moved, date)
+    or @can_put(moved, after.place(moved, date), date)
+  claim not after.has_no_way_up(nodes, date)
+
+  if after.has_no_way_up(nodes, date) {
+    prove not @has_no_way_up(nodes, date)
+    prove nodes.has(moved) and after.place(moved, date) != @place(moved, date)
+    if after.place(moved, date) is :under(parent) {
+      @chain_step(parent, date)
+      @chain_leads_up(after, moved, parent, nodes, date)
+    }
+  }
+}
+
+proof fn Chart.write_keeps_date(self, after: Chart<Id, Time>, moved: Id, date: Time) {
+  require @is_forest()
+  require every other: Id {
+    other == moved or after.place(other, date) == @place(other, date)
+  }
+
+  require after.place(moved, date) == @place(moved, date)
+    or @can_put(moved, after.place(moved, date), date)
+  claim after.has_no_orphans(date)
+  claim after.has_no_loops(date)
+
+  prove every nodes: List<Id> { not after.has_no_way_up(nodes, date) } by {
+    @write_makes_no_loop(after, moved, nodes, date)
+  }
+}
+
+// Putting a node where it can go, on each date of a period, leaves a forest.
+internal proof fn Chart.edit_keeps_forest(
+  self,
+  after: Chart<Id, Time>,
+  node: Id,
+  period: Period<Time>,
+  place: Place<Id>,
+) {
+  require @is_forest(), after.is_edit_of(self, node, period, place)
+  require every date: Time {
+    if period.has(date) { @can_put(node, place, date) }
+  }
+
+  claim after.is_forest()
+
+  prove every date: Time { after.has_no_orphans(date) and after.has_no_loops(date) } by {
+    @write_keeps_date(after, node, date)
+  }
+}

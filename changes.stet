@@ -11,6 +11,8 @@ pub fn Hierarchy.add(edit self, node: Id, parent: Id?, period: Period<Time>)
   }
 
   claim if fails { identical(self, old self) }
+  claim succeeds == (old self).can_add(node, parent, period)
+  claim if fails refused { @is_true_refusal(refused, node, period, place_under(parent)) }
 
   @refuse_if(:alive(node), period, :already_alive(node))
   if parent is some(above) {
@@ -36,6 +38,8 @@ pub fn Hierarchy.move(edit self, node: Id, parent: Id?, date: Time) fails Refusa
   }
 
   claim if fails { identical(self, old self) }
+  claim succeeds == (old self).can_move(node, parent, period)
+  claim if fails refused { @is_true_refusal(refused, node, period, place_under(parent)) }
 
   @move_during(node, parent, Period { start: date, end: @next_change(node, date) })
 }
@@ -49,6 +53,8 @@ pub fn Hierarchy.move_during(edit self, node: Id, parent: Id?, period: Period<Ti
   }
 
   claim if fails { identical(self, old self) }
+  claim succeeds == (old self).can_move(node, parent, period)
+  claim if fails refused { @is_true_refusal(refused, node, period, place_under(parent)) }
 
   @refuse_if(:absent(node), period, :not_alive(node))
   if parent is some(above) {
@@ -65,6 +71,8 @@ pub fn Hierarchy.move_during(edit self, node: Id, parent: Id?, period: Period<Ti
 pub fn Hierarchy.remove(edit self, node: Id, period: Period<Time>) fails Refusal<Id, Time> {
   claim if succeeds { @chart.is_edit_of(old @chart, node, period, :absent) }
   claim if fails { identical(self, old self) }
+  claim succeeds == (old self).can_remove(node, period)
+  claim if fails refused { @is_true_refusal(refused, node, period, :absent) }
 
   // A misspelled name would otherwise seem to work, and leave the real node alive.
   if @periods_when(:alive(node), period).is_empty() {
@@ -78,6 +86,10 @@ pub fn Hierarchy.remove(edit self, node: Id, period: Period<Time>) fails Refusal
 
 // The earliest child that would be left without its parent if that were removed for a period.
 fn Hierarchy.first_orphan(self, parent: Id, within: Period<Time>) -> Refusal<Id, Time>? {
+  claim if result is some(refused) {
+    refused.reason is :orphan(_, _) and @is_true_refusal(refused, parent, within, :absent)
+  }
+
   claim if result is none {
     every child: Id {
       every date: Time {
@@ -89,6 +101,10 @@ fn Hierarchy.first_orphan(self, parent: Id, within: Period<Time>) -> Refusal<Id,
   var earliest: Refusal<Id, Time>? = none
   possible = try @chart.possible_children.get(parent)
   for child in possible {
+    invariant if earliest is some(refused) {
+      refused.reason is :orphan(_, _) and @is_true_refusal(refused, parent, within, :absent)
+    }
+
     invariant if earliest is none {
       every done: Id {
         every date: Time {
@@ -128,10 +144,73 @@ fn Hierarchy.refuse_if(
   take reason: Reason<Id>,
 ) fails Refusal<Id, Time> {
   claim succeeds == every date: Time { not (within.has(date) and @holds(condition, date)) }
+  claim if fails refused {
+    refused.reason == old reason and every date: Time {
+      if refused.period.has(date) { within.has(date) and @holds(condition, date) }
+    }
+  }
 
   if @periods_when(condition, within).first() is some(period) { fail Refusal { reason, period } }
 }
 
 fn place_under<Id: Key + Copy + Owned>(parent: Id?) -> Place<Id> {
   if parent is some(above) { :under(above) } else { :root }
+}
+
+spec fn Hierarchy.can_add(self, node: Id, parent: Id?, period: Period<Time>) -> Bool {
+  every date: Time {
+    if period.has(date) {
+      not @is_alive(node, date) and if parent is some(above) { @is_alive(above, date) }
+    }
+  }
+}
+
+spec fn Hierarchy.can_move(self, node: Id, parent: Id?, period: Period<Time>) -> Bool {
+  every date: Time {
+    if period.has(date) {
+      @is_alive(node, date) and @chart.can_put(node, place_under(parent), date)
+    }
+  }
+}
+
+spec fn Hierarchy.can_remove(self, node: Id, period: Period<Time>) -> Bool {
+  (any date: Time { period.has(date) and @is_alive(node, date) }) and every date: Time {
+    if period.has(date) { @chart.can_put(node, :absent, date) }
+  }
+}
+
+// The refusal is about this change, and its reason holds on every date that it names.
+spec fn Hierarchy.is_true_refusal(
+  self,
+  refused: Refusal<Id, Time>,
+  node: Id,
+  period: Period<Time>,
+  place: Place<Id>,
+) -> Bool {
+  every date: Time {
+    if refused.period.has(date) {
+      period.has(date) and @is_true_reason(refused.reason, node, place, date)
+    }
+  }
+}
+
+spec fn Hierarchy.is_true_reason(
+  self,
+  reason: Reason<Id>,
+  node: Id,
+  place: Place<Id>,
+  date: Time,
+) -> Bool {
+  match reason {
+    :already_alive(named) => named == node and @is_alive(node, date)
+    :not_alive(named) => named == node and not @is_alive(node, date)
+    :orphan(child, parent) => if place == :absent {
+      parent == node and @place(child, date) == :under(node)
+    } else {
+      child == node and place == :under(parent) and not @is_alive(parent, date)
+    }
+    :cycle(named, parent) => named == node
+      and place == :under(parent)
+      and (parent == node or @chart.is_below(parent, node, date))
+  }
 }

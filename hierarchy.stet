@@ -44,15 +44,35 @@ pub fn Hierarchy.next_change(self, node: Id, date: Time) -> Time? {
 
 // A node and then its ancestors on a date, ending with a root. It's empty if the node isn't alive.
 pub fn Hierarchy.chain(self, node: Id, date: Time) -> List<Id> {
+  claim result == @chart.chain(node, date)
+  claim result.is_empty() == not @is_alive(node, date)
+  claim if not result.is_empty() {
+    result[0] == node
+      and @chart.is_path(result, date)
+      and @place(result[result.size - 1], date) == :root
+  }
+
+  claim result.all_distinct(above => above)
+
+  proof @chart.chain_step(node, date)
   if not @is_alive(node, date) { return [] }
 
+  proof @chart.chain_is_path(node, date)
   var nodes: List<Id> = [node]
-  while @place(nodes[nodes.size - 1], date) is :under(parent) { nodes.push(parent) }
+  while @place(nodes[nodes.size - 1], date) is :under(parent) {
+    invariant nodes.is_prefix_of(@chart.chain(node, date))
+
+    nodes.push(parent)
+  }
+
   nodes
 }
 
 // The periods during which a node is alive, in order, with a gap between each and the next.
 pub fn Hierarchy.lifetime(self, node: Id) -> List<Period<Time>> {
+  claim every date: Time { covers(result, date) == @is_alive(node, date) }
+  claim are_apart(result)
+
   start = @first_alive(node) else return []
   @periods_when(:alive(node), Period.since(start))
 }
@@ -60,6 +80,12 @@ pub fn Hierarchy.lifetime(self, node: Id) -> List<Period<Time>> {
 // The periods during which a node is somewhere under another, in order, with a gap between each and
 // the next. No node is under itself.
 pub fn Hierarchy.periods_under(self, node: Id, ancestor: Id) -> List<Period<Time>> {
+  claim every date: Time {
+    covers(result, date) == @chart.is_below(node, ancestor, date)
+  }
+
+  claim are_apart(result)
+
   start = @first_alive(node) else return []
   @periods_when(:below(node, ancestor), Period.since(start))
 }

@@ -30,6 +30,11 @@ pub fn Period.since(start: Time) -> Period<Time> { Period { start, end: none } }
 
 // The period from `start` up to `end`, which it doesn't include.
 pub fn Period.between(start: Time, end: Time) -> Period<Time> fails EmptyPeriod {
+  claim succeeds == (start < end)
+  claim if succeeds {
+    every date: Time { result.has(date) == (start <= date < end) }
+  }
+
   if not start < end { fail EmptyPeriod {} }
   Period { start, end }
 }

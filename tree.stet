@@ -11,8 +11,30 @@ pub data Row<Id: Key + Copy + Owned> { node: Id, depth: Int }
 
 // The living nodes and their links on a date. This looks at every node.
 pub fn Hierarchy.tree_on(self, date: Time) -> Tree<Id> {
+  // Each living node is listed once, in its own place, and nothing else is listed.
+  claim every node: Id {
+    result.roots.count_of(node) == Int(@place(node, date) == :root)
+  }
+
+  claim every node: Id {
+    every parent: Id {
+      result.children(parent).count_of(node) == Int(@place(node, date) == :under(parent))
+    }
+  }
+
   var tree = Tree<Id> { roots: [], branches: Map() }
   for node, known in @chart.histories {
+    invariant every other: Id {
+      tree.roots.count_of(other) == Int(not _rest.has(other) and @place(other, date) == :root)
+    }
+
+    invariant every other: Id {
+      every parent: Id {
+        tree.children(parent).count_of(other)
+          == Int(not _rest.has(other) and @place(other, date) == :under(parent))
+      }
+    }
+
     match known.place(date) {
       :absent => {}
       :root => tree.roots.push(node)
@@ -25,6 +47,8 @@ pub fn Hierarchy.tree_on(self, date: Time) -> Tree<Id> {
 
 // One node's children on a date, in no particular order, without building the whole tree.
 pub fn Hierarchy.children(self, node: Id, date: Time) -> List<Id> {
+  claim every child: Id { result.has(child) == (@place(child, date) == :under(node)) }
+
   possible = @chart.possible_children.get(node) else return []
   possible.keys().filter(child => @is_child(child, node, date))
 }

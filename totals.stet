@@ -54,23 +54,96 @@ pub fn Hierarchy.totals<Id: Key + Copy + Owned, Time: Ordered + Copy + Owned, Am
   facts: [Fact<Id, Time, Amount>],
   credit: Credit<Time>,
 ) -> Totals<Id, Amount> fails Unplaced<Id, Time> {
+  claim succeeds == every fact in facts { @credited(fact.node, fact.date, credit).size > 0 }
+  claim if fails unplaced {
+    facts.get(unplaced.index) is some(fact)
+      and fact.node == unplaced.node
+      and not @is_alive(unplaced.node, unplaced.date)
+      and @credited(fact.node, fact.date, credit).size == 0
+  }
+
+  claim if succeeds {
+    every node: Id {
+      result.total(node) == facts.sum(fact => {
+        if @credited(fact.node, fact.date, credit).has(node) { fact.amount } else { 0 }
+      })
+    }
+  }
+
+  claim if succeeds {
+    every node: Id {
+      result.own(node) == facts.sum(fact => {
+        if @credited(fact.node, fact.date, credit).first() == node { fact.amount } else { 0 }
+      })
+    }
+  }
+
   var sums = Totals<Id, Amount> { own_amounts: Map(), total_amounts: Map() }
   for index, fact in facts {
+    invariant every earlier in facts[..index] {
+      @credited(earlier.node, earlier.date, credit).size > 0
+    }
+
+    invariant every node: Id {
+      sums.total(node) == facts[..index].sum(earlier => {
+        if @credited(earlier.node, earlier.date, credit).has(node) { earlier.amount } else { 0 }
+      })
+    }
+
+    invariant every node: Id {
+      sums.own(node) == facts[..index].sum(earlier => {
+        if @credited(earlier.node, earlier.date, credit).first() == node {
+          earlier.amount
+        } else {
+          0
+        }
+      })
+    }
+
     nodes = @credited_chain(fact.node, fact.date, credit)
     if nodes.is_empty() {
       fail Unplaced { index, node: fact.node, date: credit.tree_date(fact.date) }
     }
 
-    sums.own_amounts.get_or_insert(nodes[0], 0) += fact.amount
-    for node in nodes { sums.total_amounts.get_or_insert(node, 0) += fact.amount }
+    sums.add(nodes, fact.amount)
   }
 
+  prove facts[..facts.size] == facts
   sums
+}
+
+// Counts an amount under one chain.
+fn Totals.add(edit self, chain: [Id], amount: Amount) {
+  proved require chain.size > 0 and chain.all_distinct(node => node)
+  claim every node: Id {
+    @total(node) == (old self).total(node) + if chain.has(node) { amount } else { 0 }
+  }
+
+  claim every node: Id {
+    @own(node) == (old self).own(node) + if chain[0] == node { amount } else { 0 }
+  }
+
+  @own_amounts.get_or_insert(chain[0], 0) += amount
+  for at, above in chain {
+    invariant every node: Id {
+      @total(node) == (old self).total(node) + if chain[..at].has(node) { amount } else { 0 }
+    }
+
+    @total_amounts.get_or_insert(above, 0) += amount
+  }
 }
 
 // The nodes that a fact about this node and date counts toward, from the lowest up to a root. It's
 // empty if the fact can't be placed.
 pub fn Hierarchy.credited_chain(self, node: Id, date: Time, credit: Credit<Time>) -> List<Id> {
+  claim result == @credited(node, date, credit)
+
+  // Whatever the rule picks, it's one whole chain of one date's tree, with no node in it twice.
+  claim if result.first() is some(lowest) { result == @chart.chain(lowest, credit.tree_date(date)) }
+  claim result.all_distinct(above => above)
+  claim if result.is_empty() { not @is_alive(node, credit.tree_date(date)) }
+
+  proof @chart.chain_step(node, credit.tree_date(date))
   tree_date = credit.tree_date(date)
   if credit is :on_or_inherited(_) and not @is_alive(node, tree_date) {
     ancestors = @chain(node, date)
@@ -86,5 +159,20 @@ fn Credit.tree_date(self, fact_date: Time) -> Time {
   match self {
     :then => fact_date
     :on(date) | :on_or_inherited(date) => date
+  }
+}
+
+// The rule for crediting a fact, which `credited_chain` is proved to follow.
+spec fn Hierarchy.credited(self, node: Id, date: Time, credit: Credit<Time>) -> [Id] {
+  opaque
+  match credit {
+    :then => @chart.chain(node, date)
+    :on(chosen) => @chart.chain(node, chosen)
+    :on_or_inherited(chosen) => {
+      if @is_alive(node, chosen) { return @chart.chain(node, chosen) }
+      then = @chart.chain(node, date)
+      nearest = then.find_where(above => @is_alive(above, chosen)) else return []
+      @chart.chain(then[nearest], chosen)
+    }
   }
 }

@@ -2,18 +2,15 @@
 
 pub module
 
-part changes, conditions, links, totals, tree
+part changes, conditions, links, refusal, totals, tree
 
 import ./chart { Chart }
 import ./history
 import ./period as periods { are_apart, covers, earlier_end, is_before_end }
-import ./refusal
 
 pub type Period<Time> = periods.Period<Time>
 pub type EmptyPeriod = periods.EmptyPeriod
 pub type Place<Id> = history.Place<Id>
-pub type Refusal<Id, Time> = refusal.Refusal<Id, Time>
-pub type Reason<Id> = refusal.Reason<Id>
 
 // The caller names each node with an Id, and dates each change with a Time.
 pub type Hierarchy<Id: Key + Copy + Owned, Time: Ordered + Copy + Owned> { chart: Chart<Id, Time> }

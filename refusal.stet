@@ -1,6 +1,6 @@
 // Why a change to a hierarchy wasn't made.
 
-import ./period { Period }
+part of hierarchy
 
 // The reason holds on every date of the period, which lies within the period of the change. If it
 // holds during several, this is the first.

@@ -1,4 +1,4 @@
-import hierarchy { Fact, Unplaced }
+import hierarchy { Fact, Refusal, Unplaced }
 import ./helpers { Org, acme, between, since }
 
 type Usd = Decimal(2)
@@ -66,4 +66,21 @@ test "money adds up exactly, and a refund cancels a sale" {
 test "an unplaced fact says which it is" {
   expect "{Unplaced<Text, Int> { index: 3, node: "oslo", date: 2019 }}"
     == "fact 3 can't be counted, as oslo isn't alive on 2019"
+}
+
+test "a caller can tell a refused change from an unplaced fact" {
+  var org = acme()
+  parent = each("south", "unknown")
+  problem = {
+    org.move("oslo", parent, 2024)
+    _ = org.totals([sale("oslo", 2019, 1)], :then)
+    "nothing"
+  } catch failure {
+    match failure {
+      Refusal(_) => "refused"
+      Unplaced(_) => "unplaced"
+    }
+  }
+
+  expect problem == if parent == "south" { "unplaced" } else { "refused" }
 }

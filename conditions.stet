@@ -74,6 +74,8 @@ fn Hierarchy.read_below(self, node: Id, ancestor: Id, date: Time) -> Reading<Tim
     }
   }
 
+  claim terminates
+
   // With this, loading a deep tree from the top down doesn't climb it again for each link.
   if not @chart.possible_children.has(ancestor) {
     prove every later: Time { not @chart.is_below(node, ancestor, later) } by {
@@ -85,6 +87,7 @@ fn Hierarchy.read_below(self, node: Id, ancestor: Id, date: Time) -> Reading<Tim
 
   var current = copy node, until: Time? = none
   loop {
+    decreases @chart.chain(current, date).size
     invariant is_before_end(date, until)
     invariant every later: Time {
       if date <= later and is_before_end(later, until) {
@@ -103,6 +106,7 @@ fn Hierarchy.read_below(self, node: Id, ancestor: Id, date: Time) -> Reading<Tim
     until = earlier_end(until, @next_change(current, date))
     :under(parent) = @place(current, date) else return Reading { holds: false, until }
     if parent == ancestor { return Reading { holds: true, until } }
+    proof @chart.chain_step(current, date)
     current = parent
   }
 }

@@ -50,6 +50,7 @@ pub fn Hierarchy.chain(self, node: Id, date: Time) -> List<Id> {
   }
 
   claim result.all_distinct(above => above)
+  claim terminates
 
   proof @chart.chain_step(node, date)
   if not @is_alive(node, date) { return [] }
@@ -57,6 +58,7 @@ pub fn Hierarchy.chain(self, node: Id, date: Time) -> List<Id> {
   proof @chart.chain_is_path(node, date)
   var nodes: List<Id> = [node]
   while @place(nodes[nodes.size - 1], date) is :under(parent) {
+    decreases @chart.chain(node, date).size - nodes.size
     invariant nodes.is_prefix_of(@chart.chain(node, date))
 
     nodes.push(parent)

@@ -32,6 +32,7 @@ pub fn Hierarchy.is_alive(self, node: Id, date: Time) -> Bool { @place(node, dat
 // The first time after `date` when a node is added, moved or removed, if it ever is.
 pub fn Hierarchy.next_change(self, node: Id, date: Time) -> Time? {
   claim is_before_end(date, result)
+  claim if result is some(next) { @place(node, next) != @place(node, date) }
   claim every later: Time {
     if date <= later and is_before_end(later, result) { @place(node, later) == @place(node, date) }
   }

@@ -15,6 +15,7 @@ internal type History<Id: Key + Copy + Owned, Time: Ordered + Copy + Owned> {
   claim every j in 0..@steps.size {
     every i in 0..j { @steps[i].start < @steps[j].start }
   }
+  claim every i, step in @steps { step.place != last_place(@steps[..i]) }
 
 internal fn History.new() -> History<Id, Time> { History { steps: [] } }
 
@@ -32,6 +33,7 @@ internal fn History.start(self) -> Time? {
 // The first time after `date` when the node's place changes, if it ever does.
 internal fn History.next_change(self, date: Time) -> Time? {
   claim is_before_end(date, result)
+  claim if result is some(next) { @place(next) != @place(date) }
   claim every later: Time {
     if date <= later and is_before_end(later, result) { @place(later) == @place(date) }
   }

@@ -4,9 +4,9 @@ import bytes { Bytes }
 import json { Json }
 
 // A period includes its start and not its end, so one can end on the date when the next begins. If
-// it has no end, it lasts forever. It's never empty.
+// it has no end, it lasts forever. It's never empty, and neither of its times is a float's NaN.
 pub data Period<Time: Ordered + Copy + Owned> { start: Time, end: Time? }
-  where is_before_end(start, end)
+  where is_before_end(start, end) and start == start and end == end
 
 // Without this, a caller couldn't save anything that holds a period, since it has its own text.
 pub Period<Time: Json> is Json
@@ -26,7 +26,11 @@ Period<Time: Ordered + Copy + Owned + Shown> is Shown {
 }
 
 // The period that begins at `start` and never ends.
-pub fn Period.since(start: Time) -> Period<Time> { Period { start, end: none } }
+pub fn Period.since(start: Time) -> Period<Time> {
+  claim every date: Time { result.has(date) == (start <= date) }
+
+  Period { start, end: none }
+}
 
 // The period from `start` up to `end`, which it doesn't include.
 pub fn Period.between(start: Time, end: Time) -> Period<Time> fails EmptyPeriod {

@@ -1,3 +1,5 @@
+import sim
+import tasks
 import time
 
 test "a period has its start and not its end" {
@@ -26,4 +28,11 @@ test "a period prints its dates" {
   june = time.Date { year: 2026, month: 6, day: 1 }
   expect "{Period.since(march)}" == "from 2026-03-01 on"
   expect "{Period.between(march, june)}" == "from 2026-03-01 until 2026-06-01"
+}
+
+// NaN is neither before nor after any date, so a write at it would wipe out a node's history.
+test "a period can't start at NaN" {
+  sim.allow_panics(1)
+  expect tasks.isolated(() => Period.since(0.0 / 0.0)) fails tasks.StopReport { .. }
+  expect tasks.isolated(() => Period.since(F64.infinity())).start > 0.0
 }

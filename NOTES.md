@@ -12,3 +12,13 @@
 4. A change is refused only for a real reason, and the reason holds on every date of the period that the refusal names.
 5. The tree on a date, and the periods that one node lay under another, agree with the links on every date.
 6. Each fact is counted once for its node and once for each ancestor in one chain. No fact is dropped or counted twice.
+
+## Other rules
+- If a change has several things wrong with it, the refusal is for the first of these in this order, even if another comes earlier in time: the node's own lifetime, a node that's its own new parent, the parent's lifetime, and any other loop.
+- If a removal would orphan several children, the refusal names one of those that would be orphaned first.
+- Adding a node under itself is refused as an orphan, since that parent isn't alive.
+- A removal is refused if the node isn't alive at any time in its period, so that a misspelled name is noticed. If it's alive for part of the period, that part is removed.
+- A move to the parent that a node already has is accepted, and records nothing. Stretches with the same parent are joined, so a later `move` runs through the date where they met.
+- With `:on(date)`, a fact's own date isn't looked at, so it may be from before its node began.
+- A question about a node that was never added gets an empty answer, and isn't a failure.
+- Roots and siblings in a tree are in the order in which they were first added. The order of `Hierarchy.children` isn't promised.

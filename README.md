@@ -1,2 +1,102 @@
 # hierarchy
-A Stet package for parent links that apply over periods of time. SPEC.md describes it.
+A Stet package for things that get moved around a tree, such as teams, sales territories and product categories. It keeps each node's lifetime and parents over time, so a move can take effect last spring or next year. On every date the living nodes form a forest, and a change that would leave a loop or an orphan on any date is refused with the period concerned.
+
+Add it to a program with `stet add DIR me/hierarchy`, where DIR is this folder.
+
+```stet
+import me/hierarchy { Fact, Hierarchy, Period }
+
+fn main() {
+  // Nodes are named by Texts here, and time is counted in years.
+  var org = Hierarchy<Text, Int>.new()
+  org.add("North", none, Period.since(2020))
+  org.add("South", none, Period.since(2020))
+  org.add("Lyon", "North", Period.since(2020))
+  org.move("Lyon", "South", 2026)
+
+  // Prints "moving South under Lyon would form a loop from 2026 on".
+  org.move("South", "Lyon", 2022) catch refusal { Console.print("{refusal}") }
+
+  // Prints "[from 2020 until 2026]".
+  Console.print("{org.periods_under("Lyon", "North")}")
+
+  sales: List<Fact<Text, Int, Int>> = [
+    Fact { node: "Lyon", date: 2025, amount: 40 },
+    Fact { node: "Lyon", date: 2026, amount: 2 },
+  ]
+
+  Console.print("{org.totals(sales, :then).total("South")}")  // 2
+  Console.print("{org.totals(sales, :on(2026)).total("South")}")  // 42
+}
+```
+
+A node's id can be anything that's a key of a Map. A time can be of any ordered type, such as a `time.Date`, a Moment, a number or a `(year, quarter)` tuple. demo/main.stet is a longer example, with dates and money.
+
+## Periods
+`Period.since(start)` never ends. `Period.between(start, end)` includes its start and not its end, and fails with `EmptyPeriod` unless the start comes first. A period has `start`, `end`, `has(date)` and `overlap(other)`.
+
+## Changes
+A parent of `none` makes the node a root. A node that moves takes its descendants with it.
+
+| Call | What it does |
+|-|-|
+| `add(node, parent, period)` | Brings a node to life. It can be added again for a period when it isn't alive. |
+| `move(node, parent, date)` | Changes its parent from that date until its next recorded change, so later moves stay in force. |
+| `move_during(node, parent, period)` | Changes its parent for exactly that period, in place of any moves in it. |
+| `remove(node, period)` | Takes it out for that period. `Period.since(date)` closes it for good. |
+
+Each may fail with a `Refusal`, which prints as a sentence, and has a `period` and a `reason`:
+
+| Reason | During that period |
+|-|-|
+| `:cycle(node, parent)` | The node would be under itself. |
+| `:orphan(child, parent)` | The child would be alive, and its parent wouldn't. |
+| `:already_alive(node)` | The node to be added is alive. |
+| `:not_alive(node)` | The node to be moved or removed isn't. |
+
+Each change has to leave a forest by itself, so move a node's children before you close it. To make several changes or none, make them to a copy (`var draft = org`), and then keep it (`org = draft`).
+
+## Questions
+| Call | What it returns |
+|-|-|
+| `tree_on(date)` | The whole tree, with `roots`, `children(node)` and `outline()`, which lists each node and its depth as an indented report would. |
+| `place(node, date)` | `:absent`, `:root` or `:under(parent)`. There are also `is_alive(node, date)` and `next_change(node, date)`. |
+| `chain(node, date)` | The node and then its ancestors, or an empty list if it isn't alive. |
+| `children(node, date)` | The nodes directly under it. |
+| `lifetime(node)` | The periods when it's alive. |
+| `periods_under(node, ancestor)` | The periods when it's anywhere under that ancestor. |
+| `links_of(node)`, `links()` | One node's links, or everyone's, each with a `node`, a `parent` and a `period`. |
+
+To save a hierarchy, store its `links()` in a table, or in a record of yours that's Json or Bytes. `Hierarchy.from_links(links)` loads them in any order, and refuses them if they overlap or don't form a forest.
+
+## Totals
+`totals(facts, credit)` adds up facts whose amounts are Ints, Decimals, floats or Durations. In its result, `total(node)` includes what's under the node, `own(node)` doesn't, and `nodes()` lists all that were credited, including any that have since closed.
+
+| Credit | A fact counts toward |
+|-|-|
+| `:then` | Its node, and the ancestors that it had on the fact's date. |
+| `:on(date)` | Its node, and the ancestors that it has on that date. |
+| `:on_or_inherited(date)` | The same. But if its node isn't alive on that date, the fact passes to the nearest of its ancestors of the time that is. |
+
+A fact is never dropped. If one has no chain, the call fails with `Unplaced`, which gives its position in the list. `credited_chain(node, date, credit)` returns one fact's chain, so you can set such facts aside first, or work out something other than a sum.
+
+## Speed
+A fact or a `chain` takes one lookup for each ancestor. A move climbs from the new parent once for each time that its chain changes during the period. `tree_on` looks at every node. In bench/main.stet, a company of 100,000 nodes takes 200,000 moves in about half a second, and totals a million facts in a little over two.
+
+## What's proved
+- On every date, no living node is under itself or under a parent that isn't alive, whatever calls were made.
+- A change puts its node where it was asked to for its period, and affects no other node or date. A refused change affects nothing.
+- A change is refused exactly when it would leave a loop or an orphan, add a node that's alive, move one that isn't, or remove nothing. The refusal's reason holds on every date of its period.
+- `tree_on`, `chain`, `children`, `lifetime` and `periods_under` agree with each node's parent on every date. Periods come in order, and never touch or overlap.
+- Each fact is credited to one whole chain, as the table above says. Each node's `total` and `own` are the sums of exactly the facts that are credited to it, and `totals` only fails for a fact that has no chain.
+
+The proofs are checked with Ints for ids, times and amounts, and also with Texts, dates and Decimals for the calls that the demo makes. They're about calls that return.
+
+## What's only tested
+These are compared with a plain model that keeps a whole tree for each date, or checked by examples:
+- That a refusal names the first stretch in which its reason holds, and all of it.
+- `outline`, `nodes`, the order of siblings, and the text of messages.
+- That `links`, `links_of` and `from_links` keep every link.
+- That the search through a period's changes comes to an end.
+
+Two things are checked at run time, and panic: a sum that overflows its type, as with `+`, and a period that's built by hand with no dates in it, or that starts at NaN.

@@ -141,3 +141,13 @@ test "a refusal says what's wrong, and when" {
   expect "{refusal(:orphan("oslo", "north"), between(2020, 2021))}"
     == "oslo would be left without its parent north from 2020 until 2021"
 }
+
+test "changes to a copy can be kept or dropped together" {
+  var org = acme()
+  var draft = org
+  draft.move("oslo", "south", 2025)
+  draft.remove("north", since(2025))
+  expect org.place("oslo", 2025) == :under("north")
+  org = draft
+  expect org.place("oslo", 2025) == :under("south") and not org.is_alive("north", 2025)
+}

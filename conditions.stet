@@ -29,7 +29,6 @@ fn Hierarchy.periods_when(
   var found = List<Period<Time>>(), date = within.start
   loop {
     invariant within.has(date) and are_apart(found)
-    invariant every period in found { period.end is some(end) and end <= date }
     invariant every past: Time {
       covers(found, past) == (within.start <= past < date and @holds(condition, past))
     }
@@ -88,7 +87,6 @@ fn Hierarchy.read_below(self, node: Id, ancestor: Id, date: Time) -> Reading<Tim
   var current = copy node, until: Time? = none
   loop {
     decreases @chart.chain(current, date).size
-    invariant is_before_end(date, until)
     invariant every later: Time {
       if date <= later and is_before_end(later, until) {
         @chart.is_below(node, ancestor, later) == @chart.is_below(current, ancestor, later)

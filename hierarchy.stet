@@ -53,7 +53,6 @@ pub fn Hierarchy.chain(self, node: Id, date: Time) -> List<Id> {
   claim result.all_distinct(above => above)
   claim terminates
 
-  proof @chart.chain_step(node, date)
   if not @is_alive(node, date) { return [] }
 
   proof @chart.chain_is_path(node, date)

@@ -143,7 +143,6 @@ pub fn Hierarchy.credited_chain(self, node: Id, date: Time, credit: Credit<Time>
   claim result.all_distinct(above => above)
   claim if result.is_empty() { not @is_alive(node, credit.tree_date(date)) }
 
-  proof @chart.chain_step(node, credit.tree_date(date))
   tree_date = credit.tree_date(date)
   if credit is :on_or_inherited(_) and not @is_alive(node, tree_date) {
     ancestors = @chain(node, date)

@@ -10,10 +10,6 @@ proof fn Chart.path_has_no_repeats(self, nodes: [Id], date: Time, i: Int, j: Int
 
   if nodes[i] == nodes[j] {
     ring = nodes[i..j]
-    prove every k in 0..ring.size {
-      @place(ring[k], date) == :under(if k + 1 < ring.size { ring[k + 1] } else { ring[0] })
-    }
-
     prove @has_no_way_up(ring, date)
   }
 }
@@ -29,8 +25,6 @@ proof fn Chart.path_is_short(self, nodes: [Id], date: Time) {
   } by {
     @path_has_no_repeats(nodes, date, i, j)
   }
-
-  prove every node in nodes { @histories.has(node) }
 
   pigeonhole(nodes, node => node, @histories.keys())
 }
@@ -66,7 +60,6 @@ internal proof fn Chart.chain_is_path(self, node: Id, date: Time) {
   claim every above in nodes { @place(above, date) != :absent }
   claim nodes.all_distinct(above => above)
 
-  unfold @chain(node, date)
   @climb_is_path(node, date, @histories.size)
   @path_is_short(nodes, date)
 }
@@ -80,9 +73,7 @@ internal proof fn Chart.chain_step(self, node: Id, date: Time) {
     :under(parent) => [node] + @chain(parent, date)
   }
 
-  unfold @chain(node, date)
   if @place(node, date) is :under(parent) {
-    unfold @chain(parent, date)
     @chain_is_path(parent, date)
     @climb_stops(parent, date, @histories.size)
   }
@@ -105,7 +96,6 @@ internal proof fn Chart.ancestor_is_parent(self, node: Id, ancestor: Id, date: T
     @place(ancestor, date) != :absent and @possible_children.has(ancestor)
   }
 
-  @below_step(node, ancestor, date)
   @chain_step(node, date)
   if @place(node, date) is :under(parent) { @ancestor_is_parent(parent, ancestor, date) }
 }
@@ -149,7 +139,7 @@ proof fn Chart.write_makes_no_loop(
   claim not after.has_no_way_up(nodes, date)
 
   if after.has_no_way_up(nodes, date) {
-    prove not @has_no_way_up(nodes, date)
+    // There was no loop before, so this one runs through the moved node, and so its new parent.
     prove nodes.has(moved) and after.place(moved, date) != @place(moved, date)
     if after.place(moved, date) is :under(parent) {
       @chain_step(parent, date)

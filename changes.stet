@@ -154,6 +154,9 @@ fn Hierarchy.refuse_if(
 }
 
 fn place_under<Id: Key + Copy + Owned>(parent: Id?) -> Place<Id> {
+  claim (result == :root) == (parent is none)
+  claim every node: Id { (result == :under(node)) == (parent == node) }
+
   if parent is some(above) { :under(above) } else { :root }
 }
 

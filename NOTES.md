@@ -21,4 +21,4 @@
 - A move to the parent that a node already has is accepted, and records nothing. Stretches with the same parent are joined, so a later `move` runs through the date where they met.
 - With `:on(date)`, a fact's own date isn't looked at, so it may be from before its node began.
 - A question about a node that was never added gets an empty answer, and isn't a failure.
-- Roots and siblings in a tree are in the order in which they were first added. The order of `Hierarchy.children` isn't promised.
+- Roots and siblings in a tree are in the order in which they were first added. A node that's removed for its whole life is forgotten, so it comes last if it's added again. A load takes the nodes in the order of their first links, so links that are loaded as `links` gave them keep the order. The order of `Hierarchy.children` isn't promised.

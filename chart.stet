@@ -10,6 +10,8 @@ internal type Chart<Id: Key + Copy + Owned, Time: Ordered + Copy + Owned> {
   // Every node that was ever put under each parent, so that finding its children needs no search of
   // the whole chart. One stays listed even if that link is overwritten.
   internal readonly possible_children: Map<Id, Set<Id>>,
+  // A new node takes this as its rank, so that it comes after all the others.
+  write_count: Int = 0,
 }
   claim every node, known in @histories {
     every date: Time {
@@ -25,10 +27,25 @@ internal fn Chart.place(self, node: Id, date: Time) -> Place<Id> {
   if @histories.get(node) is some(known) { known.place(date) } else { :absent }
 }
 
+// The nodes in the order in which they were added, which the Map loses when one is removed.
+internal fn Chart.nodes(self) -> List<Id> {
+  claim every node: Id { result.count_of(node) == Int(@histories.has(node)) }
+
+  var nodes = @histories.keys()
+  nodes.sort_by_int(node => @histories[node].rank)
+  nodes
+}
+
 internal fn Chart.write(edit self, node: Id, period: Period<Time>, place: Place<Id>) {
   claim @is_edit_of(old self, node, period, place)
 
-  @histories.get_or_insert(node, History.new()).set(period, place)
+  @write_count += 1
+  edit known = @histories.get_or_insert(node, History.new(rank: @write_count))
+  known.set(period, place)
+
+  // A node that's never alive has no link to save, so a load would forget its rank. Forgetting it
+  // here too makes the order the same with or without one.
+  if known.start() is none { @histories.swap_remove(node) }
   if place is :under(parent) { @possible_children.get_or_insert(parent, Set()).add(node) }
 }
 

@@ -10,6 +10,8 @@ type Step<Id: Key + Copy + Owned, Time: Ordered + Copy + Owned> { start: Time, p
 
 // A node is absent before its first step. Each step has a different place from the one before it.
 internal type History<Id: Key + Copy + Owned, Time: Ordered + Copy + Owned> {
+  // Roots and siblings are listed from the lowest rank to the highest.
+  internal readonly rank: Int,
   steps: List<Step<Id, Time>>,
 }
   claim every j in 0..@steps.size {
@@ -17,7 +19,7 @@ internal type History<Id: Key + Copy + Owned, Time: Ordered + Copy + Owned> {
   }
   claim every i, step in @steps { step.place != last_place(@steps[..i]) }
 
-internal fn History.new() -> History<Id, Time> { History { steps: [] } }
+internal fn History.new(rank: Int) -> History<Id, Time> { History { rank, steps: [] } }
 
 internal fn History.place(self, date: Time) -> Place<Id> { last_place(@steps[..@started_by(date)]) }
 

@@ -1,7 +1,7 @@
 import ./period { Period }
 
 test "a place that's set for a period gives way to the old one at its end" {
-  var history = History<Text, Int>.new()
+  var history = History<Text, Int>.new(rank: 0)
   history.set(Period.since(1), :root)
   history.set(Period.between(3, 5), :under("sales"))
   expect history.place(0) == :absent and history.place(2) == :root
@@ -16,7 +16,7 @@ type Date = Int where 0 <= it <= 7
 test "a history agrees with a list of each date's place" (
   writes: List<(Period<Date>, Place<Bool>)>,
 ) {
-  var history = History<Bool, Date>.new(), places = List.filled(8, Place<Bool>.absent)
+  var history = History<Bool, Date>.new(rank: 0), places = List.filled(8, Place<Bool>.absent)
   for (period, place) in writes {
     history.set(period, place)
     for date in period.start..(period.end else 8) { places[date] = place }

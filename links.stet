@@ -28,7 +28,7 @@ pub fn Hierarchy.links_of(self, node: Id) -> List<Link<Id, Time>> {
 
 // The links of every node, from which `from_links` builds the same hierarchy.
 pub fn Hierarchy.links(self) -> List<Link<Id, Time>> {
-  @chart.histories.keys().flat_map(node => @links_of(node))
+  @chart.nodes().flat_map(node => @links_of(node))
 }
 
 // Builds a hierarchy from links in any order. It fails if two links of one node overlap, or if they

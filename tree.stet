@@ -3,7 +3,7 @@
 part of hierarchy
 
 // There may be several roots, or none. Roots and siblings are in the order in which they were first
-// added to the hierarchy.
+// added to the hierarchy. A node that was removed for its whole life counts as never added.
 pub type Tree<Id: Key + Copy + Owned> { pub readonly roots: List<Id>, branches: Map<Id, List<Id>> }
 
 // One line of an outline. A root's depth is 0.
@@ -23,19 +23,20 @@ pub fn Hierarchy.tree_on(self, date: Time) -> Tree<Id> {
   }
 
   var tree = Tree<Id> { roots: [], branches: Map() }
-  for node, known in @chart.histories {
+  nodes = @chart.nodes()
+  for at, node in nodes {
     invariant every other: Id {
-      tree.roots.count_of(other) == Int(not _rest.has(other) and @place(other, date) == :root)
+      tree.roots.count_of(other) == Int(nodes[..at].has(other) and @place(other, date) == :root)
     }
 
     invariant every other: Id {
       every parent: Id {
         tree.children(parent).count_of(other)
-          == Int(not _rest.has(other) and @place(other, date) == :under(parent))
+          == Int(nodes[..at].has(other) and @place(other, date) == :under(parent))
       }
     }
 
-    match known.place(date) {
+    match @place(node, date) {
       :absent => {}
       :root => tree.roots.push(node)
       :under(parent) => tree.branches.get_or_insert(parent, []).push(node)

@@ -79,8 +79,25 @@ fn restless() {
   timed("periods under one parent", () => org.periods_under(name(9), name(1)).size)
 }
 
+fn reentered() {
+  var org = Org.new(), rng = random.new(1)
+  _ = grow(edit org, node_count)
+  timed("nodes erased and added again", () => {
+    for _ in 0..100_000 {
+      node = name(1 + rng.below(node_count - 1))
+      org.remove(node, Period.since(0))
+      org.add(node, name(0), Period.since(0))
+    }
+
+    100_000
+  })
+
+  timed("rows outlined", () => org.tree_on(0).outline().size)
+}
+
 fn main() {
   company()
   single_file()
   restless()
+  reentered()
 }

@@ -59,7 +59,21 @@ test "a hierarchy is rebuilt from its links, in any order" (seed: u8) {
   var links = org.links()
   expect Org.from_links(links).links() == links
   rng.shuffle(edit links)
+
+  // The nodes take the order of their first links.
+  plain.order = Set.of(links.map(link => link.node)).keys()
   expect_same(Org.from_links(links), plain)
+}
+
+test "a save and a load before each change make no difference" (seed: u8) {
+  var rng = random.new(seed), kept = Org.new(), reloaded = Org.new()
+  for _ in 0..40 {
+    change = random_change(edit rng)
+    reloaded = Org.from_links(reloaded.links())
+    apply(edit kept, change) catch _ {}
+    apply(edit reloaded, change) catch _ {}
+    expect reloaded.links() == kept.links()
+  }
 }
 
 fn random_change(edit rng: random.Rng) -> Change {
@@ -121,10 +135,10 @@ fn expect_same(org: Org, plain: Model) {
 
 fn expect_same_tree(org: Org, plain: Model, date: Date) {
   tree = org.tree_on(date)
-  expect tree.roots.sorted() == plain.nodes_at(:root, date)
+  expect tree.roots == plain.nodes_at(:root, date)
   for node in 0..node_count {
-    expect tree.children(node).sorted() == plain.nodes_at(:under(node), date)
-    expect org.children(node, date).sorted() == plain.nodes_at(:under(node), date)
+    expect tree.children(node) == plain.nodes_at(:under(node), date)
+    expect org.children(node, date).sorted() == plain.nodes_at(:under(node), date).sorted()
   }
 
   // Reading the outline's indentation back gives each living node's chain, once.
@@ -136,5 +150,5 @@ fn expect_same_tree(org: Org, plain: Model, date: Date) {
     expect listed.add(row.node)
   }
 
-  expect listed.size == node_count - plain.nodes_at(:absent, date).size
+  expect listed.size == plain.places[date].count(place => place != :absent)
 }

@@ -30,6 +30,25 @@ test "links load even if each of two nodes was once the other's parent" {
   expect org.chain("a", 2021) == ["a", "b"] and org.chain("b", 2022) == ["b", "a"]
 }
 
+test "a node that's removed for its whole life and added again comes last, saved or not" {
+  var org = Org.new()
+  for node in ["a", "b", "c"] { org.add(node, none, since(2020)) }
+  org.remove("a", since(2020))
+  if each(false, true) { org = Org.from_links(org.links()) }
+  org.add("a", none, since(2020))
+  expect org.tree_on(2020).roots == ["b", "c", "a"]
+  expect org.links().map(saved => saved.node) == ["b", "c", "a"]
+}
+
+test "a node that's closed and reopened keeps its position, saved or not" {
+  var org = Org.new()
+  for node in ["a", "b", "c"] { org.add(node, none, since(2020)) }
+  org.remove("a", since(2021))
+  if each(false, true) { org = Org.from_links(org.links()) }
+  org.add("a", none, since(2022))
+  expect org.tree_on(2022).roots == ["a", "b", "c"]
+}
+
 fn load_refusal(links: [Link<Text, Int>]) -> hierarchy.Refusal<Text, Int>? {
   refused(() => { _ = Org.from_links(links) })
 }

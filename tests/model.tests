@@ -21,8 +21,12 @@ pub type Org = Hierarchy<Node, Date>
 // The refusals that would be right for a change.
 pub data Refused { allowed: List<Refusal<Node, Date>> }
 
-// Each node's place, by date and then by node.
-pub data Model { places: List<List<Place<Node>>> }
+pub data Model {
+  // Each node's place, by date and then by node.
+  places: List<List<Place<Node>>>,
+  // The nodes that are alive on any date, in the order in which they came to be.
+  order: List<Node> = [],
+}
 
 pub fn Model.new() -> Model {
   Model { places: List.filled(date_count, List.filled(node_count, Place<Node>.absent)) }
@@ -31,12 +35,7 @@ pub fn Model.new() -> Model {
 pub fn Model.is_alive(self, node: Node, date: Date) -> Bool { @places[date][node] != :absent }
 
 pub fn Model.nodes_at(self, place: Place<Node>, date: Date) -> List<Node> {
-  var found = List<Node>()
-  for node in 0..node_count {
-    if @places[date][node] == place { found.push(node) }
-  }
-
-  found
+  @order.filter(node => @places[date][node] == place)
 }
 
 // This gives up after as many steps as there are nodes, which only happens in a loop.
@@ -128,6 +127,11 @@ fn Model.write(edit self, node: Node, period: Period<Date>, place: Place<Node>) 
 
   if place is :under(parent) {
     refuse(:cycle(node, parent), date => next.ancestors(node, date).has(node))
+  }
+
+  next.order.push_unique(node)
+  if runs(date => next.is_alive(node, date)).is_empty() {
+    next.order.retain(other => other != node)
   }
 
   self = next

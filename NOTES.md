@@ -3,6 +3,7 @@
 ## Open questions about the spec
 - **Where does a fact go if its node doesn't exist on the chosen date,** as when last year's sales are restated after their team has closed? The spec only says that each fact has exactly one chain. Dropping the fact would lose money, and placing it would be a guess, so the totals are refused. A caller may ask instead that it go to the nearest of its ancestors of the time that does exist on that date.
 - **Does a move dated last spring cancel the moves that were recorded after it?** Here it doesn't: it lasts until the node's next recorded change. A caller who wants to replace those gives the move a period.
+- **Should a move be remembered once it no longer changes the parent?** Here it isn't, since the spec stores parents over periods, and not events. If a move planned for 2028 is brought forward to 2026, nothing is left at 2028, and a move in 2027 runs through that date. Remembering it would mean keeping and saving links that touch and have the same parent.
 - **Can a node live more than once?** Here it can, so a lifetime may have gaps, as when a territory is closed and later reopened.
 
 ## Rules that must always hold

@@ -41,11 +41,13 @@ A parent of `none` makes the node a root. A node that moves takes its descendant
 | Call | What it does |
 |-|-|
 | `add(node, parent, period)` | Brings a node to life. It can be added again for a period when it isn't alive. |
-| `move(node, parent, date)` | Changes its parent from that date until its next recorded change, so later moves stay in force. |
+| `move(node, parent, date)` | Changes its parent from that date until the next date when its parent changes or its life ends, which is `next_change(node, date)`. |
 | `move_during(node, parent, period)` | Changes its parent for exactly that period, in place of any moves in it. |
 | `remove(node, period)` | Takes it out for that period. `Period.since(date)` closes it for good. |
 
-Each may fail with a `Refusal`, which prints as a sentence, and has a `period` and a `reason`:
+So a backdated `move` leaves later moves in force, with one exception. The hierarchy keeps each node's parent on each date, and not the calls that you made, so a move leaves no trace once the node has the same parent just before it. Say that Lyon is under North. Move it to South in 2028, and then to South in 2026, and it has one link to South, from 2026 on. A move to East in 2027 then lasts forever, and not until 2028. To choose when a move ends, use `move_during`.
+
+Each change may fail with a `Refusal`, which prints as a sentence, and has a `period` and a `reason`:
 
 | Reason | During that period |
 |-|-|

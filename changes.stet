@@ -29,8 +29,9 @@ pub fn Hierarchy.add(edit self, node: Id, parent: Id?, period: Period<Time>)
   @write(node, period, place_under(parent))
 }
 
-// Gives a node a new parent, or none, from a date until its next recorded change. So a backdated
-// move leaves later moves in force. The node's descendants go with it.
+// Gives a node a new parent, or none, from a date until its `next_change`. So a backdated move
+// leaves later moves in force, except one that no longer changes the parent, which it runs through.
+// The node's descendants go with it.
 pub fn Hierarchy.move(edit self, node: Id, parent: Id?, date: Time) fails Refusal<Id, Time> {
   spec period = Period { start: date, end: (old self).next_change(node, date) }
   claim if succeeds {

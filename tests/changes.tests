@@ -52,6 +52,16 @@ test "a backdated move lasts until the next one, or until the node's end" {
   expect org.periods_under("fair", "oslo") == [between(2026, 2030)]
 }
 
+test "a backdated move runs through a later one that no longer changes the parent" {
+  var org = acme()
+  org.move("oslo", "south", 2028)
+  org.move("oslo", "south", 2026)
+  expect org.next_change("oslo", 2027) is none
+  org.move("oslo", "acme", 2027)
+  expect org.periods_under("oslo", "south") == [between(2026, 2027)]
+  expect org.place("oslo", 2028) == :under("acme")
+}
+
 test "a move for a period replaces the moves in it, and then gives way" {
   var org = acme()
   org.move("oslo", "acme", 2023)

@@ -45,7 +45,13 @@ pub fn Totals.own(self, node: Id) -> Amount { @own_amounts.get(node) else 0 }
 pub fn Totals.total(self, node: Id) -> Amount { @total_amounts.get(node) else 0 }
 
 // The nodes that were credited with any fact, even if their total is 0.
-pub fn Totals.nodes(self) -> List<Id> { @total_amounts.keys() }
+pub fn Totals.nodes(self) -> List<Id> {
+  claim every node: Id { result.count_of(node) == Int(@is_credited(node)) }
+
+  @total_amounts.keys()
+}
+
+spec fn Totals.is_credited(self, node: Id) -> Bool { @total_amounts.has(node) }
 
 // Counts each fact under the one chain that `credited_chain` gives it, and fails at the first that
 // has none. The facts can be in any order. As with `sum`, it panics if a sum overflows its type.
@@ -60,6 +66,23 @@ pub fn Hierarchy.totals<Id: Key + Copy + Owned, Time: Ordered + Copy + Owned, Am
       and fact.node == unplaced.node
       and not @is_alive(unplaced.node, unplaced.date)
       and @credited(fact.node, fact.date, credit).size == 0
+      and unplaced.date == match credit {
+        :then => fact.date
+        :on(chosen) | :on_or_inherited(chosen) => chosen
+      }
+  }
+
+  claim if fails unplaced {
+    every index, fact in facts {
+      if index < unplaced.index { @credited(fact.node, fact.date, credit).size > 0 }
+    }
+  }
+
+  claim if succeeds {
+    every node: Id {
+      result.is_credited(node)
+        == any fact in facts { @credited(fact.node, fact.date, credit).has(node) }
+    }
   }
 
   claim if succeeds {
@@ -100,6 +123,11 @@ pub fn Hierarchy.totals<Id: Key + Copy + Owned, Time: Ordered + Copy + Owned, Am
       })
     }
 
+    invariant every node: Id {
+      sums.is_credited(node)
+        == any earlier in facts[..index] { @credited(earlier.node, earlier.date, credit).has(node) }
+    }
+
     nodes = @credited_chain(fact.node, fact.date, credit)
     if nodes.is_empty() {
       fail Unplaced { index, node: fact.node, date: credit.tree_date(fact.date) }
@@ -123,10 +151,18 @@ fn Totals.add(edit self, chain: [Id], amount: Amount) {
     @own(node) == (old self).own(node) + if chain[0] == node { amount } else { 0 }
   }
 
+  claim every node: Id {
+    @is_credited(node) == ((old self).is_credited(node) or chain.has(node))
+  }
+
   @own_amounts.get_or_insert(chain[0], 0) += amount
   for at, above in chain {
     invariant every node: Id {
       @total(node) == (old self).total(node) + if chain[..at].has(node) { amount } else { 0 }
+    }
+
+    invariant every node: Id {
+      @is_credited(node) == ((old self).is_credited(node) or chain[..at].has(node))
     }
 
     @total_amounts.get_or_insert(above, 0) += amount

@@ -34,7 +34,13 @@ test "any facts have the same totals as in the model" (
 
   facts = drawn.map(((node, date, amount)) => Fact { node, date, amount: Int(amount) })
   if facts.find_where(fact => plain.credited(fact.node, fact.date, credit).is_empty()) is some(at) {
-    expect org.totals(facts, credit) fails Unplaced { index, .. } and index == at
+    looked_at = match credit {
+      :then => facts[at].date
+      :on(chosen) | :on_or_inherited(chosen) => chosen
+    }
+
+    expect org.totals(facts, credit) fails Unplaced { index, node, date }
+      and (index, node, date) == (at, facts[at].node, looked_at)
   }
 
   placed = facts.filter(fact => not plain.credited(fact.node, fact.date, credit).is_empty())

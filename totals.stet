@@ -54,7 +54,8 @@ pub fn Totals.nodes(self) -> List<Id> {
 spec fn Totals.is_credited(self, node: Id) -> Bool { @total_amounts.has(node) }
 
 // Counts each fact under the one chain that `credited_chain` gives it, and fails at the first that
-// has none. The facts can be in any order. As with `sum`, it panics if a sum overflows its type.
+// has none. The facts can be in any order. They're added with `+`, so it panics if a running sum of
+// integers or Decimals overflows.
 pub fn Hierarchy.totals<Id: Key + Copy + Owned, Time: Ordered + Copy + Owned, Amount: Addable>(
   self,
   facts: [Fact<Id, Time, Amount>],

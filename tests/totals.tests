@@ -1,4 +1,6 @@
 import hierarchy { Fact, Refusal, Unplaced }
+import sim
+import tasks
 import ./helpers { Org, acme, between, since }
 
 type Usd = Decimal(2)
@@ -61,6 +63,53 @@ test "money adds up exactly, and a refund cancels a sale" {
   totals =
     acme().totals(amounts.map(amount => Fact { node: Text("oslo"), date: 2021, amount }), :then)
   expect totals.total("acme") == 0 and totals.nodes() == ["oslo", "north", "acme"]
+}
+
+// Acme's total, if the first amount is Oslo's and the second is another node's.
+fn total_of<Amount: Addable>(first: Amount, other: Str, second: Amount) -> Amount {
+  facts: List<Fact<Text, Int, Amount>> = [
+    Fact { node: "oslo", date: 2021, amount: first },
+    Fact { node: other, date: 2021, amount: second },
+  ]
+
+  acme().totals(facts, :then).total("acme")
+}
+
+test "a total that overflows panics, whether it's a node's own or only an ancestor's" {
+  other = each("oslo", "south")
+  (limit, step) = each((Int.max_value(), 1), (Int.min_value(), -1))
+  expect total_of(limit - step, other, step) == limit
+
+  sim.allow_panics(1)
+  expect tasks.isolated(() => total_of(limit, other, step)) fails tasks.StopReport {
+    reason: :panic,
+    ..,
+  }
+}
+
+test "a total of money or of small integers panics at its own type's limit" {
+  most = Usd.units(Int.max_value())
+  expect total_of(u8(254), "south", u8(1)) == 255
+  expect total_of(most - 0.01, "south", 0.01) == most
+
+  sim.allow_panics(2)
+  expect tasks.isolated(() => total_of(u8(255), "south", u8(1))) fails tasks.StopReport {
+    reason: :panic,
+    ..,
+  }
+
+  expect tasks.isolated(() => total_of(most, "south", 0.01)) fails tasks.StopReport {
+    reason: :panic,
+    ..,
+  }
+}
+
+test "a total of floats or Durations doesn't panic, since their + doesn't" {
+  expect total_of(F64.max_value(), "south", F64.max_value()) == F64.infinity()
+  expect total_of(1h, "south", 30m) == 90m
+
+  longest = Duration.from_ms(Int.max_value())
+  expect total_of(longest, "south", 1h) == longest
 }
 
 test "an unplaced fact says which it is" {

@@ -49,6 +49,7 @@ pub fn Hierarchy.tree_on(self, date: Time) -> Tree<Id> {
 // One node's children on a date, in no particular order, without building the whole tree.
 pub fn Hierarchy.children(self, node: Id, date: Time) -> List<Id> {
   claim every child: Id { result.has(child) == (@place(child, date) == :under(node)) }
+  claim result.all_distinct(child => child)
 
   possible = @chart.possible_children.get(node) else return []
   possible.keys().filter(child => @is_child(child, node, date))

@@ -13,6 +13,13 @@ pub fn Hierarchy.add(edit self, node: Id, parent: Id?, period: Period<Time>)
   claim if fails { identical(self, old self) }
   claim succeeds == (old self).can_add(node, parent, period)
   claim if fails refused { @is_true_refusal(refused, node, period, place_under(parent)) }
+  claim if fails refused {
+    match refused.reason {
+      :already_alive(_) => true
+      :orphan(_, _) => @is_absent_throughout(node, period)
+      :not_alive(_) | :cycle(_, _) => false
+    }
+  }
 
   @refuse_if(:alive(node), period, :already_alive(node))
   if parent is some(above) {
@@ -41,6 +48,7 @@ pub fn Hierarchy.move(edit self, node: Id, parent: Id?, date: Time) fails Refusa
   claim if fails { identical(self, old self) }
   claim succeeds == (old self).can_move(node, parent, period)
   claim if fails refused { @is_true_refusal(refused, node, period, place_under(parent)) }
+  claim if fails refused { @is_reason_for_move(refused.reason, node, period) }
 
   @move_during(node, parent, Period { start: date, end: @next_change(node, date) })
 }
@@ -56,6 +64,7 @@ pub fn Hierarchy.move_during(edit self, node: Id, parent: Id?, period: Period<Ti
   claim if fails { identical(self, old self) }
   claim succeeds == (old self).can_move(node, parent, period)
   claim if fails refused { @is_true_refusal(refused, node, period, place_under(parent)) }
+  claim if fails refused { @is_reason_for_move(refused.reason, node, period) }
 
   @refuse_if(:absent(node), period, :not_alive(node))
   if parent is some(above) {
@@ -74,9 +83,16 @@ pub fn Hierarchy.remove(edit self, node: Id, period: Period<Time>) fails Refusal
   claim if fails { identical(self, old self) }
   claim succeeds == (old self).can_remove(node, period)
   claim if fails refused { @is_true_refusal(refused, node, period, :absent) }
+  claim if fails refused {
+    match refused.reason {
+      :not_alive(_) => refused.period == period
+      :orphan(_, _) => @is_childless_until(refused.period.start, node, period)
+      :already_alive(_) | :cycle(_, _) => false
+    }
+  }
 
   // A misspelled name would otherwise seem to work, and leave the real node alive.
-  if @periods_when(:alive(node), period).is_empty() {
+  if @first_period_when(:alive(node), period) is none {
     fail Refusal { reason: :not_alive(node), period }
   }
 
@@ -91,13 +107,7 @@ fn Hierarchy.first_orphan(self, parent: Id, within: Period<Time>) -> Refusal<Id,
     refused.reason is :orphan(_, _) and @is_true_refusal(refused, parent, within, :absent)
   }
 
-  claim if result is none {
-    every child: Id {
-      every date: Time {
-        not (within.has(date) and @place(child, date) == :under(parent))
-      }
-    }
-  }
+  claim @is_childless_until(result?.period.start, parent, within)
 
   var earliest: Refusal<Id, Time>? = none
   possible = try @chart.possible_children.get(parent)
@@ -106,17 +116,18 @@ fn Hierarchy.first_orphan(self, parent: Id, within: Period<Time>) -> Refusal<Id,
       refused.reason is :orphan(_, _) and @is_true_refusal(refused, parent, within, :absent)
     }
 
-    invariant if earliest is none {
-      every done: Id {
-        every date: Time {
-          if possible.has(done) and not _rest.has(done) and within.has(date) {
-            @place(done, date) != :under(parent)
-          }
+    invariant every done: Id {
+      every date: Time {
+        if possible.has(done)
+            and not _rest.has(done)
+            and within.has(date)
+            and is_before_end(date, earliest?.period.start) {
+          @place(done, date) != :under(parent)
         }
       }
     }
 
-    period = @periods_when(:child_of(child, parent), within).first() else continue
+    period = @first_period_when(:child_of(child, parent), within) else continue
     if is_before_end(period.start, earliest?.period.start) {
       earliest = Refusal { reason: :orphan(child, parent), period }
     }
@@ -146,12 +157,10 @@ fn Hierarchy.refuse_if(
 ) fails Refusal<Id, Time> {
   claim succeeds == every date: Time { not (within.has(date) and @holds(condition, date)) }
   claim if fails refused {
-    refused.reason == old reason and every date: Time {
-      if refused.period.has(date) { within.has(date) and @holds(condition, date) }
-    }
+    refused.reason == old reason and @is_first_period(refused.period, condition, within)
   }
 
-  if @periods_when(condition, within).first() is some(period) { fail Refusal { reason, period } }
+  if @first_period_when(condition, within) is some(period) { fail Refusal { reason, period } }
 }
 
 fn place_under<Id: Key + Copy + Owned>(parent: Id?) -> Place<Id> {
@@ -183,7 +192,44 @@ spec fn Hierarchy.can_remove(self, node: Id, period: Period<Time>) -> Bool {
   }
 }
 
-// The refusal is about this change, and its reason holds on every date that it names.
+spec fn Hierarchy.is_alive_throughout(self, node: Id, period: Period<Time>) -> Bool {
+  every date: Time {
+    if period.has(date) { @is_alive(node, date) }
+  }
+}
+
+spec fn Hierarchy.is_absent_throughout(self, node: Id, period: Period<Time>) -> Bool {
+  every date: Time {
+    if period.has(date) { not @is_alive(node, date) }
+  }
+}
+
+// The node has no child in the part of the period that's before `end`.
+spec fn Hierarchy.is_childless_until(self, end: Time?, node: Id, period: Period<Time>) -> Bool {
+  every child: Id {
+    every date: Time {
+      if period.has(date) and is_before_end(date, end) { @place(child, date) != :under(node) }
+    }
+  }
+}
+
+// A move is refused for the node's own lifetime, or else for its parent's, or else for a loop.
+spec fn Hierarchy.is_reason_for_move(
+  self,
+  reason: Reason<Id>,
+  node: Id,
+  period: Period<Time>,
+) -> Bool {
+  match reason {
+    :not_alive(_) => true
+    :orphan(_, _) => @is_alive_throughout(node, period)
+    :cycle(_, parent) => @is_alive_throughout(node, period) and @is_alive_throughout(parent, period)
+    :already_alive(_) => false
+  }
+}
+
+// The refusal is about this change, and names the whole of the first stretch in which its reason
+// holds. That is, up to and including its end, it has just the dates when the reason holds.
 spec fn Hierarchy.is_true_refusal(
   self,
   refused: Refusal<Id, Time>,
@@ -192,8 +238,9 @@ spec fn Hierarchy.is_true_refusal(
   place: Place<Id>,
 ) -> Bool {
   every date: Time {
-    if refused.period.has(date) {
-      period.has(date) and @is_true_reason(refused.reason, node, place, date)
+    if not is_past_end(date, refused.period.end) {
+      refused.period.has(date)
+        == (period.has(date) and @is_true_reason(refused.reason, node, place, date))
     }
   }
 }

@@ -44,6 +44,17 @@ fn Hierarchy.periods_when(
   }
 }
 
+fn Hierarchy.first_period_when(
+  self,
+  condition: Condition<Id>,
+  within: Period<Time>,
+) -> Period<Time>? {
+  claim (result is none) == every date: Time { not (within.has(date) and @holds(condition, date)) }
+  claim if result is some(first) { @is_first_period(first, condition, within) }
+
+  @periods_when(condition, within).first()
+}
+
 fn Hierarchy.read(self, condition: Condition<Id>, date: Time) -> Reading<Time> {
   claim is_before_end(date, result.until)
   claim every later: Time {
@@ -135,5 +146,19 @@ spec fn Hierarchy.holds(self, condition: Condition<Id>, date: Time) -> Bool {
     :absent(node) => @place(node, date) == :absent
     :child_of(node, parent) => @place(node, date) == :under(parent)
     :below(node, ancestor) => @chart.is_below(node, ancestor, date)
+  }
+}
+
+// The condition holds throughout `first`, and neither before it nor at its end.
+spec fn Hierarchy.is_first_period(
+  self,
+  first: Period<Time>,
+  condition: Condition<Id>,
+  within: Period<Time>,
+) -> Bool {
+  every date: Time {
+    if not is_past_end(date, first.end) {
+      first.has(date) == (within.has(date) and @holds(condition, date))
+    }
   }
 }

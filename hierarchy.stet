@@ -6,7 +6,7 @@ part changes, conditions, links, refusal, totals, tree
 
 import ./chart { Chart }
 import ./history
-import ./period as periods { are_apart, covers, earlier_end, is_before_end }
+import ./period as periods { are_apart, covers, earlier_end, is_before_end, is_past_end }
 
 pub type Period<Time> = periods.Period<Time>
 pub type EmptyPeriod = periods.EmptyPeriod

@@ -64,6 +64,11 @@ internal fn earlier_end<Time: Ordered + Copy + Owned>(a: Time?, b: Time?) -> Tim
   if a is some(date) and is_before_end(date, b) { a } else { b }
 }
 
+// The end itself is neither before the end nor past it.
+internal spec fn is_past_end<Time: Ordered + Copy + Owned>(date: Time, end: Time?) -> Bool {
+  end is some(limit) and limit < date
+}
+
 internal spec fn covers<Time: Ordered + Copy + Owned>(periods: [Period<Time>], date: Time) -> Bool {
   any period in periods { period.has(date) }
 }

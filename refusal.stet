@@ -3,7 +3,7 @@
 part of hierarchy
 
 // The reason holds on every date of the period, which lies within the period of the change. If it
-// holds during several, this is the first.
+// holds during several, this is the whole of the first.
 pub data Refusal<Id: Key + Copy + Owned, Time: Ordered + Copy + Owned> {
   reason: Reason<Id>,
   period: Period<Time>,

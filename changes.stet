@@ -1,4 +1,5 @@
 // The calls that change a hierarchy. Each checks its whole period before it writes anything.
+// In their claims, `forced` is the chart that the change would leave if it weren't checked.
 
 part of hierarchy
 
@@ -12,6 +13,12 @@ pub fn Hierarchy.add(edit self, node: Id, parent: Id?, period: Period<Time>)
 
   claim if fails { identical(self, old self) }
   claim succeeds == (old self).can_add(node, parent, period)
+  claim every forced: Chart<Id, Time> {
+    if forced.is_edit_of(old @chart, node, period, place_under(parent)) {
+      succeeds == (forced.is_forest() and (old self).is_absent_throughout(node, period))
+    }
+  }
+
   claim if fails refused { @is_true_refusal(refused, node, period, place_under(parent)) }
   claim if fails refused {
     match refused.reason {
@@ -21,6 +28,7 @@ pub fn Hierarchy.add(edit self, node: Id, parent: Id?, period: Period<Time>)
     }
   }
 
+  proof @chart.can_put_is_exact(node, period, place_under(parent))
   @refuse_if(:alive(node), period, :already_alive(node))
   if parent is some(above) {
     @refuse_if(:absent(above), period, :orphan(node, above))
@@ -47,6 +55,12 @@ pub fn Hierarchy.move(edit self, node: Id, parent: Id?, date: Time) fails Refusa
 
   claim if fails { identical(self, old self) }
   claim succeeds == (old self).can_move(node, parent, period)
+  claim every forced: Chart<Id, Time> {
+    if forced.is_edit_of(old @chart, node, period, place_under(parent)) {
+      succeeds == (forced.is_forest() and (old self).is_alive_throughout(node, period))
+    }
+  }
+
   claim if fails refused { @is_true_refusal(refused, node, period, place_under(parent)) }
   claim if fails refused { @is_reason_for_move(refused.reason, node, period) }
 
@@ -63,9 +77,16 @@ pub fn Hierarchy.move_during(edit self, node: Id, parent: Id?, period: Period<Ti
 
   claim if fails { identical(self, old self) }
   claim succeeds == (old self).can_move(node, parent, period)
+  claim every forced: Chart<Id, Time> {
+    if forced.is_edit_of(old @chart, node, period, place_under(parent)) {
+      succeeds == (forced.is_forest() and (old self).is_alive_throughout(node, period))
+    }
+  }
+
   claim if fails refused { @is_true_refusal(refused, node, period, place_under(parent)) }
   claim if fails refused { @is_reason_for_move(refused.reason, node, period) }
 
+  proof @chart.can_put_is_exact(node, period, place_under(parent))
   @refuse_if(:absent(node), period, :not_alive(node))
   if parent is some(above) {
     if above == node { fail Refusal { reason: :cycle(node, above), period } }
@@ -82,6 +103,12 @@ pub fn Hierarchy.remove(edit self, node: Id, period: Period<Time>) fails Refusal
   claim if succeeds { @chart.is_edit_of(old @chart, node, period, :absent) }
   claim if fails { identical(self, old self) }
   claim succeeds == (old self).can_remove(node, period)
+  claim every forced: Chart<Id, Time> {
+    if forced.is_edit_of(old @chart, node, period, :absent) {
+      succeeds == (forced.is_forest() and not (old self).is_absent_throughout(node, period))
+    }
+  }
+
   claim if fails refused { @is_true_refusal(refused, node, period, :absent) }
   claim if fails refused {
     match refused.reason {
@@ -90,6 +117,8 @@ pub fn Hierarchy.remove(edit self, node: Id, period: Period<Time>) fails Refusal
       :already_alive(_) | :cycle(_, _) => false
     }
   }
+
+  proof @chart.can_put_is_exact(node, period, :absent)
 
   // A misspelled name would otherwise seem to work, and leave the real node alive.
   if @first_period_when(:alive(node), period) is none {

@@ -183,3 +183,75 @@ internal proof fn Chart.edit_keeps_forest(
     @write_keeps_date(after, node, date)
   }
 }
+
+// If only one node has moved, whatever was below it is still at least as deep.
+proof fn Chart.stays_below(self, after: Chart<Id, Time>, moved: Id, start: Id, date: Time) {
+  require @is_forest(), after.is_forest()
+  require every other: Id {
+    other == moved or after.place(other, date) == @place(other, date)
+  }
+
+  require start == moved or @is_below(start, moved, date)
+  decreases @chain(start, date).size
+  claim after.chain(start, date).size >= after.chain(moved, date).size
+
+  @below_step(start, moved, date)
+  @chain_step(start, date)
+  after.chain_step(start, date)
+  if start != moved and @place(start, date) is :under(parent) {
+    @stays_below(after, moved, parent, date)
+  }
+}
+
+// Putting a node where it can't go, on any date of a period, leaves a loop or an orphan.
+proof fn Chart.edit_breaks_forest(
+  self,
+  after: Chart<Id, Time>,
+  node: Id,
+  period: Period<Time>,
+  place: Place<Id>,
+  date: Time,
+) {
+  require @is_forest(), after.is_edit_of(self, node, period, place)
+  require period.has(date), not @can_put(node, place, date)
+  claim not after.is_forest()
+
+  if after.is_forest() {
+    prove after.place(node, date) == place and after.has_no_orphans(date)
+    @chain_step(node, date)
+    after.chain_step(node, date)
+    prove @place(node, date) != :under(node)
+    match place {
+      :absent => {
+        prove every child: Id { @place(child, date) != :under(node) } by {
+          prove after.place(child, date) != :under(node)
+        }
+      }
+      :root => {}
+      :under(parent) => {
+        prove parent != node and after.place(parent, date) != :absent
+        @stays_below(after, node, parent, date)
+      }
+    }
+  }
+}
+
+// `can_put` allows just the edits that leave a forest.
+internal proof fn Chart.can_put_is_exact(self, node: Id, period: Period<Time>, place: Place<Id>) {
+  require @is_forest()
+
+  spec is_allowed = every date: Time {
+    if period.has(date) { @can_put(node, place, date) }
+  }
+
+  claim every after: Chart<Id, Time> {
+    if after.is_edit_of(self, node, period, place) { after.is_forest() == is_allowed }
+  } by {
+    if is_allowed { @edit_keeps_forest(after, node, period, place) }
+    prove every date: Time {
+      if period.has(date) and not @can_put(node, place, date) { not after.is_forest() }
+    } by {
+      @edit_breaks_forest(after, node, period, place, date)
+    }
+  }
+}

@@ -2,7 +2,7 @@
 
 pub module
 
-part changes, conditions, links, refusal, totals, tree
+part changes, conditions, link_terms, links, proofs/loading, refusal, totals, tree
 
 import ./chart { Chart }
 import ./history

@@ -73,68 +73,55 @@ pub fn Hierarchy.links(self) -> List<Link<Id, Time>> {
 // would leave a loop or an orphan on any date.
 pub fn Hierarchy.from_links(links: [Link<Id, Time>]) -> Hierarchy<Id, Time>
     fails Refusal<Id, Time> {
+  claim if succeeds { is_chart_of(result.chart, links) and never_overlap(links) }
+  claim if fails refused { is_true_of_links(refused, links) }
+  claim every saved: Chart<Id, Time> {
+    if saved.is_forest() and is_chart_of(saved, links) and never_overlap(links) { succeeds }
+  } by {
+    forest_is_not_refused(saved, links)
+  }
+
   // Every node starts as a root, so that a child's link can come before its parent's. Any part of
   // a forest is a forest, so then a move is only refused if the links as a whole are wrong.
-  var built = Hierarchy<Id, Time>.new()
-  for link in links { built.add(link.node, none, link.period) }
-  for link in links {
-    if link.parent is not none { built.move_during(link.node, link.parent, link.period) }
+  var built = Hierarchy.as_roots(links)
+  for at, link in links {
+    invariant every i, other in links {
+      every date: Time {
+        if other.period.has(date) {
+          built.place(other.node, date) == if i < at { place_under(other.parent) } else { :root }
+        }
+      }
+    }
+
+    invariant built.is_part_of(links)
+
+    parent = link.parent else continue
+    prove every date: Time {
+      if built.is_alive(parent, date)
+          and (parent == link.node or built.chart.is_below(parent, link.node, date)) {
+        lead_up(links, parent, link.node, date)
+      }
+    } by {
+      built.chain_follows_links(links, parent, link.node, date)
+    }
+
+    built.move_during(link.node, link.parent, link.period)
   }
 
   built
 }
 
-spec fn Link.is_about(self, node: Id, date: Time) -> Bool { @node == node and @period.has(date) }
+// Gives each node its lifetime, and no parent.
+fn Hierarchy.as_roots(links: [Link<Id, Time>]) -> Hierarchy<Id, Time> fails Refusal<Id, Time> {
+  claim if succeeds { result.has_only_roots(links) and never_overlap(links) }
+  claim if fails refused { is_true_of_links(refused, links) }
 
-// The chart has the node where this link says, throughout its period.
-spec fn Link.is_in(self, chart: Chart<Id, Time>) -> Bool {
-  every date: Time {
-    if @period.has(date) { chart.place(@node, date) == place_under(@parent) }
+  var built = Hierarchy<Id, Time>.new()
+  for at, link in links {
+    invariant built.has_only_roots(links[..at]) and never_overlap(links[..at])
+
+    built.add(link.node, none, link.period)
   }
-}
 
-spec fn is_listed<Id: Key + Copy + Owned, Time: Ordered + Copy + Owned>(
-  links: [Link<Id, Time>],
-  node: Id,
-  date: Time,
-) -> Bool {
-  any link in links { link.is_about(node, date) }
-}
-
-// The chart has all of these links, and nothing else.
-spec fn is_chart_of<Id: Key + Copy + Owned, Time: Ordered + Copy + Owned>(
-  chart: Chart<Id, Time>,
-  links: [Link<Id, Time>],
-) -> Bool {
-  (every link in links { link.is_in(chart) }) and every node: Id {
-    every date: Time {
-      if chart.place(node, date) != :absent { is_listed(links, node, date) }
-    }
-  }
-}
-
-// No node has two links on one date.
-spec fn never_overlap<Id: Key + Copy + Owned, Time: Ordered + Copy + Owned>(
-  links: [Link<Id, Time>],
-) -> Bool {
-  every j in 0..links.size {
-    every i in 0..j {
-      every date: Time {
-        not (links[i].period.has(date) and links[j].is_about(links[i].node, date))
-      }
-    }
-  }
-}
-
-// Each link ends by the time that a later one starts, and they only touch if their parents differ.
-spec fn are_successive<Id: Key + Copy + Owned, Time: Ordered + Copy + Owned>(
-  links: [Link<Id, Time>],
-) -> Bool {
-  every j in 0..links.size {
-    every i in 0..j {
-      links[i].period.end is some(end)
-        and (end < links[j].period.start
-          or (end == links[j].period.start and links[i].parent != links[j].parent))
-    }
-  }
+  built
 }

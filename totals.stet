@@ -81,8 +81,7 @@ pub fn Hierarchy.totals<Id: Key + Copy + Owned, Time: Ordered + Copy + Owned, Am
 
   claim if succeeds {
     every node: Id {
-      result.is_credited(node)
-        == any fact in facts { @credited(fact.node, fact.date, credit).has(node) }
+      result.is_credited(node) == @is_any_credited(facts, credit, node)
     }
   }
 
@@ -125,8 +124,7 @@ pub fn Hierarchy.totals<Id: Key + Copy + Owned, Time: Ordered + Copy + Owned, Am
     }
 
     invariant every node: Id {
-      sums.is_credited(node)
-        == any earlier in facts[..index] { @credited(earlier.node, earlier.date, credit).has(node) }
+      sums.is_credited(node) == @is_any_credited(facts[..index], credit, node)
     }
 
     nodes = @credited_chain(fact.node, fact.date, credit)
@@ -211,4 +209,13 @@ spec fn Hierarchy.credited(self, node: Id, date: Time, credit: Credit<Time>) -> 
       @chart.chain(then[nearest], chosen)
     }
   }
+}
+
+spec fn Hierarchy.is_any_credited<Id: Key + Copy + Owned, Time: Ordered + Copy + Owned, Amount: Addable>(
+  self,
+  facts: [Fact<Id, Time, Amount>],
+  credit: Credit<Time>,
+  node: Id,
+) -> Bool {
+  facts.count(fact => @credited(fact.node, fact.date, credit).has(node)) > 0
 }

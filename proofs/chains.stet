@@ -79,6 +79,18 @@ internal proof fn Chart.chain_step(self, node: Id, date: Time) {
   }
 }
 
+// Each step along a path is one nearer to a root.
+internal proof fn Chart.path_climbs(self, nodes: [Id], date: Time, at: Int) {
+  require @is_forest(), @is_path(nodes, date), 0 <= at < nodes.size
+  decreases at
+  claim @chain(nodes[at], date).size == @chain(nodes[0], date).size - at
+
+  if at > 0 {
+    @chain_step(nodes[at - 1], date)
+    @path_climbs(nodes, date, at - 1)
+  }
+}
+
 internal proof fn Chart.below_step(self, node: Id, ancestor: Id, date: Time) {
   require @is_forest()
   claim @is_below(node, ancestor, date)

@@ -1,0 +1,84 @@
+// Lemmas about loading links, and terms for a hierarchy that's partly loaded.
+
+part of hierarchy
+
+proof fn Hierarchy.chain_follows_links(
+  self,
+  links: [Link<Id, Time>],
+  start: Id,
+  end: Id,
+  date: Time,
+) {
+  require @is_part_of(links),
+    @is_alive(start, date),
+    start == end or @chart.is_below(start, end, date)
+  claim lead_up(links, start, end, date)
+
+  @chart.chain_is_path(start, date)
+  @chart.chain_step(start, date)
+  path_leads_up(links, @chart.chain(start, date), start, end, date)
+}
+
+proof fn path_leads_up<Id: Key + Copy + Owned, Time: Ordered + Copy + Owned>(
+  links: [Link<Id, Time>],
+  path: List<Id>,
+  start: Id,
+  end: Id,
+  date: Time,
+) {
+  require path.size <= 1 << 48,
+    path.first() == start,
+    path.has(end),
+    is_linked_path(links, path, date)
+  claim lead_up(links, start, end, date)
+}
+
+spec fn Hierarchy.has_only_roots(self, links: [Link<Id, Time>]) -> Bool {
+  every node: Id {
+    every date: Time {
+      @place(node, date) == if is_listed(links, node, date) { :root } else { :absent }
+    }
+  }
+}
+
+// It has the lifetimes that the links give, and some of the parents.
+spec fn Hierarchy.is_part_of(self, links: [Link<Id, Time>]) -> Bool {
+  every node: Id {
+    every date: Time {
+      @is_alive(node, date) == is_listed(links, node, date)
+        and if @place(node, date) is :under(parent) { is_listed_under(links, node, parent, date) }
+    }
+  }
+}
+
+// A forest's own links have no fault that a load could refuse them for.
+proof fn forest_has_no_fault<Id: Key + Copy + Owned, Time: Ordered + Copy + Owned>(
+  chart: Chart<Id, Time>,
+  links: [Link<Id, Time>],
+  reason: Reason<Id>,
+  date: Time,
+) {
+  require chart.is_forest(), is_chart_of(chart, links), never_overlap(links)
+  claim not have_fault(links, reason, date)
+
+  if reason is :cycle(node, parent) and is_listed_under(links, node, parent, date) {
+    prove chart.place(node, date) == :under(parent)
+    chart.chain_step(node, date)
+    prove every path: List<Id> {
+      if path.first() == parent and is_linked_path(links, path, date) { not path.has(node) }
+    } by {
+      prove chart.is_path(path, date)
+      if path.find(node) is some(at) { chart.path_climbs(path, date, at) }
+    }
+  }
+}
+
+proof fn forest_is_not_refused<Id: Key + Copy + Owned, Time: Ordered + Copy + Owned>(
+  chart: Chart<Id, Time>,
+  links: [Link<Id, Time>],
+) {
+  require chart.is_forest(), is_chart_of(chart, links), never_overlap(links)
+  claim every refused: Refusal<Id, Time> { not is_true_of_links(refused, links) } by {
+    forest_has_no_fault(chart, links, refused.reason, refused.period.start)
+  }
+}

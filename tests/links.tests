@@ -62,6 +62,19 @@ test "links that overlap, lack a parent or form a loop don't load" {
     == refusal(:cycle("b", "a"), since(2020))
 }
 
+test "no links load as an empty hierarchy, and a link that's repeated is refused" {
+  expect Org.from_links([]).links().is_empty()
+  expect load_refusal([link("a", none, since(2020)), link("a", none, since(2020))])
+    == refusal(:already_alive("a"), since(2020))
+}
+
+test "a load is refused for an overlap first, and else for the first link that can't be made" {
+  orphans = [link("a", "b", since(2022)), link("a", "b", between(2020, 2022))].list()
+  expect load_refusal(orphans) == refusal(:orphan("a", "b"), since(2022))
+  expect load_refusal(orphans + [link("a", none, since(2030))])
+    == refusal(:already_alive("a"), since(2030))
+}
+
 data Saved { links: List<Link<Text, Date>> }
 Saved is Json, Bytes
 

@@ -1,0 +1,84 @@
+// Loads links that may be wrong, and judges the outcome by looking at each date in turn.
+
+import hierarchy { Link, Period, Reason }
+import random
+import ./model { Date, Model, Node, Org, date_count, node_count }
+
+test "any links load exactly if they're a forest" (links: List<Link<Node, Date>>) {
+  _ = expect_right_load(links)
+}
+
+// Generated links nearly always overlap or lack a parent, so they seldom get as far as a loop.
+test "links that are nearly right load exactly if they're a forest" {
+  var outcomes = Set<Text>(), rng = random.new(1)
+  for _ in 0..500 {
+    outcomes.add(expect_right_load(nearly_right_links(edit rng)))
+  }
+
+  expect outcomes == Set.of(["loaded", "overlap", "orphan", "own parent", "loop"])
+}
+
+// Each node has two links that meet, and is under lower nodes, apart from a few slips.
+fn nearly_right_links(edit rng: random.Rng) -> List<Link<Node, Date>> {
+  var links = List<Link<Node, Date>>()
+  for node in 0..node_count {
+    moved: Date = 1 + rng.below(date_count - 1)
+    for period in [Period<Date> { start: 0, end: moved }, Period.since(moved)] {
+      link = Link<Node, Date> { node, parent: Node.of(rng.below(node + 1) - 1), period }
+      match rng.below(40) {
+        0 => {}
+        1 => links.push(Link { ..link, period: Period<Date>.since(rng.below(date_count)) })
+        2..=7 => links.push(Link { ..link, parent: Node.of(rng.below(node_count)) })
+        else => links.push(link)
+      }
+    }
+  }
+
+  rng.shuffle(edit links)
+  links
+}
+
+// Returns what kind of outcome the load had.
+fn expect_right_load(links: [Link<Node, Date>]) -> Text {
+  var plain = Model.new()
+  for link in links {
+    for date in link.period.start..(link.period.end else date_count) {
+      plain.places[date][link.node] = if link.parent is some(above) { :under(above) } else { :root }
+    }
+  }
+
+  org = Org.from_links(links) catch refusal {
+    for date in refusal.period.start..(refusal.period.end else date_count) {
+      expect faults(links, plain, date).has(refusal.reason)
+    }
+
+    return match refusal.reason {
+      :already_alive(_) => "overlap"
+      :not_alive(_) => "not alive"
+      :orphan(_, _) => "orphan"
+      :cycle(node, parent) => if node == parent { "own parent" } else { "loop" }
+    }
+  }
+
+  for date in 0..date_count {
+    expect faults(links, plain, date).is_empty()
+    for node in 0..node_count { expect org.place(node, date) == plain.places[date][node] }
+  }
+
+  "loaded"
+}
+
+fn faults(links: [Link<Node, Date>], plain: Model, date: Date) -> List<Reason<Node>> {
+  var found = List<Reason<Node>>()
+  for node in 0..node_count {
+    if links.count(link => link.node == node and link.period.has(date)) > 1 {
+      found.push(:already_alive(node))
+    }
+
+    :under(parent) = plain.places[date][node] else continue
+    if not plain.is_alive(parent, date) { found.push(:orphan(node, parent)) }
+    if plain.ancestors(node, date).has(node) { found.push(:cycle(node, parent)) }
+  }
+
+  found
+}

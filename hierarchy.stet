@@ -2,7 +2,7 @@
 
 pub module
 
-part changes, conditions, link_terms, links, proofs/loading, refusal, totals, tree
+part changes, conditions, link_terms, links, proofs/loading, proofs/outlines, refusal, totals, tree
 
 import ./chart { Chart }
 import ./history

@@ -1,6 +1,6 @@
 // Claims about several calls. Nothing runs these functions.
 
-import ./hierarchy { Hierarchy }
+import ./hierarchy { Hierarchy, Row, heading, row_count }
 
 // A hierarchy's own links always load, and put each node where it was on every date.
 pub fn save_and_load<Id: Key + Copy + Owned, Time: Ordered + Copy + Owned>(
@@ -11,4 +11,27 @@ pub fn save_and_load<Id: Key + Copy + Owned, Time: Ordered + Copy + Owned>(
   }
 
   Hierarchy.from_links(saved.links())
+}
+
+// A date's outline has each living node once, indented one step under its parent, and no other.
+pub fn outline_on<Id: Key + Copy + Owned, Time: Ordered + Copy + Owned>(
+  org: Hierarchy<Id, Time>,
+  date: Time,
+) -> List<Row<Id>> {
+  claim every node: Id { row_count(result, node) == Int(org.is_alive(node, date)) }
+  claim every i, row in result {
+    if heading(result[..i], row.depth) is some(above) {
+      row.depth == above.depth + 1 and org.place(row.node, date) == :under(above.node)
+    } else {
+      row.depth == 0 and org.place(row.node, date) == :root
+    }
+  }
+
+  tree = org.tree_on(date)
+  rows = tree.outline()
+  prove every node: Id { row_count(rows, node) == Int(org.is_alive(node, date)) } by {
+    org.has_one_row(tree, rows, node, date)
+  }
+
+  rows
 }

@@ -61,16 +61,75 @@ pub fn Tree.children(self, node: Id) -> [Id] {
 
 // Every node, each followed by its descendants, as an indented list would show them.
 pub fn Tree.outline(self) -> List<Row<Id>> {
+  claim every i, row in result { @can_follow(result[..i], row) }
+  claim every node: Id { row_count(result, node) == @rows_due(result, node) }
+
   // This keeps its own stack, so that no tree is too deep for it.
   var rows = List<Row<Id>>(), pending = List<Row<Id>>()
-  for root in reverse @roots { pending.push(Row { node: root, depth: 0 }) }
+  push_reversed(edit pending, @roots, 0)
   while pending.pop() is some(row) {
-    for child in reverse @children(row.node) {
-      pending.push(Row { node: child, depth: row.depth + 1 })
+    invariant every i, done in rows { @can_follow(rows[..i], done) }
+    invariant every waiting in pending { @can_follow(rows, waiting) }
+    invariant every j in 0..pending.size {
+      every i in 0..j { pending[i].depth <= pending[j].depth }
     }
 
+    invariant every node: Id {
+      row_count(rows, node) + row_count(pending, node) == @rows_due(rows, node)
+    }
+
+    push_reversed(edit pending, @children(row.node), row.depth + 1)
     rows.push(row)
   }
 
   rows
+}
+
+fn push_reversed<Id: Key + Copy + Owned>(edit pending: List<Row<Id>>, nodes: [Id], depth: Int) {
+  claim (old pending).is_prefix_of(pending)
+  claim every i in old pending.size..pending.size {
+    pending[i].depth == depth and nodes.has(pending[i].node)
+  }
+
+  claim every node: Id {
+    row_count(pending, node) == row_count(old pending, node) + nodes.count_of(node)
+  }
+
+  for at, node in reverse nodes {
+    invariant (old pending).is_prefix_of(pending)
+    invariant every i in old pending.size..pending.size {
+      pending[i].depth == depth and nodes.has(pending[i].node)
+    }
+
+    invariant every other: Id {
+      row_count(pending, other) == row_count(old pending, other) + nodes[at..].count_of(other)
+    }
+
+    pending.push(Row { node, depth })
+  }
+}
+
+// After these rows, this one would be indented one step under its parent, or not at all if it's a
+// root.
+spec fn Tree.can_follow(self, rows: [Row<Id>], row: Row<Id>) -> Bool {
+  if heading(rows, row.depth) is some(above) {
+    row.depth == above.depth + 1 and @children(above.node).has(row.node)
+  } else {
+    row.depth == 0 and @roots.has(row.node)
+  }
+}
+
+// The row that a reader would take for the parent of a next row of this depth.
+internal spec fn heading<Id: Key + Copy + Owned>(rows: [Row<Id>], depth: Int) -> Row<Id>? {
+  last = try rows.last()
+  if last.depth < depth { last } else { heading(rows[..rows.size - 1], depth) }
+}
+
+internal spec fn row_count<Id: Key + Copy + Owned>(rows: [Row<Id>], node: Id) -> Int {
+  rows.count(row => row.node == node)
+}
+
+// A node is due a row if it's a root, and one for each row that its parent has.
+internal spec fn Tree.rows_due(self, rows: [Row<Id>], node: Id) -> Int {
+  @roots.count_of(node) + rows.sum(row => @children(row.node).count_of(node))
 }

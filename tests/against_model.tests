@@ -147,6 +147,8 @@ fn expect_same_tree(org: Org, plain: Model, date: Date) {
     expect org.children(node, date).sorted() == plain.nodes_at(:under(node), date).sorted()
   }
 
+  expect tree.outline() == plain.outline(:root, 0, date)
+
   // Reading the outline's indentation back gives each living node's chain, once.
   var path = List<Node>(), listed = Set<Node>()
   for row in tree.outline() {

@@ -1,7 +1,7 @@
 // A plain model of a hierarchy, written from the spec: a whole tree for each of a few dates. It
 // makes a change, and then looks at every node on every date to see whether that broke anything.
 
-import hierarchy { Credit, Hierarchy, Period, Place, Reason, Refusal }
+import hierarchy { Credit, Hierarchy, Period, Place, Reason, Refusal, Row }
 
 pub const node_count = 6
 pub const date_count = 8
@@ -36,6 +36,17 @@ pub fn Model.is_alive(self, node: Node, date: Date) -> Bool { @places[date][node
 
 pub fn Model.nodes_at(self, place: Place<Node>, date: Date) -> List<Node> {
   @order.filter(node => @places[date][node] == place)
+}
+
+// The nodes at a place, each followed by its descendants.
+pub fn Model.outline(self, place: Place<Node>, depth: Int, date: Date) -> List<Row<Node>> {
+  var rows = List<Row<Node>>()
+  for node in @nodes_at(place, date) {
+    rows.push(Row { node, depth })
+    rows.append(@outline(:under(node), depth + 1, date))
+  }
+
+  rows
 }
 
 // This gives up after as many steps as there are nodes, which only happens in a loop.

@@ -53,3 +53,11 @@ test "a node's children leave out those of other times" {
   expect org.children("north", 2023) == ["oslo"]
   expect org.children("fair", 2022).is_empty()
 }
+
+test "a tree that's too deep for recursion can be outlined and climbed" {
+  var org = Org.new()
+  org.add("0", none, since(2020))
+  for depth in 1..=100_000 { org.add("{depth}", "{depth - 1}", since(2020)) }
+  expect org.tree_on(2020).outline().last()?.depth == 100_000
+  expect org.chain("100000", 2020).size == 100_001
+}

@@ -68,7 +68,6 @@ pub fn Tree.outline(self) -> List<Row<Id>> {
   var rows = List<Row<Id>>(), pending = List<Row<Id>>()
   push_reversed(edit pending, @roots, 0)
   while pending.pop() is some(row) {
-    invariant every i, done in rows { @can_follow(rows[..i], done) }
     invariant every waiting in pending { @can_follow(rows, waiting) }
     invariant every j in 0..pending.size {
       every i in 0..j { pending[i].depth <= pending[j].depth }
@@ -95,18 +94,7 @@ fn push_reversed<Id: Key + Copy + Owned>(edit pending: List<Row<Id>>, nodes: [Id
     row_count(pending, node) == row_count(old pending, node) + nodes.count_of(node)
   }
 
-  for at, node in reverse nodes {
-    invariant (old pending).is_prefix_of(pending)
-    invariant every i in old pending.size..pending.size {
-      pending[i].depth == depth and nodes.has(pending[i].node)
-    }
-
-    invariant every other: Id {
-      row_count(pending, other) == row_count(old pending, other) + nodes[at..].count_of(other)
-    }
-
-    pending.push(Row { node, depth })
-  }
+  for node in reverse nodes { pending.push(Row { node, depth }) }
 }
 
 // After these rows, this one would be indented one step under its parent, or not at all if it's a

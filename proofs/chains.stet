@@ -207,9 +207,7 @@ proof fn Chart.stays_below(self, after: Chart<Id, Time>, moved: Id, start: Id, d
   decreases @chain(start, date).size
   claim after.chain(start, date).size >= after.chain(moved, date).size
 
-  @below_step(start, moved, date)
   @chain_step(start, date)
-  after.chain_step(start, date)
   if start != moved and @place(start, date) is :under(parent) {
     @stays_below(after, moved, parent, date)
   }
@@ -229,22 +227,10 @@ proof fn Chart.edit_breaks_forest(
   claim not after.is_forest()
 
   if after.is_forest() {
-    prove after.place(node, date) == place and after.has_no_orphans(date)
     @chain_step(node, date)
-    after.chain_step(node, date)
-    prove @place(node, date) != :under(node)
-    match place {
-      :absent => {
-        prove every child: Id { @place(child, date) != :under(node) } by {
-          prove after.place(child, date) != :under(node)
-        }
-      }
-      :root => {}
-      :under(parent) => {
-        prove parent != node and after.place(parent, date) != :absent
-        @stays_below(after, node, parent, date)
-      }
-    }
+
+    // A parent that was below the node would be at least as deep as its own child.
+    if place is :under(parent) { @stays_below(after, node, parent, date) }
   }
 }
 

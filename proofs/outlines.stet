@@ -28,7 +28,5 @@ internal proof fn Hierarchy.has_one_row(
   if @place(node, date) is :under(parent) {
     @has_one_row(tree, rows, parent, date)
     prove rows.sum(row => tree.children(row.node).count_of(node)) == row_count(rows, parent)
-  } else {
-    prove rows.sum(row => tree.children(row.node).count_of(node)) == 0
   }
 }

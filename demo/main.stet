@@ -44,6 +44,9 @@ fn main() {
     Console.print("Refused: {refusal}")
   }
 
+  // The links are all that a program has to save between runs.
+  territories = Territories.from_links(territories.links())
+
   sales: List<Sale> = [
     Fact { node: "Oslo", date: first_of(2026, 2), amount: 100.00 },
     Fact { node: "Lyon", date: first_of(2026, 2), amount: 40.00 },

@@ -10,9 +10,10 @@
 1. On no date is a node under itself, directly or through others.
 2. On no date is a living node under a parent that isn't alive.
 3. A change affects only its own node, and only during its own period. A refused change affects nothing.
-4. A change is refused only for a real reason, and the reason holds on every date of the period that the refusal names.
+4. A change is refused only for a real reason, and the refusal names the whole of the first stretch of the change's period in which that reason holds.
 5. The tree on a date, and the periods that one node lay under another, agree with the links on every date.
 6. Each fact is counted once for its node and once for each ancestor in one chain. No fact is dropped or counted twice.
+7. A hierarchy's own links always load, and keep each node's place on every date. Other links are refused exactly when they overlap or don't form a forest.
 
 ## Other rules
 - If a change has several things wrong with it, the refusal is for the first of these in this order, even if another comes earlier in time: the node's own lifetime, a node that's its own new parent, the parent's lifetime, and any other loop.

@@ -69,7 +69,7 @@ Each change has to leave a forest by itself, so move a node's children before yo
 | `periods_under(node, ancestor)` | The periods when it's anywhere under that ancestor. |
 | `links_of(node)`, `links()` | One node's links, or everyone's, each with a `node`, a `parent` and a `period`. |
 
-To save a hierarchy, store its `links()` in a table, or in a record of yours that's Json or Bytes. `Hierarchy.from_links(links)` loads them in any order, and refuses them if they overlap or don't form a forest.
+To save a hierarchy, store its `links()` in a table, or in a record of yours that's Json or Bytes. `Hierarchy.from_links(links)` loads them in any order, and refuses them if they overlap or don't form a forest. To keep the order of roots and siblings, load them in the order that `links()` gave.
 
 ## Totals
 `totals(facts, credit)` adds up facts whose amounts are Ints, Decimals, floats or Durations. In its result, `total(node)` includes what's under the node, `own(node)` doesn't, and `nodes()` lists all that were credited, including any that have since closed.
@@ -88,19 +88,34 @@ Amounts are added with `+`, in the order of the list. So the call panics if a ru
 A fact or a `chain` takes one lookup for each ancestor. A move climbs from the new parent once for each time that its chain changes during the period. `tree_on` looks at every node. In bench/main.stet, a company of 100,000 nodes takes 200,000 moves in about half a second, and totals a million facts in a little over two.
 
 ## What's proved
+Changes:
 - On every date, no living node is under itself or under a parent that isn't alive, whatever calls were made.
 - A change puts its node where it was asked to for its period, and affects no other node or date. A refused change affects nothing.
-- A change is refused exactly when it would leave a loop or an orphan, add a node that's alive, move one that isn't, or remove nothing. The refusal's reason holds on every date of its period.
-- `tree_on`, `chain`, `children`, `lifetime` and `periods_under` agree with each node's parent on every date. Periods come in order, and never touch or overlap.
-- Each fact is credited to one whole chain, as the table above says. Each node's `total` and `own` are the sums of exactly the facts that are credited to it, and `totals` only fails for a fact that has no chain.
+- A change is refused exactly when making it would leave a loop or an orphan, add a node that's alive, move one that isn't, or remove nothing.
+- A refusal's period is the whole of the first stretch, within the change's period, in which its reason holds.
+- The reason fits the call, so only `add` gives `:already_alive`, and only a move gives `:cycle`. The node's own lifetime is reported before its parent's, and that before a loop. A removal names a child that would be orphaned no later than any other.
 
-The proofs are checked with Ints for ids, times and amounts, and also with Texts, dates and Decimals for the calls that the demo makes. They're about calls that return.
+Questions:
+- `tree_on`, `chain`, `children`, `lifetime` and `periods_under` agree with each node's parent on every date. No node is listed twice. Periods come in order, and never touch or overlap.
+- A date's `outline` has each living node once and no other. A root's depth is 0, and any other row is one deeper than the nearest shallower row above it, which is its parent's.
+
+Saving and loading:
+- `links` and `links_of` give a node exactly one link for each date when it's alive, with its parent of that date, and none for any other date. Those of `links_of` are in order, and only touch if their parents differ.
+- `from_links` accepts links, in any order, exactly when they don't overlap and form a forest on every date. What it builds has those links and no others. If it refuses them, they have the fault that it names on every date of the period that it names, though that may be only part of the time when they have it.
+- So a hierarchy's own links always load, and put each node where it was on every date.
+
+Totals:
+- Each fact is credited to one whole chain, as the table above says. Each node's `total` and `own` are the sums of exactly the facts that are credited to it, and `nodes` lists just the credited nodes, once each.
+- `totals` fails exactly when a fact has no chain. It names the first such fact, with the fact's own date for `:then`, and otherwise the chosen date.
+
+The proofs are checked with Ints for ids, times and amounts, and also with Texts, dates and Decimals for the calls that the demo makes. They don't cover floats or Durations. They're about calls that return.
 
 ## What's only tested
 These are compared with a plain model that keeps a whole tree for each date, or checked by examples:
-- That a refusal names the first stretch in which its reason holds, and all of it.
-- `outline`, `nodes`, the order of siblings, and the text of messages.
-- That `links`, `links_of` and `from_links` keep every link.
-- That the search through a period's changes comes to an end.
+- The order of roots and siblings, in a tree and in its outline, and that a save and a load keep it.
+- Which fault a load is refused for if it has several, and how much of its period is named.
+- Writing links as JSON or bytes, and reading them back.
+- The text of messages.
+- That calls come to an end. Only the climb from a node to its root is proved to.
 
-Two things are checked at run time, and panic: a sum of integers or Decimals that overflows, and a period that's built by hand with no dates in it, or that starts at NaN.
+Two things are checked at run time, and panic: a sum of integers or Decimals that overflows, and a period that's built by hand with no dates in it, or that starts at NaN. Each has a test.

@@ -46,7 +46,8 @@ pub fn Hierarchy.links_of(self, node: Id) -> List<Link<Id, Time>> {
   found
 }
 
-// The links of every node, from which `from_links` builds the same hierarchy.
+// The links of every node, from which `from_links` builds the same hierarchy. If they're loaded in
+// this order, its roots and siblings keep theirs.
 pub fn Hierarchy.links(self) -> List<Link<Id, Time>> {
   claim is_chart_of(@chart, result)
   claim never_overlap(result)

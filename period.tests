@@ -30,6 +30,15 @@ test "a period prints its dates" {
   expect "{Period.between(march, june)}" == "from 2026-03-01 until 2026-06-01"
 }
 
+test "a period that's built by hand can't be empty" {
+  end = each(3, 2)
+  sim.allow_panics(1)
+  expect tasks.isolated(() => Period<Int> { start: 3, end }) fails tasks.StopReport {
+    reason: :panic,
+    ..,
+  }
+}
+
 // NaN is neither before nor after any date, so a write at it would wipe out a node's history.
 test "a period can't start at NaN" {
   sim.allow_panics(1)

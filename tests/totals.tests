@@ -112,6 +112,16 @@ test "a total of floats or Durations doesn't panic, since their + doesn't" {
   expect total_of(longest, "south", 1h) == longest
 }
 
+test "a large company's hours are never totaled as less than its divisions'" {
+  // Each division has 50,000 people, who work 1,800 hours a year for two years.
+  division = 1800h * 50_000 * 2
+  sim.allow_panics(1)
+  expect tasks.isolated(() => total_of(division, "south", division)) fails tasks.StopReport {
+    reason: :panic,
+    ..,
+  }
+}
+
 test "an unplaced fact says which it is" {
   expect "{Unplaced<Text, Int> { index: 3, node: "oslo", date: 2019 }}"
     == "fact 3 can't be counted, as oslo isn't alive on 2019"

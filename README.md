@@ -82,7 +82,7 @@ To save a hierarchy, store its `links()` in a table, or in a record of yours tha
 
 A fact is never dropped. If one has no chain, the call fails with `Unplaced`, which gives its position in the list. `credited_chain(node, date, credit)` returns one fact's chain, so you can set such facts aside first, or work out something other than a sum.
 
-Amounts are added with `+`, in the order of the list. So the call panics if a running total of integers or Decimals overflows, even if later facts would bring it back. A total of floats is rounded, and can reach infinity, and one of Durations stops at about 36,000 years.
+Amounts are added with `+`, in the order of the list. The call panics if a running total of integers, Decimals or Durations overflows, even if later facts would bring it back. A Duration holds about 320 million hours, which 100,000 people work in two years, so total such times as Ints of seconds. A total of floats is rounded, and can reach infinity.
 
 ## Speed
 A fact or a `chain` takes one lookup for each ancestor. A move climbs from the new parent once for each time that its chain changes during the period. `tree_on` looks at every node. In bench/main.stet, a company of 100,000 nodes takes 200,000 moves in about half a second, and totals a million facts in a little over two.
@@ -118,4 +118,4 @@ These are compared with a plain model that keeps a whole tree for each date, or 
 - The text of messages.
 - That calls come to an end. Only the climb from a node to its root is proved to.
 
-Two things are checked at run time, and panic: a sum of integers or Decimals that overflows, and a period that's built by hand with no dates in it, or that starts at NaN. Each has a test.
+Two things are checked at run time, and panic: a sum of integers, Decimals or Durations that overflows, and a period that's built by hand with no dates in it, or that starts at NaN. Each has a test.

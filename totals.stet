@@ -55,7 +55,7 @@ spec fn Totals.is_credited(self, node: Id) -> Bool { @total_amounts.has(node) }
 
 // Counts each fact under the one chain that `credited_chain` gives it, and fails at the first that
 // has none. The facts can be in any order. They're added with `+`, so it panics if a running sum of
-// integers or Decimals overflows.
+// integers, Decimals or Durations overflows.
 pub fn Hierarchy.totals<Id: Key + Copy + Owned, Time: Ordered + Copy + Owned, Amount: Addable>(
   self,
   facts: [Fact<Id, Time, Amount>],
@@ -154,7 +154,7 @@ fn Totals.add(edit self, chain: [Id], amount: Amount) {
     @is_credited(node) == ((old self).is_credited(node) or chain.has(node))
   }
 
-  @own_amounts.get_or_insert(chain[0], 0) += amount
+  add_to(edit @own_amounts.get_or_insert(chain[0], 0), amount)
   for at, above in chain {
     invariant every node: Id {
       @total(node) == (old self).total(node) + if chain[..at].has(node) { amount } else { 0 }
@@ -164,8 +164,20 @@ fn Totals.add(edit self, chain: [Id], amount: Amount) {
       @is_credited(node) == ((old self).is_credited(node) or chain[..at].has(node))
     }
 
-    @total_amounts.get_or_insert(above, 0) += amount
+    add_to(edit @total_amounts.get_or_insert(above, 0), amount)
   }
+}
+
+// A Duration's `+` quietly stops at its limit, so this makes it panic, as an integer's does.
+fn add_to<Amount: Addable>(edit total: Amount, amount: Amount) {
+  sum = total + amount
+
+  // A float's sum may be inexact too, but only a Duration at its limit gains 0 by being doubled.
+  if sum - amount != total and (sum + sum) - sum == 0 {
+    panic("a total of Durations is beyond their limit of about 36,000 years")
+  }
+
+  total = sum
 }
 
 // The nodes that a fact about this node and date counts toward, from the lowest up to a root. It's

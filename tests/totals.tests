@@ -104,12 +104,24 @@ test "a total of money or of small integers panics at its own type's limit" {
   }
 }
 
-test "a total of floats or Durations doesn't panic, since their + doesn't" {
+test "a total of floats is what their + gives, and never panics" (first: F64, second: F64) {
   expect total_of(F64.max_value(), "south", F64.max_value()) == F64.infinity()
+
+  total = total_of(first, "south", second)
+  expect total == first + second or (total.is_nan() and (first + second).is_nan())
+}
+
+test "a total of Durations can reach their limit, and panics beyond it" {
   expect total_of(1h, "south", 30m) == 90m
 
   longest = Duration.from_ms(Int.max_value())
-  expect total_of(longest, "south", 1h) == longest
+  expect total_of(longest - 1h, "south", 1h) == longest
+
+  sim.allow_panics(1)
+  expect tasks.isolated(() => total_of(longest, "south", 1h)) fails tasks.StopReport {
+    reason: :panic,
+    ..,
+  }
 }
 
 test "a large company's hours are never totaled as less than its divisions'" {

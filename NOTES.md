@@ -18,7 +18,7 @@
 ## Other rules
 - If a change has several things wrong with it, the refusal is for the first of these in this order, even if another comes earlier in time: the node's own lifetime, a node that's its own new parent, the parent's lifetime, and any other loop.
 - If a removal would orphan several children, the refusal names one of those that would be orphaned first.
-- A load is refused for an overlap if there's one, and otherwise for the first link in the list that lacks its parent or closes a loop. The period lies within that one link, so the fault may begin earlier or last longer.
+- A load is refused for an overlap if there's one, and otherwise for the first link that lacks its parent or closes a loop. Links are taken in the order of their starts, and those that start together in the order of the list. The period lies within that one link, so the fault may begin earlier or last longer.
 - Adding a node under itself is refused as an orphan, since that parent isn't alive.
 - A removal is refused if the node isn't alive at any time in its period, so that a misspelled name is noticed. If it's alive for part of the period, that part is removed.
 - A move to the parent that a node already has is accepted, and records nothing. Stretches with the same parent are joined, so a later `move` runs through the date where they met.

@@ -36,6 +36,16 @@ internal fn Chart.nodes(self) -> List<Id> {
   nodes
 }
 
+// Gives a node its rank ahead of its first write, unless it has one.
+internal fn Chart.enroll(edit self, node: Id) {
+  claim every other: Id {
+    every date: Time { @place(other, date) == (old self).place(other, date) }
+  }
+
+  @write_count += 1
+  if not @histories.has(node) { @histories[node] = History.new(rank: @write_count) }
+}
+
 internal fn Chart.write(edit self, node: Id, period: Period<Time>, place: Place<Id>) {
   claim @is_edit_of(old self, node, period, place)
 

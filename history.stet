@@ -49,16 +49,16 @@ internal fn History.set(edit self, period: Period<Time>, place: Place<Id>) {
     @place(date) == if period.has(date) { place } else { (old self).place(date) }
   }
 
-  var later = List<Step<Id, Time>>()
+  from = @steps.partition_point(step => step.start < period.start)
+  var to = @steps.size, added = List<Step<Id, Time>>()
+  if last_place(@steps[..from]) != place { added.push(Step { start: period.start, place }) }
   if period.end is some(end) {
+    to = @started_by(end)
     resumed = @place(end)
-    later = @steps.split_off(@started_by(end))
-    if resumed != place { later.insert(0, Step { start: end, place: resumed }) }
+    if resumed != place { added.push(Step { start: end, place: resumed }) }
   }
 
-  @steps.truncate(@steps.partition_point(step => step.start < period.start))
-  if last_place(@steps) != place { @steps.push(Step { start: period.start, place }) }
-  @steps.append(later)
+  @steps.replace_range(from, to, added)
 }
 
 // How many steps start on or before a date.

@@ -82,20 +82,26 @@ pub fn Hierarchy.from_links(links: [Link<Id, Time>]) -> Hierarchy<Id, Time>
     forest_is_not_refused(saved, links)
   }
 
+  // Taking the oldest first means that no link has to be checked against later moves, or put in
+  // front of them.
+  order = oldest_first(links)
+
   // Every node starts as a root, so that a child's link can come before its parent's. Any part of
   // a forest is a forest, so then a move is only refused if the links as a whole are wrong.
-  var built = Hierarchy.as_roots(links)
-  for at, link in links {
+  var built = Hierarchy.as_roots(links, order)
+  for at, position in order {
     invariant every i, other in links {
       every date: Time {
         if other.period.has(date) {
-          built.place(other.node, date) == if i < at { place_under(other.parent) } else { :root }
+          built.place(other.node, date)
+            == if order[..at].has(i) { place_under(other.parent) } else { :root }
         }
       }
     }
 
     invariant built.is_part_of(links)
 
+    link = links[position]
     parent = link.parent else continue
     prove every date: Time {
       if built.is_alive(parent, date)
@@ -109,20 +115,47 @@ pub fn Hierarchy.from_links(links: [Link<Id, Time>]) -> Hierarchy<Id, Time>
     built.move_during(link.node, link.parent, link.period)
   }
 
+  prove order[..order.size] == order
   built
 }
 
-// Gives each node its lifetime, and no parent.
-fn Hierarchy.as_roots(links: [Link<Id, Time>]) -> Hierarchy<Id, Time> fails Refusal<Id, Time> {
+// The links' positions, in the order of their starts.
+fn oldest_first<Id: Key + Copy + Owned, Time: Ordered + Copy + Owned>(
+  links: [Link<Id, Time>],
+) -> List<Int> {
+  claim is_reordering(result, links.size)
+
+  var order = List.filled_by(links.size, position => position)
+  order.sort_by(position => links[position].period.start)
+  order
+}
+
+// Gives each node its lifetime, and no parent. The links are taken in the given order, but the
+// nodes are ranked by their first links in the list.
+fn Hierarchy.as_roots(links: [Link<Id, Time>], order: [Int]) -> Hierarchy<Id, Time>
+    fails Refusal<Id, Time> {
+  proved require is_reordering(order, links.size)
   claim if succeeds { result.has_only_roots(links) and never_overlap(links) }
   claim if fails refused { is_true_of_links(refused, links) }
 
-  var built = Hierarchy<Id, Time>.new()
-  for at, link in links {
-    invariant built.has_only_roots(links[..at]) and never_overlap(links[..at])
+  var chart = Chart<Id, Time>.new()
+  for link in links {
+    invariant every node: Id {
+      every date: Time { chart.place(node, date) == :absent }
+    }
 
+    chart.enroll(link.node)
+  }
+
+  var built = Hierarchy { chart }
+  for at, position in order {
+    invariant built.has_roots_of(links, order[..at]) and never_overlap_among(links, order[..at])
+
+    link = links[position]
+    proof built.second_life_is_fault(links, order[..at], position)
     built.add(link.node, none, link.period)
   }
 
+  proof built.has_taken_all(links, order[..order.size])
   built
 }

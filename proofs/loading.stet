@@ -82,3 +82,68 @@ proof fn forest_is_not_refused<Id: Key + Copy + Owned, Time: Ordered + Copy + Ow
     forest_has_no_fault(chart, links, refused.reason, refused.period.start)
   }
 }
+
+// It has each position in a list of this size once, and nothing else.
+spec fn is_reordering(order: [Int], size: Int) -> Bool {
+  (every position: Int { order.has(position) == (0 <= position < size) })
+    and order.all_distinct(position => position)
+}
+
+// It has the links at these positions, as roots, and nothing else.
+spec fn Hierarchy.has_roots_of(self, links: [Link<Id, Time>], taken: [Int]) -> Bool {
+  every node: Id {
+    every date: Time {
+      @place(node, date) == if is_listed_among(links, taken, node, date) { :root } else { :absent }
+    }
+  }
+}
+
+spec fn is_listed_among<Id: Key + Copy + Owned, Time: Ordered + Copy + Owned>(
+  links: [Link<Id, Time>],
+  taken: [Int],
+  node: Id,
+  date: Time,
+) -> Bool {
+  any i, link in links { taken.has(i) and link.is_about(node, date) }
+}
+
+spec fn never_overlap_among<Id: Key + Copy + Owned, Time: Ordered + Copy + Owned>(
+  links: [Link<Id, Time>],
+  taken: [Int],
+) -> Bool {
+  every j in 0..links.size {
+    every i in 0..j {
+      every date: Time {
+        if taken.has(i) and taken.has(j) {
+          not (links[i].period.has(date) and links[j].is_about(links[i].node, date))
+        }
+      }
+    }
+  }
+}
+
+// If the next link's node is alive already, two links overlap, whichever is earlier in the list.
+proof fn Hierarchy.second_life_is_fault(self, links: [Link<Id, Time>], taken: [Int], next: Int) {
+  require @has_roots_of(links, taken), 0 <= next < links.size, not taken.has(next)
+
+  spec node = links[next].node
+  claim every date: Time {
+    if links[next].period.has(date) and @is_alive(node, date) {
+      have_fault(links, :already_alive(node), date)
+    }
+  } by {
+    prove every i, other in links {
+      if taken.has(i) and other.is_about(node, date) {
+        have_fault(links, :already_alive(node), date)
+      }
+    } by {
+      prove links[..max(i, next)][min(i, next)].is_about(node, date)
+    }
+  }
+}
+
+proof fn Hierarchy.has_taken_all(self, links: [Link<Id, Time>], taken: [Int]) {
+  require @has_roots_of(links, taken), never_overlap_among(links, taken)
+  require every i in 0..links.size { taken.has(i) }
+  claim @has_only_roots(links) and never_overlap(links)
+}

@@ -68,9 +68,10 @@ test "no links load as an empty hierarchy, and a link that's repeated is refused
     == refusal(:already_alive("a"), since(2020))
 }
 
-test "a load is refused for an overlap first, and else for the first link that can't be made" {
+test "a load is refused for an overlap first, and else for the oldest link that can't be made" {
   orphans = [link("a", "b", since(2022)), link("a", "b", between(2020, 2022))].list()
-  expect load_refusal(orphans) == refusal(:orphan("a", "b"), since(2022))
+  expect load_refusal(orphans) == refusal(:orphan("a", "b"), between(2020, 2022))
+  expect load_refusal(orphans.reversed()) == refusal(:orphan("a", "b"), between(2020, 2022))
   expect load_refusal(orphans + [link("a", none, since(2030))])
     == refusal(:already_alive("a"), since(2030))
 }

@@ -139,7 +139,7 @@ fn Hierarchy.first_orphan(self, parent: Id, within: Period<Time>) -> Refusal<Id,
   claim @is_childless_until(result?.period.start, parent, within)
 
   var earliest: Refusal<Id, Time>? = none
-  possible = try @chart.possible_children.get(parent)
+  possible = (try @chart.possible_children.get(parent)).nodes
   for child in possible {
     invariant if earliest is some(refused) {
       refused.reason is :orphan(_, _) and @is_true_refusal(refused, parent, within, :absent)

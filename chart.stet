@@ -3,28 +3,40 @@
 part forest, proofs/chains
 
 import ./history { History, Place }
-import ./period { Period }
+import ./period { Period, is_before_end }
 
 internal type Chart<Id: Key + Copy + Owned, Time: Ordered + Copy + Owned> {
   internal readonly histories: Map<Id, History<Id, Time>>,
-  // Every node that was ever put under each parent, so that finding its children needs no search of
-  // the whole chart. One stays listed even if that link is overwritten.
-  internal readonly possible_children: Map<Id, Set<Id>>,
+  internal readonly possible_children: Map<Id, PossibleChildren<Id, Time>>,
   // A new node takes this as its rank, so that it comes after all the others.
   write_count: Int = 0,
 }
   claim every node, known in @histories {
     every date: Time {
       if known.place(date) is :under(parent) {
-        @possible_children.get(parent) is some(listed) and listed.has(node)
+        @possible_children.get(parent) is some(listed)
+          and listed.nodes.has(node)
+          and is_before_end(date, listed.until)
       }
     }
   }
+
+// Every node that was ever put under a parent, so that finding its children needs no search of the
+// whole chart, and when the last of those links ends. A link still counts once it's overwritten.
+internal data PossibleChildren<Id: Key + Copy + Owned, Time: Ordered + Copy + Owned> {
+  nodes: Set<Id>,
+  until: Time?,
+}
 
 internal fn Chart.new() -> Chart<Id, Time> { Chart { histories: Map(), possible_children: Map() } }
 
 internal fn Chart.place(self, node: Id, date: Time) -> Place<Id> {
   if @histories.get(node) is some(known) { known.place(date) } else { :absent }
+}
+
+// If this is false, nothing is under the node on this date or any later one.
+internal fn Chart.may_have_children(self, node: Id, date: Time) -> Bool {
+  @possible_children.get(node) is some(listed) and is_before_end(date, listed.until)
 }
 
 // The nodes in the order in which they were added, which the Map loses when one is removed.
@@ -56,7 +68,14 @@ internal fn Chart.write(edit self, node: Id, period: Period<Time>, place: Place<
   // A node that's never alive has no link to save, so a load would forget its rank. Forgetting it
   // here too makes the order the same with or without one.
   if known.start() is none { @histories.swap_remove(node) }
-  if place is :under(parent) { @possible_children.get_or_insert(parent, Set()).add(node) }
+  if place is :under(parent) {
+    edit listed =
+      @possible_children.get_or_insert(parent, PossibleChildren { nodes: Set(), until: period.end })
+    listed.nodes.add(node)
+    if listed.until is some(until) and is_before_end(until, period.end) {
+      listed.until = period.end
+    }
+  }
 }
 
 // The node is in this place throughout the period, and all else is as it was before.

@@ -87,8 +87,10 @@ fn Hierarchy.read_below(self, node: Id, ancestor: Id, date: Time) -> Reading<Tim
   claim terminates
 
   // With this, loading a deep tree from the top down doesn't climb it again for each link.
-  if not @chart.possible_children.has(ancestor) {
-    prove every later: Time { not @chart.is_below(node, ancestor, later) } by {
+  if not @chart.may_have_children(ancestor, date) {
+    prove every later: Time {
+      if date <= later { not @chart.is_below(node, ancestor, later) }
+    } by {
       @chart.ancestor_is_parent(node, ancestor, later)
     }
 

@@ -52,7 +52,7 @@ pub fn Hierarchy.children(self, node: Id, date: Time) -> List<Id> {
   claim result.all_distinct(child => child)
 
   possible = @chart.possible_children.get(node) else return []
-  possible.keys().filter(child => @is_child(child, node, date))
+  possible.nodes.keys().filter(child => @is_child(child, node, date))
 }
 
 pub fn Tree.children(self, node: Id) -> [Id] {

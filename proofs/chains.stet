@@ -100,12 +100,12 @@ internal proof fn Chart.below_step(self, node: Id, ancestor: Id, date: Time) {
   if @place(node, date) is :under(parent) { @chain_step(parent, date) }
 }
 
-// Whatever has a node below it is alive, and is known to have had a child.
+// Whatever has a node below it is alive, and is known to have a child.
 internal proof fn Chart.ancestor_is_parent(self, node: Id, ancestor: Id, date: Time) {
   require @is_forest()
   decreases @chain(node, date).size
   claim if @is_below(node, ancestor, date) {
-    @place(ancestor, date) != :absent and @possible_children.has(ancestor)
+    @place(ancestor, date) != :absent and @may_have_children(ancestor, date)
   }
 
   @chain_step(node, date)

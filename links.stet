@@ -115,7 +115,6 @@ pub fn Hierarchy.from_links(links: [Link<Id, Time>]) -> Hierarchy<Id, Time>
     built.move_during(link.node, link.parent, link.period)
   }
 
-  prove order[..order.size] == order
   built
 }
 
@@ -139,13 +138,7 @@ fn Hierarchy.as_roots(links: [Link<Id, Time>], order: [Int]) -> Hierarchy<Id, Ti
   claim if fails refused { is_true_of_links(refused, links) }
 
   var chart = Chart<Id, Time>.new()
-  for link in links {
-    invariant every node: Id {
-      every date: Time { chart.place(node, date) == :absent }
-    }
-
-    chart.enroll(link.node)
-  }
+  for link in links { chart.enroll(link.node) }
 
   var built = Hierarchy { chart }
   for at, position in order {

@@ -131,14 +131,6 @@ proof fn Hierarchy.second_life_is_fault(self, links: [Link<Id, Time>], taken: [I
     if links[next].period.has(date) and @is_alive(node, date) {
       have_fault(links, :already_alive(node), date)
     }
-  } by {
-    prove every i, other in links {
-      if taken.has(i) and other.is_about(node, date) {
-        have_fault(links, :already_alive(node), date)
-      }
-    } by {
-      prove links[..max(i, next)][min(i, next)].is_about(node, date)
-    }
   }
 }
 

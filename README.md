@@ -47,6 +47,8 @@ A parent of `none` makes the node a root. A node that moves takes its descendant
 
 So a backdated `move` leaves later moves in force, with one exception. The hierarchy keeps each node's parent on each date, and not the calls that you made, so a move leaves no trace once the node has the same parent just before it. Say that Lyon is under North. Move it to South in 2028, and then to South in 2026, and it has one link to South, from 2026 on. A move to East in 2027 then lasts forever, and not until 2028. To choose when a move ends, use `move_during`.
 
+The return at the end of a `move_during` counts as a later move. If Lyon is lent from North to South for 2030, and is then moved to East in 2027, it still goes back to North in 2031.
+
 Each change may fail with a `Refusal`, which prints as a sentence, and has a `period` and a `reason`:
 
 | Reason | During that period |
@@ -85,7 +87,7 @@ A fact is never dropped. If one has no chain, the call fails with `Unplaced`, wh
 Amounts are added with `+`, in the order of the list. The call panics if a running total of integers, Decimals or Durations overflows, even if later facts would bring it back. A Duration holds about 320 million hours, which 100,000 people work in two years, so total such times as Ints of seconds. A total of floats is rounded, and can reach infinity.
 
 ## Speed
-A fact or a `chain` takes one lookup for each ancestor. A move climbs from the new parent once for each time that its chain changes during the period. `tree_on` looks at every node. In bench/main.stet, a company of 100,000 nodes takes 200,000 moves in about half a second, and totals a million facts in a little over two.
+A fact or a `chain` takes one lookup for each ancestor. A move climbs from the new parent once for each time that its chain changes during the period. `tree_on` looks at every node, and `children` and `remove` look at every node that was ever a child of theirs. A backdated change takes longer for each later move of its node or its parent, so enter old history oldest first. `from_links` does that itself, whatever order the links are in. In bench/main.stet, a company of 100,000 nodes takes 200,000 moves in about half a second, and totals a million facts in a little over two.
 
 ## What's proved
 Changes:
@@ -116,6 +118,8 @@ These are compared with a plain model that keeps a whole tree for each date, or 
 - Which fault a load is refused for if it has several, and how much of its period is named.
 - Writing links as JSON or bytes, and reading them back.
 - The text of messages.
+- That a total of Durations is exact unless it panics, and that one of floats is what `+` gives.
+- How long a load takes, for a few shapes of long history with their links in several orders.
 - That calls come to an end. Only the climb from a node to its root is proved to.
 
 Two things are checked at run time, and panic: a sum of integers, Decimals or Durations that overflows, and a period that's built by hand with no dates in it, or that starts at NaN. Each has a test.

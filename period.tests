@@ -30,6 +30,10 @@ test "a period prints its dates" {
   expect "{Period.between(march, june)}" == "from 2026-03-01 until 2026-06-01"
 }
 
+test "an empty period says what's wrong" {
+  expect "{EmptyPeriod {}}" == "a period has to start before it ends"
+}
+
 test "a period that's built by hand can't be empty" {
   end = each(3, 2)
   sim.allow_panics(1)

@@ -70,6 +70,14 @@ test "a move for a period replaces the moves in it, and then gives way" {
   expect org.place("oslo", 2025) == :under("acme")
 }
 
+test "the return from a move for a period stays, even if the node moves before it" {
+  var org = acme()
+  org.move_during("oslo", "south", between(2030, 2031))
+  org.move("oslo", "acme", 2027)
+  expect org.place("oslo", 2029) == :under("acme")
+  expect org.place("oslo", 2031) == :under("north")
+}
+
 test "a move that would form a loop years later is refused, with those years" {
   var org = acme()
   org.move_during("south", "oslo", between(2040, 2045))

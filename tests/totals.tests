@@ -58,6 +58,16 @@ test "a fact that nobody is left to inherit is refused" {
   }
 }
 
+test "a fact from after its node closed has nobody to inherit it" {
+  var org = acme()
+  org.remove("oslo", since(2024))
+  expect org.totals([sale("oslo", 2025, -5)], :on_or_inherited(2026)) fails Unplaced {
+    index: 0,
+    node: "oslo",
+    date: 2026,
+  }
+}
+
 test "money adds up exactly, and a refund cancels a sale" {
   amounts: List<Usd> = [0.10, 0.20, -0.30]
   totals =

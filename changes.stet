@@ -4,7 +4,7 @@
 part of hierarchy
 
 // Brings a node to life for a period, under a parent or, if that's none, as a root. A node may be
-// added again for any period when it isn't alive.
+// added again for any period when it isn't alive, and that replaces any merge of it in the period.
 pub fn Hierarchy.add(edit self, node: Id, parent: Id?, period: Period<Time>)
     fails Refusal<Id, Time> {
   claim if succeeds {
@@ -24,7 +24,7 @@ pub fn Hierarchy.add(edit self, node: Id, parent: Id?, period: Period<Time>)
     match refused.reason {
       :already_alive(_) => true
       :orphan(_, _) => @is_absent_throughout(node, period)
-      :not_alive(_) | :cycle(_, _) => false
+      :not_alive(_) | :cycle(_, _) | :merge_cycle(_, _) => false
     }
   }
 
@@ -97,8 +97,8 @@ pub fn Hierarchy.move_during(edit self, node: Id, parent: Id?, period: Period<Ti
   @write(node, period, place_under(parent))
 }
 
-// Takes a node out for a period, along with any moves that were recorded in it. To close a node for
-// good, pass a period with no end. Its children have to be moved or removed first.
+// Takes a node out for a period, along with any moves or merges of it in that period. To close a
+// node for good, pass a period with no end. Its children have to be moved or removed first.
 pub fn Hierarchy.remove(edit self, node: Id, period: Period<Time>) fails Refusal<Id, Time> {
   claim if succeeds { @chart.is_edit_of(old @chart, node, period, :absent) }
   claim if fails { identical(self, old self) }
@@ -114,7 +114,7 @@ pub fn Hierarchy.remove(edit self, node: Id, period: Period<Time>) fails Refusal
     match refused.reason {
       :not_alive(_) => refused.period == period
       :orphan(_, _) => @is_childless_until(refused.period.start, node, period)
-      :already_alive(_) | :cycle(_, _) => false
+      :already_alive(_) | :cycle(_, _) | :merge_cycle(_, _) => false
     }
   }
 
@@ -125,47 +125,47 @@ pub fn Hierarchy.remove(edit self, node: Id, period: Period<Time>) fails Refusal
     fail Refusal { reason: :not_alive(node), period }
   }
 
-  if @first_orphan(node, period) is some(orphaned) { fail orphaned }
+  if @first_orphan(node, none, period) is some(orphaned) { fail orphaned }
 
   @write(node, period, :absent)
 }
 
-// The earliest child that would be left without its parent if that were removed for a period.
-fn Hierarchy.first_orphan(self, parent: Id, within: Period<Time>) -> Refusal<Id, Time>? {
-  claim if result is some(refused) {
-    refused.reason is :orphan(_, _) and @is_true_refusal(refused, parent, within, :absent)
-  }
-
-  claim @is_childless_until(result?.period.start, parent, within)
+// The earliest child that would be left without a parent if its own were removed for a period, or
+// merged into a target.
+fn Hierarchy.first_orphan(
+  self,
+  parent: Id,
+  target: Id?,
+  within: Period<Time>,
+) -> Refusal<Id, Time>? {
+  claim if result is some(refused) { @is_orphan_refusal(refused, parent, target, within) }
+  claim @strands_none_until(result?.period.start, parent, target, within)
 
   var earliest: Refusal<Id, Time>? = none
   possible = (try @chart.possible_children.get(parent)).nodes
   for child in possible {
-    invariant if earliest is some(refused) {
-      refused.reason is :orphan(_, _) and @is_true_refusal(refused, parent, within, :absent)
-    }
-
+    invariant if earliest is some(refused) { @is_orphan_refusal(refused, parent, target, within) }
     invariant every done: Id {
       every date: Time {
         if possible.has(done)
             and not _rest.has(done)
             and within.has(date)
             and is_before_end(date, earliest?.period.start) {
-          @place(done, date) != :under(parent)
+          not @holds(:stranded(done, parent, target), date)
         }
       }
     }
 
-    period = @first_period_when(:child_of(child, parent), within) else continue
+    period = @first_period_when(:stranded(child, parent, target), within) else continue
     if is_before_end(period.start, earliest?.period.start) {
-      earliest = Refusal { reason: :orphan(child, parent), period }
+      earliest = Refusal { reason: :orphan(child, target else parent), period }
     }
   }
 
   earliest
 }
 
-// Every change comes through here, and has to have shown that it leaves a forest.
+// Every change but a merge comes through here, and has to have shown that it leaves a forest.
 fn Hierarchy.write(edit self, node: Id, period: Period<Time>, place: Place<Id>) {
   proved require every date: Time {
     if period.has(date) { @chart.can_put(node, place, date) }
@@ -175,6 +175,7 @@ fn Hierarchy.write(edit self, node: Id, period: Period<Time>, place: Place<Id>) 
 
   spec before = @chart
   @chart.write(node, period, place)
+  if @merged.histories.has(node) { @merged.write(node, period, :absent) }
   proof before.edit_keeps_forest(@chart, node, period, place)
 }
 
@@ -242,6 +243,36 @@ spec fn Hierarchy.is_childless_until(self, end: Time?, node: Id, period: Period<
   }
 }
 
+// No child would be left without a parent in the part of the period that's before `end`.
+spec fn Hierarchy.strands_none_until(
+  self,
+  end: Time?,
+  parent: Id,
+  target: Id?,
+  period: Period<Time>,
+) -> Bool {
+  every child: Id {
+    every date: Time {
+      if period.has(date) and is_before_end(date, end) {
+        not @holds(:stranded(child, parent, target), date)
+      }
+    }
+  }
+}
+
+// The refusal names a child, and the whole of the first stretch in which it would have no parent.
+spec fn Hierarchy.is_orphan_refusal(
+  self,
+  refused: Refusal<Id, Time>,
+  parent: Id,
+  target: Id?,
+  period: Period<Time>,
+) -> Bool {
+  refused.reason is :orphan(child, named)
+    and named == (target else parent)
+    and @is_first_period(refused.period, :stranded(child, parent, target), period)
+}
+
 // A move is refused for the node's own lifetime, or else for its parent's, or else for a loop.
 spec fn Hierarchy.is_reason_for_move(
   self,
@@ -253,7 +284,7 @@ spec fn Hierarchy.is_reason_for_move(
     :not_alive(_) => true
     :orphan(_, _) => @is_alive_throughout(node, period)
     :cycle(_, parent) => @is_alive_throughout(node, period) and @is_alive_throughout(parent, period)
-    :already_alive(_) => false
+    :already_alive(_) | :merge_cycle(_, _) => false
   }
 }
 
@@ -292,5 +323,6 @@ spec fn Hierarchy.is_true_reason(
     :cycle(named, parent) => named == node
       and place == :under(parent)
       and (parent == node or @chart.is_below(parent, node, date))
+    :merge_cycle(_, _) => false
   }
 }

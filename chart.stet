@@ -34,6 +34,10 @@ internal fn Chart.place(self, node: Id, date: Time) -> Place<Id> {
   if @histories.get(node) is some(known) { known.place(date) } else { :absent }
 }
 
+internal fn Chart.next_change(self, node: Id, date: Time) -> Time? {
+  (try @histories.get(node)).next_change(date)
+}
+
 // If this is false, nothing is under the node on this date or any later one.
 internal fn Chart.may_have_children(self, node: Id, date: Time) -> Bool {
   @possible_children.get(node) is some(listed) and is_before_end(date, listed.until)

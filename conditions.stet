@@ -6,10 +6,15 @@ part of hierarchy
 type Condition<Id: Key + Copy + Owned> =
   | alive(Id)
   | absent(Id)
-  // The first node is directly under the second.
-  | child_of(Id, Id)
+  | merged(Id)
+  // The first node is directly under the second. The third, if there is one, is to take the
+  // second's children, and has no successor.
+  | stranded(Id, Id, Id?)
   // The first node is somewhere under the second.
   | below(Id, Id)
+  // The first node's merges end at the second or somewhere under it. If it isn't merged, they end
+  // at the first itself.
+  | ends_within(Id, Id)
 
 // Whether a condition holds on some date, and when that may next change.
 type Reading<Time: Ordered + Copy + Owned> { holds: Bool, until: Time? }
@@ -66,11 +71,37 @@ fn Hierarchy.read(self, condition: Condition<Id>, date: Time) -> Reading<Time> {
   match condition {
     :alive(node) => Reading { holds: @is_alive(node, date), until: @next_change(node, date) }
     :absent(node) => Reading { holds: not @is_alive(node, date), until: @next_change(node, date) }
-    :child_of(node, parent) => Reading {
-      holds: @is_child(node, parent, date),
-      until: @next_change(node, date),
+    :merged(node) => Reading {
+      holds: @merged.place(node, date) != :absent,
+      until: @merged.next_change(node, date),
+    }
+    :stranded(node, parent, target) => {
+      is_child = @is_child(node, parent, date)
+      until = @next_change(node, date)
+      if not is_child { return Reading { holds: false, until } }
+      (last, followed) = @follow_merges(target else return Reading { holds: true, until }, date)
+      Reading {
+        holds: not @is_alive(last, date),
+        until: earlier_end(until, earlier_end(followed, @next_change(last, date))),
+      }
     }
     :below(node, ancestor) => @read_below(node, ancestor, date)
+    :ends_within(node, ancestor) => {
+      (last, until) = @follow_merges(node, date)
+      if last == ancestor { return Reading { holds: true, until } }
+      below = @read_below(last, ancestor, date)
+      Reading { holds: below.holds, until: earlier_end(until, below.until) }
+    }
+  }
+}
+
+// The node that this one's merges end at on a date, alive or not, and when that may next change.
+fn Hierarchy.follow_merges(self, node: Id, date: Time) -> (Id, Time?) {
+  var current = copy node, until: Time? = none
+  loop {
+    until = earlier_end(until, @merged.next_change(current, date))
+    :under(target) = @merged.place(current, date) else return (current, until)
+    current = target
   }
 }
 
@@ -146,9 +177,19 @@ spec fn Hierarchy.holds(self, condition: Condition<Id>, date: Time) -> Bool {
   match condition {
     :alive(node) => @place(node, date) != :absent
     :absent(node) => @place(node, date) == :absent
-    :child_of(node, parent) => @place(node, date) == :under(parent)
+    :merged(node) => @merged.place(node, date) != :absent
+    :stranded(node, parent, target) =>
+      @place(node, date) == :under(parent) and not @has_heir(target, date)
     :below(node, ancestor) => @chart.is_below(node, ancestor, date)
+    :ends_within(node, ancestor) => {
+      last = @merged.top(node, date)
+      last == ancestor or @chart.is_below(last, ancestor, date)
+    }
   }
+}
+
+spec fn Hierarchy.has_heir(self, target: Id?, date: Time) -> Bool {
+  target is some(node) and @is_alive(@merged.top(node, date), date)
 }
 
 // The condition holds throughout `first`, and neither before it nor at its end.

@@ -30,17 +30,28 @@ internal spec fn Chart.is_path(self, nodes: [Id], date: Time) -> Bool {
 // A node and its ancestors, or nothing if it isn't alive.
 internal spec fn Chart.chain(self, node: Id, date: Time) -> [Id] {
   opaque
+  if @place(node, date) == :absent { [] } else { @trail(node, date) }
+}
+
+// A node, what it's under, what that's under and so on, whether or not the last of them is absent.
+internal spec fn Chart.trail(self, node: Id, date: Time) -> [Id] {
+  opaque
   @climb(node, date, @histories.size)
 }
 
-// The limit is only here so that this ends. In a forest, no chain is longer than the number of
+// Where a node's trail ends.
+internal spec fn Chart.top(self, node: Id, date: Time) -> Id {
+  opaque
+  @trail(node, date).last() else node
+}
+
+// The limit is only here so that this ends. With no loops, no trail has more steps than there are
 // nodes.
 spec fn Chart.climb(self, node: Id, date: Time, limit: Int) -> [Id] {
   decreases max(limit, 0)
 
   match @place(node, date) {
-    :absent => []
-    :root => [node]
+    :absent | :root => [node]
     :under(parent) => if limit <= 0 { [node] } else { [node] + @climb(parent, date, limit - 1) }
   }
 }

@@ -2,7 +2,16 @@
 
 pub module
 
-part changes, conditions, link_terms, links, proofs/loading, proofs/outlines, refusal, totals, tree
+part changes
+part conditions
+part link_terms
+part links
+part merging
+part proofs/loading
+part proofs/outlines
+part refusal
+part totals
+part tree
 
 import ./chart { Chart }
 import ./history
@@ -13,7 +22,11 @@ pub type EmptyPeriod = periods.EmptyPeriod
 pub type Place<Id> = history.Place<Id>
 
 // The caller names each node with an Id, and dates each change with a Time.
-pub type Hierarchy<Id: Key + Copy + Owned, Time: Ordered + Copy + Owned> { chart: Chart<Id, Time> }
+pub type Hierarchy<Id: Key + Copy + Owned, Time: Ordered + Copy + Owned> {
+  chart: Chart<Id, Time>,
+  // In this chart, a node is under its target while it's merged, and is otherwise absent.
+  merged: Chart<Id, Time>,
+}
   claim @chart.is_forest()
 
 pub fn Hierarchy.new() -> Hierarchy<Id, Time> {
@@ -21,15 +34,16 @@ pub fn Hierarchy.new() -> Hierarchy<Id, Time> {
     every date: Time { result.place(node, date) == :absent }
   }
 
-  Hierarchy { chart: Chart.new() }
+  Hierarchy { chart: Chart.new(), merged: Chart.new() }
 }
 
-// Where a node is on a date. One that was never added is absent on every date.
+// Where a node is on a date. One that was never added is absent on every date, and one that's
+// merged is absent while it is.
 pub fn Hierarchy.place(self, node: Id, date: Time) -> Place<Id> { @chart.place(node, date) }
 
 pub fn Hierarchy.is_alive(self, node: Id, date: Time) -> Bool { @place(node, date) != :absent }
 
-// The first time after `date` when a node is added, moved or removed, if it ever is.
+// The first time after `date` when a node is added, moved or stops being alive, if there is one.
 pub fn Hierarchy.next_change(self, node: Id, date: Time) -> Time? {
   claim is_before_end(date, result)
   claim if result is some(next) { @place(node, next) != @place(node, date) }
@@ -37,7 +51,14 @@ pub fn Hierarchy.next_change(self, node: Id, date: Time) -> Time? {
     if date <= later and is_before_end(later, result) { @place(node, later) == @place(node, date) }
   }
 
-  (try @chart.histories.get(node)).next_change(date)
+  @chart.next_change(node, date)
+}
+
+// The living node that stands for this one on a date. That's the node itself if it's alive, and its
+// target's successor if it's merged. Any other node has none.
+pub fn Hierarchy.successor(self, node: Id, date: Time) -> Id? {
+  (last, _) = @follow_merges(node, date)
+  if @is_alive(last, date) { last } else { none }
 }
 
 // A node and then its ancestors on a date, ending with a root. It's empty if the node isn't alive.

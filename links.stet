@@ -140,7 +140,7 @@ fn Hierarchy.as_roots(links: [Link<Id, Time>], order: [Int]) -> Hierarchy<Id, Ti
   var chart = Chart<Id, Time>.new()
   for link in links { chart.enroll(link.node) }
 
-  var built = Hierarchy { chart }
+  var built = Hierarchy { chart, merged: Chart.new() }
   for at, position in order {
     invariant built.has_roots_of(links, order[..at]) and never_overlap_among(links, order[..at])
 

@@ -12,12 +12,15 @@ pub data Refusal<Id: Key + Copy + Owned, Time: Ordered + Copy + Owned> {
 pub type Reason<Id: Key + Copy + Owned> =
   // The node that was to be added is alive already.
   | already_alive(Id)
-  // The node that was to be changed isn't alive.
+  // The node that was to be changed, or merged into, isn't alive.
   | not_alive(Id)
   // This child, which comes first, would be under this parent while the parent isn't alive.
   | orphan(Id, Id)
   // This node, which comes first, would be under itself by way of this new parent.
   | cycle(Id, Id)
+  // This source, which comes first, would be merged into itself or into something under it, by way
+  // of this target.
+  | merge_cycle(Id, Id)
 
 Refusal<Id: Key + Copy + Owned + Shown, Time: Ordered + Copy + Owned + Shown> is Shown {
   fn text(self) -> Text {
@@ -25,6 +28,7 @@ Refusal<Id: Key + Copy + Owned + Shown, Time: Ordered + Copy + Owned + Shown> is
       :already_alive(node) => "{node} is already alive {@period}"
       :not_alive(node) => "{node} isn't alive {@period}"
       :cycle(node, parent) => "moving {node} under {parent} would form a loop {@period}"
+      :merge_cycle(source, target) => "merging {source} into {target} would form a loop {@period}"
       :orphan(child, parent) => "{child} would be left without its parent {parent} {@period}"
     }
   }

@@ -105,6 +105,7 @@ fn apply_to_both(edit org: Org, edit plain: Model, change: Change) -> Text {
         :not_alive(_) => "not alive"
         :orphan(_, _) => "orphan"
         :cycle(node, parent) => if node == parent { "own parent" } else { "loop" }
+        :merge_cycle(source, target) => if source == target { "own target" } else { "merge loop" }
       }
     }
 

@@ -1,4 +1,4 @@
-import hierarchy { Hierarchy, Period, Reason, Refusal }
+import hierarchy { Hierarchy, Link, Period, Reason, Refusal }
 
 // The examples count time in years.
 pub type Org = Hierarchy<Text, Int>
@@ -25,4 +25,21 @@ pub fn acme() -> Org {
 pub fn refused(change: fn() fails Refusal<Text, Int>) -> Refusal<Text, Int>? {
   change() catch problem { return problem }
   none
+}
+
+// From 2020 on, Co has North, South and East under it, and North has Lyon and Lille.
+pub fn co() -> Org {
+  var org = Org.new()
+  org.add("Co", none, since(2020))
+  for region in ["North", "South", "East"] { org.add(region, "Co", since(2020)) }
+  for city in ["Lyon", "Lille"] { org.add(city, "North", since(2020)) }
+  org
+}
+
+pub fn link(node: Str, parent: Text?, period: Period<Int>) -> Link<Text, Int> {
+  Link { node, parent, period }
+}
+
+pub fn outline(org: Org, year: Int) -> Text {
+  org.tree_on(year).outline().map(row => "{"-".repeat(row.depth)}{row.node}").join(" ")
 }

@@ -2,11 +2,7 @@ import bytes { Bytes }
 import hierarchy { Hierarchy, Link, Period }
 import json { Json }
 import time { Date }
-import ./helpers { Org, acme, between, refusal, refused, since }
-
-fn link(node: Str, parent: Text?, period: Period<Int>) -> Link<Text, Int> {
-  Link { node, parent, period }
-}
+import ./helpers { Org, acme, between, link, refusal, refused, since }
 
 test "a node's links are joined where its parent stays the same" {
   var org = acme()

@@ -57,6 +57,7 @@ fn expect_right_load(links: [Link<Node, Date>]) -> Text {
       :not_alive(_) => "not alive"
       :orphan(_, _) => "orphan"
       :cycle(node, parent) => if node == parent { "own parent" } else { "loop" }
+      :merge_cycle(source, target) => if source == target { "own target" } else { "circle" }
     }
   }
 

@@ -1,4 +1,4 @@
-import ./helpers { Org, acme, between, since }
+import ./helpers { Org, acme, between, outline, since }
 
 // The fair is held three times, twice in a row in the north, and then in the south.
 fn with_fair() -> Org {
@@ -32,10 +32,6 @@ test "a period under an ancestor runs on while the route to it changes" {
 test "a node is never under itself, its child or a stranger" {
   expect with_fair().periods_under("north", each("north", "oslo", "south", "unknown")).is_empty()
   expect with_fair().periods_under("unknown", "acme").is_empty()
-}
-
-fn outline(org: Org, year: Int) -> Text {
-  org.tree_on(year).outline().map(row => "{"-".repeat(row.depth)}{row.node}").join(" ")
 }
 
 test "the tree on a date has the nodes that are alive then, under their parents of the time" {

@@ -9,18 +9,18 @@ pub data Fact<Id: Key + Copy + Owned, Time: Ordered + Copy + Owned, Amount: Adda
   amount: Amount,
 }
 
-// Which ancestors get the credit for a fact.
+// Which living node gets the credit for a fact, along with its ancestors.
 pub type Credit<Time: Ordered + Copy + Owned> =
-  // Those that its node had on the fact's own date.
+  // Its node's successor on the fact's own date.
   | then
-  // Those that its node has on this date, whatever the fact's own date is.
+  // Its node's successor on this date, whatever the fact's own date is.
   | on(Time)
-  // The same, but if its node isn't alive on this date, the fact passes to the nearest that is,
-  // among the ancestors that the node had on the fact's own date.
+  // The same, but if there's none, the fact passes up the chain that `then` would give it, to the
+  // first node that has a successor on this date, and that successor gets it.
   | on_or_inherited(Time)
 
-// A fact has no chain to be counted under, because its node isn't alive on this date. The index is
-// the fact's position in the list.
+// A fact has no chain to be counted under, because its node has no successor on this date. The
+// index is the fact's position in the list.
 pub data Unplaced<Id: Key + Copy + Owned, Time: Ordered + Copy + Owned> {
   index: Int,
   node: Id,
@@ -191,13 +191,20 @@ pub fn Hierarchy.credited_chain(self, node: Id, date: Time, credit: Credit<Time>
   claim if result.is_empty() { not @is_alive(node, credit.tree_date(date)) }
 
   tree_date = credit.tree_date(date)
-  if credit is :on_or_inherited(_) and not @is_alive(node, tree_date) {
-    ancestors = @chain(node, date)
-    heir = ancestors.first_where(above => @is_alive(above, tree_date)) else return []
-    return @chain(heir, tree_date)
+  nodes = @successor_chain(node, tree_date)
+  if nodes.is_empty() and credit is :on_or_inherited(_) {
+    ancestors = @successor_chain(node, date)
+    heir = ancestors.first_where(above => @successor(above, tree_date) is not none) else return []
+    return @successor_chain(heir, tree_date)
   }
 
-  @chain(node, tree_date)
+  nodes
+}
+
+// The chain of a node's successor, which is empty if it has none.
+fn Hierarchy.successor_chain(self, node: Id, date: Time) -> List<Id> {
+  (last, _) = @follow_merges(node, date)
+  @chain(last, date)
 }
 
 // The date of the tree that a fact is counted in.
@@ -212,15 +219,19 @@ fn Credit.tree_date(self, fact_date: Time) -> Time {
 spec fn Hierarchy.credited(self, node: Id, date: Time, credit: Credit<Time>) -> [Id] {
   opaque
   match credit {
-    :then => @chart.chain(node, date)
-    :on(chosen) => @chart.chain(node, chosen)
+    :then => @heir_chain(node, date)
+    :on(chosen) => @heir_chain(node, chosen)
     :on_or_inherited(chosen) => {
-      if @is_alive(node, chosen) { return @chart.chain(node, chosen) }
-      then = @chart.chain(node, date)
-      nearest = then.find_where(above => @is_alive(above, chosen)) else return []
-      @chart.chain(then[nearest], chosen)
+      if @has_heir(node, chosen) { return @heir_chain(node, chosen) }
+      then = @heir_chain(node, date)
+      nearest = then.find_where(above => @has_heir(above, chosen)) else return []
+      @heir_chain(then[nearest], chosen)
     }
   }
+}
+
+spec fn Hierarchy.heir_chain(self, node: Id, date: Time) -> [Id] {
+  @chart.chain(@merged.top(node, date), date)
 }
 
 spec fn Hierarchy.is_any_credited<Id: Key + Copy + Owned, Time: Ordered + Copy + Owned, Amount: Addable>(

@@ -1,7 +1,7 @@
 import hierarchy { Fact, Refusal, Unplaced }
 import sim
 import tasks
-import ./helpers { Org, acme, between, since }
+import ./helpers { Org, acme, between, co, since }
 
 type Usd = Decimal(2)
 
@@ -66,6 +66,48 @@ test "a fact from after its node closed has nobody to inherit it" {
     node: "oslo",
     date: 2026,
   }
+}
+
+test "a merged node's facts go to its successor, on their own date or a chosen one" {
+  var org = co()
+  org.merge("North", "South", 2026)
+  sales = [sale("North", 2024, 100), sale("Lyon", 2024, 40), sale("North", 2027, -5)]
+
+  then = org.totals(sales, :then)
+  expect then.total("North") == 140 and then.total("South") == -5 and then.total("Co") == 135
+
+  after = org.totals(sales, :on(2026))
+  expect after.own("South") == 95 and after.total("South") == 135 and after.total("Co") == 135
+  expect not after.nodes().has("North")
+
+  before = org.totals(sales, :on(2025))
+  expect before.own("North") == 95 and before.total("North") == 135
+}
+
+test "a fact follows one merge after another" {
+  var org = co()
+  org.merge("South", "East", 2028)
+  org.merge("North", "South", 2026)
+  expect org.totals([sale("North", 2024, 100)], :on(2029)).own("East") == 100
+}
+
+test "a closed node's fact is inherited by its merged parent's successor" {
+  var org = co()
+  org.remove("Lille", since(2025))
+  org.merge("North", "South", 2026)
+  sales = [sale("Lille", 2024, 7)]
+  expect org.totals(sales, :on(2026)) fails Unplaced { index: 0, node: "Lille", date: 2026 }
+  expect org.totals(sales, :on_or_inherited(2026)).own("South") == 7
+}
+
+test "a merged node's fact is refused once its target closes, unless it may be inherited" {
+  var org = co()
+  org.merge("East", "South", 2026)
+  org.remove("South", since(2030))
+  expect org.successor("East", 2030) is none
+  sales = [sale("East", 2027, 3)]
+  expect org.totals(sales, :on(2030)) fails Unplaced { index: 0, node: "East", date: 2030 }
+  expect org.totals(sales, :on_or_inherited(2030)).own("Co") == 3
 }
 
 test "money adds up exactly, and a refund cancels a sale" {

@@ -24,7 +24,7 @@ pub fn Hierarchy.add(edit self, node: Id, parent: Id?, period: Period<Time>)
     match refused.reason {
       :already_alive(_) => true
       :orphan(_, _) => @is_absent_throughout(node, period)
-      :not_alive(_) | :cycle(_, _) | :merge_cycle(_, _) => false
+      :not_alive(_) | :cycle(_, _) | :already_merged(_) | :merge_cycle(_, _) => false
     }
   }
 
@@ -114,7 +114,7 @@ pub fn Hierarchy.remove(edit self, node: Id, period: Period<Time>) fails Refusal
     match refused.reason {
       :not_alive(_) => refused.period == period
       :orphan(_, _) => @is_childless_until(refused.period.start, node, period)
-      :already_alive(_) | :cycle(_, _) | :merge_cycle(_, _) => false
+      :already_alive(_) | :cycle(_, _) | :already_merged(_) | :merge_cycle(_, _) => false
     }
   }
 
@@ -284,7 +284,7 @@ spec fn Hierarchy.is_reason_for_move(
     :not_alive(_) => true
     :orphan(_, _) => @is_alive_throughout(node, period)
     :cycle(_, parent) => @is_alive_throughout(node, period) and @is_alive_throughout(parent, period)
-    :already_alive(_) | :merge_cycle(_, _) => false
+    :already_alive(_) | :already_merged(_) | :merge_cycle(_, _) => false
   }
 }
 
@@ -323,6 +323,6 @@ spec fn Hierarchy.is_true_reason(
     :cycle(named, parent) => named == node
       and place == :under(parent)
       and (parent == node or @chart.is_below(parent, node, date))
-    :merge_cycle(_, _) => false
+    :already_merged(_) | :merge_cycle(_, _) => false
   }
 }

@@ -34,6 +34,8 @@ internal fn Chart.place(self, node: Id, date: Time) -> Place<Id> {
   if @histories.get(node) is some(known) { known.place(date) } else { :absent }
 }
 
+internal fn Chart.start(self, node: Id) -> Time? { (try @histories.get(node)).start() }
+
 internal fn Chart.next_change(self, node: Id, date: Time) -> Time? {
   (try @histories.get(node)).next_change(date)
 }

@@ -6,6 +6,7 @@ part changes
 part conditions
 part link_terms
 part links
+part merge_rows
 part merging
 part proofs/loading
 part proofs/outlines
@@ -93,7 +94,7 @@ pub fn Hierarchy.lifetime(self, node: Id) -> List<Period<Time>> {
   claim every date: Time { covers(result, date) == @is_alive(node, date) }
   claim are_apart(result)
 
-  start = @first_alive(node) else return []
+  start = @chart.start(node) else return []
   @periods_when(:alive(node), Period.since(start))
 }
 
@@ -106,12 +107,10 @@ pub fn Hierarchy.periods_under(self, node: Id, ancestor: Id) -> List<Period<Time
 
   claim are_apart(result)
 
-  start = @first_alive(node) else return []
+  start = @chart.start(node) else return []
   @periods_when(:below(node, ancestor), Period.since(start))
 }
 
 fn Hierarchy.is_child(self, node: Id, parent: Id, date: Time) -> Bool {
   @place(node, date) is :under(above) and above == parent
 }
-
-fn Hierarchy.first_alive(self, node: Id) -> Time? { (try @chart.histories.get(node)).start() }

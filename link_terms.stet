@@ -110,6 +110,6 @@ spec fn have_fault<Id: Key + Copy + Owned, Time: Ordered + Copy + Owned>(
       is_listed_under(links, child, parent, date) and not is_listed(links, parent, date)
     :cycle(node, parent) =>
       is_listed_under(links, node, parent, date) and lead_up(links, parent, node, date)
-    :not_alive(_) | :merge_cycle(_, _) => false
+    :not_alive(_) | :already_merged(_) | :merge_cycle(_, _) => false
   }
 }

@@ -18,23 +18,39 @@ pub fn Hierarchy.links_of(self, node: Id) -> List<Link<Id, Time>> {
 
   claim are_successive(result)
 
-  var found = List<Link<Id, Time>>(), next = @first_alive(node)
+  node_links(@chart, node)
+}
+
+fn node_links<Id: Key + Copy + Owned, Time: Ordered + Copy + Owned>(
+  chart: Chart<Id, Time>,
+  node: Id,
+) -> List<Link<Id, Time>> {
+  claim every link in result { link.node == node and link.is_in(chart) }
+  claim every date: Time {
+    if chart.place(node, date) != :absent { is_listed(result, node, date) }
+  }
+
+  claim are_successive(result)
+
+  var found = List<Link<Id, Time>>(), next = chart.start(node)
   while next is some(start) {
-    invariant every link in found { link.node == node and link.is_in(@chart) }
+    invariant every link in found { link.node == node and link.is_in(chart) }
     invariant every date: Time {
-      if @is_alive(node, date) and is_before_end(date, next) { is_listed(found, node, date) }
+      if chart.place(node, date) != :absent and is_before_end(date, next) {
+        is_listed(found, node, date)
+      }
     }
 
     invariant are_successive(found)
     invariant if next is some(date) {
       every link in found {
         link.period.end is some(end)
-          and (end < date or (end == date and place_under(link.parent) != @place(node, date)))
+          and (end < date or (end == date and place_under(link.parent) != chart.place(node, date)))
       }
     }
 
-    period = Period { start, end: @next_change(node, start) }
-    match @place(node, start) {
+    period = Period { start, end: chart.next_change(node, start) }
+    match chart.place(node, start) {
       :absent => {}
       :root => found.push(Link { node, parent: none, period })
       :under(parent) => found.push(Link { node, parent, period })
@@ -46,35 +62,55 @@ pub fn Hierarchy.links_of(self, node: Id) -> List<Link<Id, Time>> {
   found
 }
 
-// The links of every node, from which `from_links` builds the same hierarchy. If they're loaded in
-// this order, its roots and siblings keep theirs.
+// The links of every node, from which, with its `merges`, `from_links` builds the same hierarchy.
+// If they're loaded in this order, its roots and siblings keep theirs.
 pub fn Hierarchy.links(self) -> List<Link<Id, Time>> {
   claim is_chart_of(@chart, result)
   claim never_overlap(result)
 
+  chart_links(@chart)
+}
+
+fn chart_links<Id: Key + Copy + Owned, Time: Ordered + Copy + Owned>(
+  chart: Chart<Id, Time>,
+) -> List<Link<Id, Time>> {
+  claim is_chart_of(chart, result)
+  claim never_overlap(result)
+
   var found = List<Link<Id, Time>>()
-  nodes = @chart.nodes()
+  nodes = chart.nodes()
   for at, node in nodes {
-    invariant every link in found { nodes[..at].has(link.node) and link.is_in(@chart) }
+    invariant every link in found { nodes[..at].has(link.node) and link.is_in(chart) }
     invariant never_overlap(found)
     invariant every done in nodes[..at] {
       every date: Time {
-        if @is_alive(done, date) { is_listed(found, done, date) }
+        if chart.place(done, date) != :absent { is_listed(found, done, date) }
       }
     }
 
     prove not nodes[..at].has(node)
-    found.append(@links_of(node))
+    found.append(node_links(chart, node))
   }
 
   found
 }
 
-// Builds a hierarchy from links in any order. It fails if two links of one node overlap, or if they
-// would leave a loop or an orphan on any date.
-pub fn Hierarchy.from_links(links: [Link<Id, Time>]) -> Hierarchy<Id, Time>
-    fails Refusal<Id, Time> {
-  claim if succeeds { is_chart_of(result.chart, links) and never_overlap(links) }
+// Builds a hierarchy from links and merges, each in any order. It fails if two rows of one node
+// overlap, or if on any date the links would leave a loop or an orphan, or the merges a circle.
+pub fn Hierarchy.from_links(
+  links: [Link<Id, Time>],
+  merges: [Merge<Id, Time>] = [],
+) -> Hierarchy<Id, Time> fails Refusal<Id, Time> {
+  Hierarchy.with_merges(load_chart(links), merges)
+}
+
+fn load_chart<Id: Key + Copy + Owned, Time: Ordered + Copy + Owned>(
+  links: [Link<Id, Time>],
+) -> Chart<Id, Time> fails Refusal<Id, Time> {
+  claim if succeeds {
+    result.is_forest() and is_chart_of(result, links) and never_overlap(links)
+  }
+
   claim if fails refused { is_true_of_links(refused, links) }
   claim every saved: Chart<Id, Time> {
     if saved.is_forest() and is_chart_of(saved, links) and never_overlap(links) { succeeds }
@@ -115,7 +151,7 @@ pub fn Hierarchy.from_links(links: [Link<Id, Time>]) -> Hierarchy<Id, Time>
     built.move_during(link.node, link.parent, link.period)
   }
 
-  built
+  built.chart
 }
 
 // The links' positions, in the order of their starts.

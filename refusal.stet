@@ -10,8 +10,11 @@ pub data Refusal<Id: Key + Copy + Owned, Time: Ordered + Copy + Owned> {
 }
 
 pub type Reason<Id: Key + Copy + Owned> =
-  // The node that was to be added is alive already.
+  // The node that was to be added, or the source of a merge that was to be loaded, is alive
+  // already.
   | already_alive(Id)
+  // The source of a merge that was to be loaded has another.
+  | already_merged(Id)
   // The node that was to be changed, or merged into, isn't alive.
   | not_alive(Id)
   // This child, which comes first, would be under this parent while the parent isn't alive.
@@ -26,6 +29,7 @@ Refusal<Id: Key + Copy + Owned + Shown, Time: Ordered + Copy + Owned + Shown> is
   fn text(self) -> Text {
     match @reason {
       :already_alive(node) => "{node} is already alive {@period}"
+      :already_merged(node) => "{node} is already merged {@period}"
       :not_alive(node) => "{node} isn't alive {@period}"
       :cycle(node, parent) => "moving {node} under {parent} would form a loop {@period}"
       :merge_cycle(source, target) => "merging {source} into {target} would form a loop {@period}"

@@ -19,7 +19,31 @@ test "long runs of changes have the same effects as in the model" {
     }
   }
 
-  expect outcomes == Set.of(["made", "already alive", "not alive", "orphan", "own parent", "loop"])
+  expect outcomes == Set.of([
+    "made", "already alive", "not alive", "orphan", "own parent", "loop", "own target",
+    "merge loop",
+  ])
+}
+
+// Random changes leave few nodes alive together, so most of their merges are refused at once.
+test "merges in a full tree have the same effects as in the model" {
+  var outcomes = Set<Text>()
+  for seed in 0..300 {
+    var rng = random.new(seed), org = Org.new(), plain = Model.new()
+    for node in 0..node_count {
+      parent = Node.of(rng.below(node + 1) - 1)
+      _ = apply_to_both(edit org, edit plain, :add(node, parent, Period<Date>.since(0)))
+    }
+
+    for _ in 0..15 {
+      _ = apply_to_both(edit org, edit plain, random_change(edit rng))
+      outcomes.add(apply_to_both(edit org, edit plain, random_merge(edit rng)))
+    }
+
+    expect_same(org, plain)
+  }
+
+  expect outcomes == Set.of(["made", "not alive", "orphan", "own target", "merge loop"])
 }
 
 test "any facts have the same totals as in the model" (
@@ -56,29 +80,31 @@ test "any facts have the same totals as in the model" (
   expect totals.nodes().sum(node => totals.own(node)) == placed.sum(fact => fact.amount)
 }
 
-test "a hierarchy is rebuilt from its links, in any order" (seed: u8) {
+test "a hierarchy is rebuilt from its links and merges, in any order" (seed: u8) {
   var rng = random.new(seed), org = Org.new(), plain = Model.new()
   for _ in 0..40 {
     _ = apply_to_both(edit org, edit plain, random_change(edit rng))
   }
 
-  var links = org.links()
-  expect Org.from_links(links).links() == links
+  var links = org.links(), merges = org.merges()
+  loaded = Org.from_links(links, merges)
+  expect loaded.links() == links and loaded.merges() == merges
   rng.shuffle(edit links)
+  rng.shuffle(edit merges)
 
   // The nodes take the order of their first links.
   plain.order = Set.of(links.map(link => link.node)).keys()
-  expect_same(Org.from_links(links), plain)
+  expect_same(Org.from_links(links, merges), plain)
 }
 
 test "a save and a load before each change make no difference" (seed: u8) {
   var rng = random.new(seed), kept = Org.new(), reloaded = Org.new()
   for _ in 0..40 {
     change = random_change(edit rng)
-    reloaded = Org.from_links(reloaded.links())
+    reloaded = Org.from_links(reloaded.links(), reloaded.merges())
     apply(edit kept, change) catch _ {}
     apply(edit reloaded, change) catch _ {}
-    expect reloaded.links() == kept.links()
+    expect reloaded.links() == kept.links() and reloaded.merges() == kept.merges()
   }
 }
 
@@ -87,12 +113,17 @@ fn random_change(edit rng: random.Rng) -> Change {
   parent = Node.of(rng.below(node_count + 1))
   start: Date = rng.below(date_count)
   period = Period<Date> { start, end: Date.of(start + 1 + rng.below(date_count)) }
-  match rng.below(8) {
+  match rng.below(10) {
     0..=2 => :add(node, parent, period)
     3..=4 => :move(node, parent, start)
     5..=6 => :move_during(node, parent, period)
-    else => :remove(node, period)
+    7 => :remove(node, period)
+    else => random_merge(edit rng)
   }
+}
+
+fn random_merge(edit rng: random.Rng) -> Change {
+  :merge(rng.below(node_count), rng.below(node_count), rng.below(date_count))
 }
 
 // Returns what kind of outcome the change had.
@@ -102,6 +133,7 @@ fn apply_to_both(edit org: Org, edit plain: Model, change: Change) -> Text {
       expect expected.allowed.has(refusal)
       return match refusal.reason {
         :already_alive(_) => "already alive"
+        :already_merged(_) => "already merged"
         :not_alive(_) => "not alive"
         :orphan(_, _) => "orphan"
         :cycle(node, parent) => if node == parent { "own parent" } else { "loop" }
@@ -122,20 +154,26 @@ fn apply(edit org: Org, change: Change) {
     :move(node, parent, date) => org.move(node, parent, date)
     :move_during(node, parent, period) => org.move_during(node, parent, period)
     :remove(node, period) => org.remove(node, period)
+    :merge(source, target, date) => org.merge(source, target, date)
   }
 }
 
 fn expect_same(org: Org, plain: Model) {
   for date in 0..date_count { expect_same_tree(org, plain, date) }
+  merges = org.merges()
   for node in 0..node_count {
     expect org.lifetime(node) == runs(date => plain.is_alive(node, date))
     for date in 0..date_count {
       expect org.place(node, date) == plain.places[date][node]
       expect org.chain(node, date) == plain.chain(node, date)
+      expect not plain.merged_into(node, date).has(node)
+      expect org.successor(node, date) == plain.successor(node, date)
     }
 
     for above in 0..node_count {
       expect org.periods_under(node, above) == runs(date => plain.ancestors(node, date).has(above))
+      rows = merges.filter(merge => merge.source == node and merge.target == above)
+      expect rows.map(merge => merge.period) == runs(date => plain.targets[date][node] == above)
     }
   }
 }

@@ -54,6 +54,7 @@ fn expect_right_load(links: [Link<Node, Date>]) -> Text {
 
     return match refusal.reason {
       :already_alive(_) => "overlap"
+      :already_merged(_) => "merged twice"
       :not_alive(_) => "not alive"
       :orphan(_, _) => "orphan"
       :cycle(node, parent) => if node == parent { "own parent" } else { "loop" }

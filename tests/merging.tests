@@ -10,8 +10,7 @@ fn successors(org: Org, node: Str, years: [Int]) -> Text {
 fn refused_merge(org: Org, source: Str, target: Str, year: Int) -> Refusal<Text, Int>? {
   var tried = org
   problem = refused(() => tried.merge(source, target, year))
-  expect tried.links() == org.links()
-  expect tried.successor(source, year) == org.successor(source, year)
+  expect tried.links() == org.links() and tried.merges() == org.merges()
   problem
 }
 

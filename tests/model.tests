@@ -15,6 +15,7 @@ pub type Change =
   | move(Node, Node?, Date)
   | move_during(Node, Node?, Period<Date>)
   | remove(Node, Period<Date>)
+  | merge(Node, Node, Date)
 
 pub type Org = Hierarchy<Node, Date>
 
@@ -24,12 +25,17 @@ pub data Refused { allowed: List<Refusal<Node, Date>> }
 pub data Model {
   // Each node's place, by date and then by node.
   places: List<List<Place<Node>>>,
+  // What each node is merged into, in the same way.
+  targets: List<List<Node?>>,
   // The nodes that are alive on any date, in the order in which they came to be.
   order: List<Node> = [],
 }
 
 pub fn Model.new() -> Model {
-  Model { places: List.filled(date_count, List.filled(node_count, Place<Node>.absent)) }
+  Model {
+    places: List.filled(date_count, List.filled(node_count, Place<Node>.absent)),
+    targets: List.filled(date_count, List<Node?>.filled(node_count, none)),
+  }
 }
 
 pub fn Model.is_alive(self, node: Node, date: Date) -> Bool { @places[date][node] != :absent }
@@ -64,13 +70,28 @@ pub fn Model.chain(self, node: Node, date: Date) -> List<Node> {
   if @is_alive(node, date) { [node].list() + @ancestors(node, date) } else { [] }
 }
 
+// The nodes that one is merged into, directly or through others. It gives up as `ancestors` does.
+pub fn Model.merged_into(self, node: Node, date: Date) -> List<Node> {
+  var found = List<Node>(), current = node
+  while found.size < node_count and @targets[date][current] is some(target) {
+    found.push(target)
+    current = target
+  }
+
+  found
+}
+
+pub fn Model.successor(self, node: Node, date: Date) -> Node? {
+  if @is_alive(node, date) { node } else { @successor(try @targets[date][node], date) }
+}
+
 pub fn Model.credited(self, node: Node, date: Date, credit: Credit<Date>) -> List<Node> {
   match credit {
-    :then => @chain(node, date)
-    :on(chosen) => @chain(node, chosen)
+    :then => @chain(@successor(node, date) else return [], date)
+    :on(chosen) => @chain(@successor(node, chosen) else return [], chosen)
     :on_or_inherited(chosen) => {
-      for heir in [node].list() + @ancestors(node, date) {
-        if @is_alive(heir, chosen) { return @chain(heir, chosen) }
+      for above in [node].list() + @credited(node, date, :then) {
+        if @successor(above, chosen) is some(heir) { return @chain(heir, chosen) }
       }
 
       []
@@ -123,28 +144,88 @@ pub fn Model.apply(edit self, change: Change) {
 
       @write(node, period, :absent)
     }
+    :merge(source, target, start) => @merge(source, target, start)
   }
+}
+
+fn Model.merge(edit self, source: Node, target: Node, start: Date) {
+  if not @is_alive(source, start) {
+    refuse(:not_alive(source), date => date >= start and not @is_alive(source, date))
+  }
+
+  var end = start + 1
+  while end < date_count {
+    is_next_life = @is_alive(source, end) and not @is_alive(source, end - 1)
+    if is_next_life or @targets[end][source] is not none { break }
+    end += 1
+  }
+
+  period = Period<Date> { start, end: Date.of(end) }
+  if source == target {
+    refuse(:merge_cycle(source, target), date => is_in(period, date))
+  }
+
+  if not @is_alive(target, start) {
+    refuse(:not_alive(target), date => is_in(period, date) and not @is_alive(target, date))
+  }
+
+  var orphans = List<Refusal<Node, Date>>()
+  for child in 0..node_count {
+    stretches = runs(date => {
+      is_in(period, date)
+        and @places[date][child] == :under(source)
+        and @successor(target, date) is none
+    })
+
+    for stretch in stretches {
+      orphans.push(Refusal { reason: :orphan(child, target), period: stretch })
+    }
+  }
+
+  refuse_earliest(orphans)
+  refuse(:merge_cycle(source, target), date => {
+    reached = [target].list() + @merged_into(target, date)
+    is_in(period, date)
+      and reached.any(node => node == source or @ancestors(node, date).has(source))
+  })
+
+  for date in start..end {
+    for child in @nodes_at(:under(source), date) {
+      @places[date][child] = :under(@successor(target, date) else panic("that's an orphan"))
+    }
+
+    @places[date][source] = :absent
+    @targets[date][source] = target
+  }
+
+  @forget_if_never_alive(source)
+}
+
+// Several children may be orphaned on the same date, and then any of them may be named.
+fn refuse_earliest(orphans: [Refusal<Node, Date>]) {
+  if orphans.map(orphan => orphan.period.start).min() is some(earliest) {
+    fail Refused { allowed: orphans.filter(orphan => orphan.period.start == earliest) }
+  }
+}
+
+fn Model.forget_if_never_alive(edit self, node: Node) {
+  if runs(date => @is_alive(node, date)).is_empty() { @order.retain(other => other != node) }
 }
 
 fn Model.write(edit self, node: Node, period: Period<Date>, place: Place<Node>) {
   var next = self
-  for date in period.start..(period.end else date_count) { next.places[date][node] = place }
-
-  // Several children may be orphaned on the same date, and then any of them may be named.
-  orphans = next.orphans()
-  if orphans.map(orphan => orphan.period.start).min() is some(earliest) {
-    fail Refused { allowed: orphans.filter(orphan => orphan.period.start == earliest) }
+  for date in period.start..(period.end else date_count) {
+    next.places[date][node] = place
+    next.targets[date][node] = none
   }
 
+  refuse_earliest(next.orphans())
   if place is :under(parent) {
     refuse(:cycle(node, parent), date => next.ancestors(node, date).has(node))
   }
 
   next.order.push_unique(node)
-  if runs(date => next.is_alive(node, date)).is_empty() {
-    next.order.retain(other => other != node)
-  }
-
+  next.forget_if_never_alive(node)
   self = next
 }
 

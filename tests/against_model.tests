@@ -1,6 +1,6 @@
 import hierarchy { Credit, Fact, Period, Unplaced }
 import random
-import ./model { Change, Date, Model, Node, Org, date_count, node_count, runs }
+import ./model { Change, Date, Model, Node, Org, date_count, node_count, random_period, runs }
 
 test "any changes have the same effects as in the model" (changes: List<Change>) {
   var org = Org.new(), plain = Model.new()
@@ -111,11 +111,10 @@ test "a save and a load before each change make no difference" (seed: u8) {
 fn random_change(edit rng: random.Rng) -> Change {
   node: Node = rng.below(node_count)
   parent = Node.of(rng.below(node_count + 1))
-  start: Date = rng.below(date_count)
-  period = Period<Date> { start, end: Date.of(start + 1 + rng.below(date_count)) }
+  period = random_period(edit rng)
   match rng.below(10) {
     0..=2 => :add(node, parent, period)
-    3..=4 => :move(node, parent, start)
+    3..=4 => :move(node, parent, period.start)
     5..=6 => :move_during(node, parent, period)
     7 => :remove(node, period)
     else => random_merge(edit rng)

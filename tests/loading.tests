@@ -1,21 +1,44 @@
-// Loads links that may be wrong, and judges the outcome by looking at each date in turn.
+// Loads links and merges that may be wrong, and judges the outcome by looking at each date in turn.
 
-import hierarchy { Link, Period, Reason }
+import hierarchy { Link, Merge, Period, Reason }
 import random
-import ./model { Date, Model, Node, Org, date_count, node_count }
+import ./model { Date, Model, Node, Org, date_count, node_count, random_period }
 
 test "any links load exactly if they're a forest" (links: List<Link<Node, Date>>) {
-  _ = expect_right_load(links)
+  _ = expect_right_load(links, [])
 }
 
 // Generated links nearly always overlap or lack a parent, so they seldom get as far as a loop.
 test "links that are nearly right load exactly if they're a forest" {
   var outcomes = Set<Text>(), rng = random.new(1)
   for _ in 0..500 {
-    outcomes.add(expect_right_load(nearly_right_links(edit rng)))
+    outcomes.add(expect_right_load(nearly_right_links(edit rng), []))
   }
 
   expect outcomes == Set.of(["loaded", "overlap", "orphan", "own parent", "loop"])
+}
+
+test "any links and merges load exactly if they're right" (
+  links: List<Link<Node, Date>>,
+  merges: List<Merge<Node, Date>>,
+) {
+  _ = expect_right_load(links, merges)
+}
+
+test "a few merges load exactly if they overlap nothing and lead in no circle" {
+  var outcomes = Set<Text>(), rng = random.new(1)
+  for _ in 0..2000 {
+    links = [Link<Node, Date> { node: 0, parent: none, period: random_period(edit rng) }]
+    var merges = List<Merge<Node, Date>>()
+    for _ in 0..4 {
+      source: Node = rng.below(node_count)
+      merges.push(Merge { source, target: rng.below(node_count), period: random_period(edit rng) })
+    }
+
+    outcomes.add(expect_right_load(links, merges))
+  }
+
+  expect outcomes == Set.of(["loaded", "overlap", "merged twice", "own target", "circle"])
 }
 
 // Each node has two links that meet, and is under lower nodes, apart from a few slips.
@@ -39,7 +62,7 @@ fn nearly_right_links(edit rng: random.Rng) -> List<Link<Node, Date>> {
 }
 
 // Returns what kind of outcome the load had.
-fn expect_right_load(links: [Link<Node, Date>]) -> Text {
+fn expect_right_load(links: [Link<Node, Date>], merges: [Merge<Node, Date>]) -> Text {
   var plain = Model.new()
   for link in links {
     for date in link.period.start..(link.period.end else date_count) {
@@ -47,9 +70,16 @@ fn expect_right_load(links: [Link<Node, Date>]) -> Text {
     }
   }
 
-  org = Org.from_links(links) catch refusal {
+  // Of two merges that overlap, this keeps the older, as a load would have when it met a circle.
+  for merge in reverse merges.sorted_by(merge => merge.period.start) {
+    for date in merge.period.start..(merge.period.end else date_count) {
+      plain.targets[date][merge.source] = merge.target
+    }
+  }
+
+  org = Org.from_links(links, merges) catch refusal {
     for date in refusal.period.start..(refusal.period.end else date_count) {
-      expect faults(links, plain, date).has(refusal.reason)
+      expect faults(links, merges, plain, date).has(refusal.reason)
     }
 
     return match refusal.reason {
@@ -63,18 +93,35 @@ fn expect_right_load(links: [Link<Node, Date>]) -> Text {
   }
 
   for date in 0..date_count {
-    expect faults(links, plain, date).is_empty()
-    for node in 0..node_count { expect org.place(node, date) == plain.places[date][node] }
+    expect faults(links, merges, plain, date).is_empty()
+    for node in 0..node_count {
+      expect org.place(node, date) == plain.places[date][node]
+      expect org.successor(node, date) == plain.successor(node, date)
+    }
   }
 
   "loaded"
 }
 
-fn faults(links: [Link<Node, Date>], plain: Model, date: Date) -> List<Reason<Node>> {
+fn faults(
+  links: [Link<Node, Date>],
+  merges: [Merge<Node, Date>],
+  plain: Model,
+  date: Date,
+) -> List<Reason<Node>> {
   var found = List<Reason<Node>>()
   for node in 0..node_count {
     if links.count(link => link.node == node and link.period.has(date)) > 1 {
       found.push(:already_alive(node))
+    }
+
+    if merges.count(merge => merge.source == node and merge.period.has(date)) > 1 {
+      found.push(:already_merged(node))
+    }
+
+    if plain.targets[date][node] is some(target) {
+      if plain.is_alive(node, date) { found.push(:already_alive(node)) }
+      if plain.merged_into(node, date).has(node) { found.push(:merge_cycle(node, target)) }
     }
 
     :under(parent) = plain.places[date][node] else continue

@@ -2,6 +2,7 @@
 // makes a change, and then looks at every node on every date to see whether that broke anything.
 
 import hierarchy { Credit, Hierarchy, Period, Place, Reason, Refusal, Row }
+import random
 
 pub const node_count = 6
 pub const date_count = 8
@@ -110,6 +111,11 @@ pub fn runs(passes: fn(Date) -> Bool) -> List<Period<Date>> {
   }
 
   found
+}
+
+pub fn random_period(edit rng: random.Rng) -> Period<Date> {
+  start: Date = rng.below(date_count)
+  Period { start, end: Date.of(start + 1 + rng.below(date_count)) }
 }
 
 fn is_in(period: Period<Date>, date: Date) -> Bool {

@@ -87,6 +87,13 @@ fn Hierarchy.read(self, condition: Condition<Id>, date: Time) -> Reading<Time> {
     }
     :below(node, ancestor) => @read_below(node, ancestor, date)
     :ends_within(node, ancestor) => {
+      // With this, a long row of merges that's entered from its far end isn't followed for each.
+      if not @merged.may_have_children(ancestor, date)
+          and not @chart.may_have_children(ancestor, date)
+          and node != ancestor {
+        return Reading { holds: false, until: none }
+      }
+
       (last, until) = @follow_merges(node, date)
       if last == ancestor { return Reading { holds: true, until } }
       below = @read_below(last, ancestor, date)

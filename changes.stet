@@ -9,6 +9,7 @@ pub fn Hierarchy.add(edit self, node: Id, parent: Id?, period: Period<Time>)
     fails Refusal<Id, Time> {
   claim if succeeds {
     @chart.is_edit_of(old @chart, node, period, place_under(parent))
+      and @merged.is_edit_of(old @merged, node, period, :absent)
   }
 
   claim if fails { identical(self, old self) }
@@ -51,6 +52,7 @@ pub fn Hierarchy.move(edit self, node: Id, parent: Id?, date: Time) fails Refusa
   spec period = Period { start: date, end: (old self).next_change(node, date) }
   claim if succeeds {
     @chart.is_edit_of(old @chart, node, period, place_under(parent))
+      and @merged.is_edit_of(old @merged, node, period, :absent)
   }
 
   claim if fails { identical(self, old self) }
@@ -73,6 +75,7 @@ pub fn Hierarchy.move_during(edit self, node: Id, parent: Id?, period: Period<Ti
     fails Refusal<Id, Time> {
   claim if succeeds {
     @chart.is_edit_of(old @chart, node, period, place_under(parent))
+      and @merged.is_edit_of(old @merged, node, period, :absent)
   }
 
   claim if fails { identical(self, old self) }
@@ -100,7 +103,11 @@ pub fn Hierarchy.move_during(edit self, node: Id, parent: Id?, period: Period<Ti
 // Takes a node out for a period, along with any moves or merges of it in that period. To close a
 // node for good, pass a period with no end. Its children have to be moved or removed first.
 pub fn Hierarchy.remove(edit self, node: Id, period: Period<Time>) fails Refusal<Id, Time> {
-  claim if succeeds { @chart.is_edit_of(old @chart, node, period, :absent) }
+  claim if succeeds {
+    @chart.is_edit_of(old @chart, node, period, :absent)
+      and @merged.is_edit_of(old @merged, node, period, :absent)
+  }
+
   claim if fails { identical(self, old self) }
   claim succeeds == (old self).can_remove(node, period)
   claim every forced: Chart<Id, Time> {
@@ -172,11 +179,14 @@ fn Hierarchy.write(edit self, node: Id, period: Period<Time>, place: Place<Id>) 
   }
 
   claim @chart.is_edit_of(old @chart, node, period, place)
+  claim @merged.is_edit_of(old @merged, node, period, :absent)
 
   spec before = @chart
+  spec merged_before = @merged
   @chart.write(node, period, place)
   if @merged.histories.has(node) { @merged.write(node, period, :absent) }
   proof before.edit_keeps_forest(@chart, node, period, place)
+  proof merged_before.edit_keeps_loop_free(@merged, node, period, :absent)
 }
 
 fn Hierarchy.refuse_if(

@@ -1,6 +1,6 @@
 // Every node's history, with no rule about how they fit together. A Hierarchy adds the rules.
 
-part forest, proofs/chains
+part forest, proofs/chains, proofs/merges
 
 import ./history { History, Place }
 import ./period { Period, is_before_end }
@@ -37,6 +37,12 @@ internal fn Chart.place(self, node: Id, date: Time) -> Place<Id> {
 internal fn Chart.start(self, node: Id) -> Time? { (try @histories.get(node)).start() }
 
 internal fn Chart.next_change(self, node: Id, date: Time) -> Time? {
+  claim is_before_end(date, result)
+  claim if result is some(next) { @place(node, next) != @place(node, date) }
+  claim every later: Time {
+    if date <= later and is_before_end(later, result) { @place(node, later) == @place(node, date) }
+  }
+
   (try @histories.get(node)).next_change(date)
 }
 

@@ -75,37 +75,89 @@ fn Hierarchy.read(self, condition: Condition<Id>, date: Time) -> Reading<Time> {
       holds: @merged.place(node, date) != :absent,
       until: @merged.next_change(node, date),
     }
-    :stranded(node, parent, target) => {
-      is_child = @is_child(node, parent, date)
-      until = @next_change(node, date)
-      if not is_child { return Reading { holds: false, until } }
-      (last, followed) = @follow_merges(target else return Reading { holds: true, until }, date)
-      Reading {
-        holds: not @is_alive(last, date),
-        until: earlier_end(until, earlier_end(followed, @next_change(last, date))),
-      }
-    }
+    :stranded(node, parent, target) => @read_stranded(node, parent, target, date)
     :below(node, ancestor) => @read_below(node, ancestor, date)
-    :ends_within(node, ancestor) => {
-      // With this, a long row of merges that's entered from its far end isn't followed for each.
-      if not @merged.may_have_children(ancestor, date)
-          and not @chart.may_have_children(ancestor, date)
-          and node != ancestor {
-        return Reading { holds: false, until: none }
-      }
+    :ends_within(node, ancestor) => @read_ends_within(node, ancestor, date)
+  }
+}
 
-      (last, until) = @follow_merges(node, date)
-      if last == ancestor { return Reading { holds: true, until } }
-      below = @read_below(last, ancestor, date)
-      Reading { holds: below.holds, until: earlier_end(until, below.until) }
+fn Hierarchy.read_stranded(self, node: Id, parent: Id, target: Id?, date: Time) -> Reading<Time> {
+  claim is_before_end(date, result.until)
+  claim every later: Time {
+    if date <= later and is_before_end(later, result.until) {
+      @holds(:stranded(node, parent, target), later) == result.holds
     }
   }
+
+  until = @next_change(node, date)
+  if not @is_child(node, parent, date) { return Reading { holds: false, until } }
+  some(first) = target else return Reading { holds: true, until }
+  (last, followed) = @follow_merges(first, date)
+  Reading {
+    holds: not @is_alive(last, date),
+    until: earlier_end(until, earlier_end(followed, @next_change(last, date))),
+  }
+}
+
+fn Hierarchy.read_ends_within(self, node: Id, ancestor: Id, date: Time) -> Reading<Time> {
+  claim is_before_end(date, result.until)
+  claim every later: Time {
+    if date <= later and is_before_end(later, result.until) {
+      @holds(:ends_within(node, ancestor), later) == result.holds
+    }
+  }
+
+  // With this, a long row of merges that's entered from its far end isn't followed for each.
+  if not @merged.may_have_children(ancestor, date)
+      and not @chart.may_have_children(ancestor, date)
+      and node != ancestor {
+    prove every later: Time {
+      if date <= later { not @holds(:ends_within(node, ancestor), later) }
+    } by {
+      @merged.top_is_parent(node, later)
+      @chart.ancestor_is_parent(@merged.top(node, later), ancestor, later)
+    }
+
+    return Reading { holds: false, until: none }
+  }
+
+  (last, until) = @follow_merges(node, date)
+  if last == ancestor { return Reading { holds: true, until } }
+  below = @read_below(last, ancestor, date)
+  Reading { holds: below.holds, until: earlier_end(until, below.until) }
 }
 
 // The node that this one's merges end at on a date, alive or not, and when that may next change.
 fn Hierarchy.follow_merges(self, node: Id, date: Time) -> (Id, Time?) {
+  claim is_before_end(date, result.1)
+  claim every later: Time {
+    if date <= later and is_before_end(later, result.1) { @merged.top(node, later) == result.0 }
+  }
+
+  claim terminates
+
   var current = copy node, until: Time? = none
   loop {
+    decreases @merged.trail(current, date).size
+    invariant is_before_end(date, until)
+    invariant every later: Time {
+      if date <= later and is_before_end(later, until) {
+        @merged.top(node, later) == @merged.top(current, later)
+      }
+    }
+
+    prove every later: Time {
+      @merged.top(current, later)
+        == if @merged.place(current, later) is :under(next) {
+          @merged.top(next, later)
+        } else {
+          current
+        }
+    } by {
+      @merged.top_step(current, later)
+    }
+
+    proof @merged.trail_step(current, date)
     until = earlier_end(until, @merged.next_change(current, date))
     :under(target) = @merged.place(current, date) else return (current, until)
     current = target
@@ -196,7 +248,7 @@ spec fn Hierarchy.holds(self, condition: Condition<Id>, date: Time) -> Bool {
 }
 
 spec fn Hierarchy.has_heir(self, target: Id?, date: Time) -> Bool {
-  target is some(node) and @is_alive(@merged.top(node, date), date)
+  target is some(node) and @heir(node, date) is not none
 }
 
 // The condition holds throughout `first`, and neither before it nor at its end.

@@ -6,13 +6,18 @@ internal spec fn Chart.is_forest(self) -> Bool {
   every date: Time { @has_no_orphans(date) and @has_no_loops(date) }
 }
 
-spec fn Chart.has_no_orphans(self, date: Time) -> Bool {
+// A chart of merges has no loops either, but its trails end at nodes that it doesn't have.
+internal spec fn Chart.is_loop_free(self) -> Bool {
+  every date: Time { @has_no_loops(date) }
+}
+
+internal spec fn Chart.has_no_orphans(self, date: Time) -> Bool {
   every node: Id {
     if @place(node, date) is :under(parent) { @place(parent, date) != :absent }
   }
 }
 
-spec fn Chart.has_no_loops(self, date: Time) -> Bool {
+internal spec fn Chart.has_no_loops(self, date: Time) -> Bool {
   every nodes: List<Id> { not @has_no_way_up(nodes, date) }
 }
 

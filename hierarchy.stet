@@ -7,9 +7,11 @@ part conditions
 part link_terms
 part links
 part merge_rows
+part merge_terms
 part merging
 part proofs/loading
 part proofs/outlines
+part proofs/restoring
 part refusal
 part totals
 part tree
@@ -29,6 +31,13 @@ pub type Hierarchy<Id: Key + Copy + Owned, Time: Ordered + Copy + Owned> {
   merged: Chart<Id, Time>,
 }
   claim @chart.is_forest()
+  claim @merged.is_loop_free()
+  claim every node: Id {
+    every date: Time {
+      @merged.place(node, date) == :absent
+        or (@merged.place(node, date) != :root and @chart.place(node, date) == :absent)
+    }
+  }
 
 pub fn Hierarchy.new() -> Hierarchy<Id, Time> {
   claim every node: Id {
@@ -58,6 +67,19 @@ pub fn Hierarchy.next_change(self, node: Id, date: Time) -> Time? {
 // The living node that stands for this one on a date. That's the node itself if it's alive, and its
 // target's successor if it's merged. Any other node has none.
 pub fn Hierarchy.successor(self, node: Id, date: Time) -> Id? {
+  claim result == @heir(node, date)
+  claim result
+    == if @is_alive(node, date) {
+      some(node)
+    } else if @merged.place(node, date) is :under(target) {
+      @heir(target, date)
+    } else {
+      none
+    }
+
+  claim terminates
+
+  proof @merged.top_step(node, date)
   (last, _) = @follow_merges(node, date)
   if @is_alive(last, date) { last } else { none }
 }
@@ -109,6 +131,12 @@ pub fn Hierarchy.periods_under(self, node: Id, ancestor: Id) -> List<Period<Time
 
   start = @chart.start(node) else return []
   @periods_when(:below(node, ancestor), Period.since(start))
+}
+
+// A node's successor, as a term for claims.
+internal spec fn Hierarchy.heir(self, node: Id, date: Time) -> Id? {
+  last = @merged.top(node, date)
+  if @is_alive(last, date) { last } else { none }
 }
 
 fn Hierarchy.is_child(self, node: Id, parent: Id, date: Time) -> Bool {

@@ -101,6 +101,18 @@ pub fn Hierarchy.from_links(
   links: [Link<Id, Time>],
   merges: [Merge<Id, Time>] = [],
 ) -> Hierarchy<Id, Time> fails Refusal<Id, Time> {
+  claim if succeeds { result.is_saved_as(links, merges) }
+  claim if fails refused {
+    is_true_of_links(refused, links) or is_true_of_merges(refused, links, as_links(merges))
+  }
+
+  claim every saved: Hierarchy<Id, Time> {
+    if saved.is_saved_as(links, merges) { succeeds }
+  } by {
+    forest_is_not_refused(saved.chart, links)
+    saved.merges_are_not_refused(links, as_links(merges))
+  }
+
   Hierarchy.with_merges(load_chart(links), merges)
 }
 

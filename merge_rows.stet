@@ -12,11 +12,18 @@ pub data Merge<Id: Key + Copy + Owned, Time: Ordered + Copy + Owned> {
 // Every merge, with those of one source together and in order. Two of them only touch if their
 // targets differ.
 pub fn Hierarchy.merges(self) -> List<Merge<Id, Time>> {
-  chart_links(@merged).map(link => Merge {
+  claim is_chart_of(@merged, as_links(result))
+  claim never_overlap(as_links(result))
+
+  links = chart_links(@merged)
+  merges = links.map(link => Merge {
     source: link.node,
     target: link.parent else panic("the chart of merges has no roots"),
     period: link.period,
   })
+
+  prove as_links(merges) == links
+  merges
 }
 
 // Adds saved merges to a loaded chart, whose links already have the children where they went.
@@ -24,24 +31,87 @@ fn Hierarchy.with_merges(
   take chart: Chart<Id, Time>,
   merges: [Merge<Id, Time>],
 ) -> Hierarchy<Id, Time> fails Refusal<Id, Time> {
+  proved require chart.is_forest()
+  claim if succeeds { identical(result.chart, old chart) }
+  claim if succeeds {
+    is_chart_of(result.merged, as_links(merges)) and never_overlap(as_links(merges))
+  }
+
+  claim if fails refused {
+    every date: Time {
+      if refused.period.has(date) {
+        have_merge_fault(as_links(merges), refused.reason, date)
+          and if refused.reason is :already_alive(source) {
+            (old chart).place(source, date) != :absent
+          }
+      }
+    }
+  }
+
+  spec loaded = chart
   var merged = Chart<Id, Time>.new()
   for merge in merges { merged.enroll(merge.source) }
 
   var built = Hierarchy { chart, merged }
-  for position in oldest_first(merges.map(merge => merge.link())) {
+  rows = merges.map(merge => Link<Id, Time> {
+    node: merge.source,
+    parent: merge.target,
+    period: merge.period,
+  })
+
+  prove rows == as_links(merges)
+  order = oldest_first(rows)
+  for at, position in order {
+    invariant identical(built.chart, loaded)
+    invariant has_rows_of(built.merged, rows, order[..at])
+      and never_overlap_among(rows, order[..at])
+
+    proof built.second_merge_is_fault(rows, order[..at], position)
+    prove every date: Time {
+      if not built.is_alive(merges[position].source, date)
+          and built.holds(:ends_within(merges[position].target, merges[position].source), date) {
+        lead_up(rows, merges[position].target, merges[position].source, date)
+      }
+    } by {
+      built.trail_follows_rows(
+        rows,
+        order[..at],
+        merges[position].target,
+        merges[position].source,
+        date,
+      )
+    }
+
     built.restore(merges[position])
   }
 
+  proof has_all_rows(built.merged, rows, order[..order.size])
   built
 }
 
 fn Hierarchy.restore(edit self, merge: Merge<Id, Time>) fails Refusal<Id, Time> {
+  claim identical(@chart, old @chart)
+  claim if succeeds {
+    @merged.is_edit_of(old @merged, merge.source, merge.period, :under(merge.target))
+  }
+
+  claim if succeeds {
+    every date: Time {
+      if merge.period.has(date) { (old @merged).place(merge.source, date) == :absent }
+    }
+  }
+
+  claim if fails refused {
+    every date: Time {
+      if refused.period.has(date) { (old self).clashes_with(merge, refused.reason, date) }
+    }
+  }
+
   Merge { source, target, period } = merge
   @refuse_if(:alive(source), period, :already_alive(source))
   @refuse_if(:merged(source), period, :already_merged(source))
   @refuse_if(:ends_within(target, source), period, :merge_cycle(source, target))
+  spec before = @merged
   @merged.write(source, period, :under(target))
+  proof before.edit_keeps_loop_free(@merged, source, period, :under(target))
 }
-
-// The same row, as a link of the chart of merges.
-fn Merge.link(self) -> Link<Id, Time> { Link { node: @source, parent: @target, period: @period } }

@@ -7,7 +7,14 @@ part of hierarchy
 // one. In that period the source isn't alive, and whatever was directly under it is under the
 // target's successor instead.
 pub fn Hierarchy.merge(edit self, source: Id, target: Id, date: Time) fails Refusal<Id, Time> {
+  claim if succeeds {
+    @is_merge_of(old self, source, target, (old self).merge_period(source, date))
+  }
+
+  claim if fails { identical(self, old self) }
+
   period = @merge_period(source, date)
+  if not @is_alive(source, date) { @refuse_if(:absent(source), period, :not_alive(source)) }
   if source == target {
     fail Refusal { reason: :merge_cycle(source, target), period }
   }
@@ -16,30 +23,98 @@ pub fn Hierarchy.merge(edit self, source: Id, target: Id, date: Time) fails Refu
   if @first_orphan(source, target, period) is some(orphaned) { fail orphaned }
   @refuse_if(:ends_within(target, source), period, :merge_cycle(source, target))
 
-  links = @handovers(source, target, period)
-  for link in links {
-    @chart.write(link.node, link.period, place_under(link.parent))
-  }
-
-  @chart.write(source, period, :absent)
-  @merged.write(source, period, :under(target))
+  @hand_over(source, target, period)
 }
 
-// The period of a merge on this date. It fails if the source isn't alive then.
-fn Hierarchy.merge_period(self, source: Id, date: Time) -> Period<Time> fails Refusal<Id, Time> {
-  onward = Period.since(date)
-  gap = @first_period_when(:absent(source), onward) else return onward
-  if gap.has(date) { fail Refusal { reason: :not_alive(source), period: gap } }
+// Writes a merge that's been checked.
+fn Hierarchy.hand_over(edit self, source: Id, target: Id, period: Period<Time>) {
+  proved require every date: Time {
+    if period.has(date) { @can_hand_over(source, target, date) }
+  }
 
+  claim @is_merge_of(old self, source, target, period)
+
+  spec before = self
+  links = @handovers(source, target, period)
+  write_links(edit @chart, links)
+  @chart.write(source, period, :absent)
+  @merged.write(source, period, :under(target))
+  prove every date: Time { @chart.has_no_orphans(date) and @chart.has_no_loops(date) } by {
+    if period.has(date) {
+      before.chart.merge_keeps_date(@chart, source, before.merged.top(target, date), date)
+    } else {
+      before.chart.write_keeps_date(@chart, source, date)
+    }
+  }
+
+  proof before.merged.edit_keeps_loop_free(@merged, source, period, :under(target))
+}
+
+// Each link is written over those before it.
+fn write_links<Id: Key + Copy + Owned, Time: Ordered + Copy + Owned>(
+  edit chart: Chart<Id, Time>,
+  links: [Link<Id, Time>],
+) {
+  claim has_written(chart, old chart, links)
+
+  spec before = chart
+  for at, link in links {
+    invariant has_written(chart, before, links[..at])
+
+    chart.write(link.node, link.period, place_under(link.parent))
+  }
+}
+
+// The period of a merge on this date. If the source isn't alive then, it has no end, so that the
+// refusal can last until the source next is.
+fn Hierarchy.merge_period(self, source: Id, date: Time) -> Period<Time> {
+  claim result.start == date
+  claim if @is_alive(source, date) {
+    every later: Time {
+      if date <= later and not is_past_end(later, result.end) {
+        result.has(later) == not @has_resumed(source, date, later)
+      }
+    }
+  } else {
+    result.end is none
+  }
+
+  onward = Period.since(date)
+  if not @is_alive(source, date) { return onward }
+  gap = @first_period_when(:absent(source), onward) else return onward
   next_merge = @first_period_when(:merged(source), gap)
   Period { start: date, end: earlier_end(next_merge?.start, gap.end) }
 }
 
 // The links that put the source's children under the node that the target's merges end at.
 fn Hierarchy.handovers(self, source: Id, target: Id, within: Period<Time>) -> List<Link<Id, Time>> {
+  claim every link in result { @is_handover(link, source, target, within) }
+  claim every child: Id {
+    every date: Time {
+      if within.has(date) and @place(child, date) == :under(source) {
+        is_listed(result, child, date)
+      }
+    }
+  }
+
   var found = List<Link<Id, Time>>()
-  possible = @chart.possible_children.get(source) else return []
-  for child in possible.nodes { found.append(@handovers_of(child, source, target, within)) }
+  possible = (@chart.possible_children.get(source) else return []).nodes
+  for child in possible {
+    invariant every link in found { @is_handover(link, source, target, within) }
+    invariant every done: Id {
+      every date: Time {
+        if possible.has(done)
+            and not _rest.has(done)
+            and within.has(date)
+            and @place(done, date) == :under(source) {
+          is_listed(found, done, date)
+        }
+      }
+    }
+
+    found.append(@handovers_of(child, source, target, within))
+  }
+
   found
 }
 
@@ -50,8 +125,21 @@ fn Hierarchy.handovers_of(
   target: Id,
   within: Period<Time>,
 ) -> List<Link<Id, Time>> {
+  claim every link in result { @is_handover(link, source, target, within) }
+  claim every date: Time {
+    if within.has(date) and @place(child, date) == :under(source) { is_listed(result, child, date) }
+  }
+
   var found = List<Link<Id, Time>>(), date = within.start
   loop {
+    invariant within.has(date)
+    invariant every link in found { @is_handover(link, source, target, within) }
+    invariant every past: Time {
+      if within.start <= past < date and @place(child, past) == :under(source) {
+        is_listed(found, child, past)
+      }
+    }
+
     var end = earlier_end(@next_change(child, date), within.end)
     if @is_child(child, source, date) {
       (heir, until) = @follow_merges(target, date)

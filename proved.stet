@@ -2,7 +2,8 @@
 
 import ./hierarchy { Hierarchy, Row, heading, row_count }
 
-// A hierarchy's own links always load, and put each node where it was on every date.
+// A hierarchy's own links and merges always load, and give each node the place and the successor
+// that it had on every date.
 pub fn save_and_load<Id: Key + Copy + Owned, Time: Ordered + Copy + Owned>(
   saved: Hierarchy<Id, Time>,
 ) -> Hierarchy<Id, Time> {
@@ -10,7 +11,20 @@ pub fn save_and_load<Id: Key + Copy + Owned, Time: Ordered + Copy + Owned>(
     every date: Time { result.place(node, date) == saved.place(node, date) }
   }
 
-  Hierarchy.from_links(saved.links())
+  claim succeeds and every node: Id {
+    every date: Time { result.successor(node, date) == saved.successor(node, date) }
+  }
+
+  links = saved.links()
+  merges = saved.merges()
+  loaded = Hierarchy.from_links(links, merges)
+  prove every node: Id {
+    every date: Time { loaded.heir(node, date) == saved.heir(node, date) }
+  } by {
+    saved.has_same_heir(loaded, links, merges, node, date)
+  }
+
+  loaded
 }
 
 // A date's outline has each living node once, indented one step under its parent, and no other.

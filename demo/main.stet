@@ -44,8 +44,8 @@ fn main() {
     Console.print("Refused: {refusal}")
   }
 
-  // The links are all that a program has to save between runs.
-  territories = Territories.from_links(territories.links())
+  // The links and merges are all that a program has to save between runs.
+  territories = Territories.from_links(territories.links(), territories.merges())
 
   sales: List<Sale> = [
     Fact { node: "Oslo", date: first_of(2026, 2), amount: 100.00 },

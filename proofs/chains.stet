@@ -4,7 +4,7 @@ part of chart
 
 // A path that came back to a node would be a loop.
 proof fn Chart.path_has_no_repeats(self, nodes: [Id], date: Time, i: Int, j: Int) {
-  require @is_forest(), @is_path(nodes, date)
+  require @has_no_loops(date), @is_path(nodes, date)
   require 0 <= i < j < nodes.size, nodes.size <= @histories.size + 1
   claim nodes[i] != nodes[j]
 
@@ -15,7 +15,7 @@ proof fn Chart.path_has_no_repeats(self, nodes: [Id], date: Time, i: Int, j: Int
 }
 
 proof fn Chart.path_is_short(self, nodes: [Id], date: Time) {
-  require @is_forest(), @is_path(nodes, date)
+  require @has_no_loops(date), @is_path(nodes, date)
   require nodes.size <= @histories.size + 1, every node in nodes { @place(node, date) != :absent }
   claim nodes.size <= @histories.size
   claim nodes.all_distinct(node => node)
@@ -30,24 +30,59 @@ proof fn Chart.path_is_short(self, nodes: [Id], date: Time) {
 }
 
 proof fn Chart.climb_is_path(self, node: Id, date: Time, limit: Int) {
-  require @is_forest(), @place(node, date) != :absent, limit >= 0
+  require limit >= 0
   decreases limit
 
   spec nodes = @climb(node, date, limit)
   claim 0 < nodes.size <= limit + 1 and nodes[0] == node
   claim @is_path(nodes, date)
-  claim every above in nodes { @place(above, date) != :absent }
-  claim nodes.size == limit + 1 or @place(nodes[nodes.size - 1], date) == :root
+  claim nodes.size == limit + 1 or @place(nodes[nodes.size - 1], date) is not :under(_)
 
   if @place(node, date) is :under(parent) and limit > 0 { @climb_is_path(parent, date, limit - 1) }
 }
 
 proof fn Chart.climb_stops(self, node: Id, date: Time, limit: Int) {
-  require limit >= 1, @climb(node, date, limit).size <= limit
+  require limit >= 0
   decreases limit
-  claim @climb(node, date, limit) == @climb(node, date, limit - 1)
 
-  if @place(node, date) is :under(parent) and limit > 1 { @climb_stops(parent, date, limit - 1) }
+  spec nodes = @climb(node, date, limit)
+  claim if nodes.last() is some(last) and @place(last, date) is not :under(_) {
+    @climb(node, date, limit + 1) == nodes
+  }
+
+  if @place(node, date) is :under(parent) and limit > 0 {
+    @climb_is_path(parent, date, limit - 1)
+    @climb_stops(parent, date, limit - 1)
+  }
+}
+
+// A trail is a path from its node to one that's under nothing.
+internal proof fn Chart.trail_is_path(self, node: Id, date: Time) {
+  require @has_no_loops(date)
+
+  spec nodes = @trail(node, date)
+  claim 0 < nodes.size <= @histories.size + 1 and nodes[0] == node
+  claim @is_path(nodes, date) and @place(nodes[nodes.size - 1], date) is not :under(_)
+  claim nodes[nodes.size - 1] == @top(node, date)
+
+  @climb_is_path(node, date, @histories.size)
+  if @place(nodes[nodes.size - 1], date) is :under(_) {
+    prove every i in 0..nodes.size - 1 { @place(nodes[i], date) == :under(nodes[i + 1]) }
+    @path_is_short(nodes, date)
+  }
+}
+
+// A trail is its node followed by its parent's trail.
+internal proof fn Chart.trail_step(self, node: Id, date: Time) {
+  require @has_no_loops(date)
+  claim @trail(node, date)
+    == if @place(node, date) is :under(parent) { [node] + @trail(parent, date) } else { [node] }
+
+  if @place(node, date) is :under(parent) {
+    @trail_is_path(node, date)
+    @climb_is_path(parent, date, @histories.size - 1)
+    @climb_stops(parent, date, @histories.size - 1)
+  }
 }
 
 // A living node's chain is a path from it to a root, through living nodes, with none of them twice.
@@ -60,7 +95,11 @@ internal proof fn Chart.chain_is_path(self, node: Id, date: Time) {
   claim every above in nodes { @place(above, date) != :absent }
   claim nodes.all_distinct(above => above)
 
-  @climb_is_path(node, date, @histories.size)
+  @trail_is_path(node, date)
+  prove every i in 1..nodes.size {
+    @place(nodes[i - 1], date) == :under(nodes[i]) and @place(nodes[i], date) != :absent
+  }
+
   @path_is_short(nodes, date)
 }
 
@@ -73,20 +112,17 @@ internal proof fn Chart.chain_step(self, node: Id, date: Time) {
     :under(parent) => [node] + @chain(parent, date)
   }
 
-  if @place(node, date) is :under(parent) {
-    @chain_is_path(parent, date)
-    @climb_stops(parent, date, @histories.size)
-  }
+  @trail_step(node, date)
 }
 
-// Each step along a path is one nearer to a root.
+// Each step along a path is one nearer to the top.
 internal proof fn Chart.path_climbs(self, nodes: [Id], date: Time, at: Int) {
-  require @is_forest(), @is_path(nodes, date), 0 <= at < nodes.size
+  require @has_no_loops(date), @is_path(nodes, date), 0 <= at < nodes.size
   decreases at
-  claim @chain(nodes[at], date).size == @chain(nodes[0], date).size - at
+  claim @trail(nodes[at], date).size == @trail(nodes[0], date).size - at
 
   if at > 0 {
-    @chain_step(nodes[at - 1], date)
+    @trail_step(nodes[at - 1], date)
     @path_climbs(nodes, date, at - 1)
   }
 }
@@ -160,7 +196,7 @@ proof fn Chart.write_makes_no_loop(
   }
 }
 
-proof fn Chart.write_keeps_date(self, after: Chart<Id, Time>, moved: Id, date: Time) {
+internal proof fn Chart.write_keeps_date(self, after: Chart<Id, Time>, moved: Id, date: Time) {
   require @is_forest()
   require every other: Id {
     other == moved or after.place(other, date) == @place(other, date)

@@ -61,9 +61,22 @@ proof fn forest_has_no_fault<Id: Key + Copy + Owned, Time: Ordered + Copy + Owne
   require chart.is_forest(), is_chart_of(chart, links), never_overlap(links)
   claim not have_fault(links, reason, date)
 
-  if reason is :cycle(node, parent) and is_listed_under(links, node, parent, date) {
+  if reason is :cycle(node, parent) { has_no_cycle(chart, links, node, parent, date) }
+}
+
+proof fn has_no_cycle<Id: Key + Copy + Owned, Time: Ordered + Copy + Owned>(
+  chart: Chart<Id, Time>,
+  links: [Link<Id, Time>],
+  node: Id,
+  parent: Id,
+  date: Time,
+) {
+  require chart.has_no_loops(date), is_chart_of(chart, links)
+  claim not have_fault(links, :cycle(node, parent), date)
+
+  if is_listed_under(links, node, parent, date) {
     prove chart.place(node, date) == :under(parent)
-    chart.chain_step(node, date)
+    chart.trail_step(node, date)
     prove every path: List<Id> {
       if path.first() == parent and is_linked_path(links, path, date) { not path.has(node) }
     } by {

@@ -12,6 +12,7 @@ part merging
 part proofs/loading
 part proofs/outlines
 part proofs/restoring
+part proofs/successors
 part refusal
 part totals
 part tree

@@ -7,11 +7,12 @@ part of hierarchy
 // one. In that period the source isn't alive, and whatever was directly under it is under the
 // target's successor instead.
 pub fn Hierarchy.merge(edit self, source: Id, target: Id, date: Time) fails Refusal<Id, Time> {
-  claim if succeeds {
-    @is_merge_of(old self, source, target, (old self).merge_period(source, date))
-  }
-
+  spec span = (old self).merge_period(source, date)
+  claim if succeeds { @is_merge_of(old self, source, target, span) }
+  claim if succeeds { @has_successors_after_merge(old self, source, target, span) }
   claim if fails { identical(self, old self) }
+  claim succeeds == (old self).can_merge(source, target, span)
+  claim if fails refused { @is_true_merge_refusal(refused, source, target, span) }
 
   period = @merge_period(source, date)
   if not @is_alive(source, date) { @refuse_if(:absent(source), period, :not_alive(source)) }
@@ -21,8 +22,16 @@ pub fn Hierarchy.merge(edit self, source: Id, target: Id, date: Time) fails Refu
 
   if not @is_alive(target, date) { @refuse_if(:absent(target), period, :not_alive(target)) }
   if @first_orphan(source, target, period) is some(orphaned) { fail orphaned }
-  @refuse_if(:ends_within(target, source), period, :merge_cycle(source, target))
 
+  prove every day: Time {
+    if period.has(day) {
+      @leads_back(source, target, day) == @holds(:ends_within(target, source), day)
+    }
+  } by {
+    @only_top_leads_back(source, target, day)
+  }
+
+  @refuse_if(:ends_within(target, source), period, :merge_cycle(source, target))
   @hand_over(source, target, period)
 }
 
@@ -33,10 +42,24 @@ fn Hierarchy.hand_over(edit self, source: Id, target: Id, period: Period<Time>) 
   }
 
   claim @is_merge_of(old self, source, target, period)
+  claim @has_successors_after_merge(old self, source, target, period)
 
   spec before = self
   links = @handovers(source, target, period)
   write_links(edit @chart, links)
+
+  // So far, just the source's children have moved.
+  prove every node: Id {
+    every date: Time {
+      @chart.place(node, date)
+        == if period.has(date) and before.place(node, date) == :under(source) {
+          :under(before.merged.top(target, date))
+        } else {
+          before.place(node, date)
+        }
+    }
+  }
+
   @chart.write(source, period, :absent)
   @merged.write(source, period, :under(target))
   prove every date: Time { @chart.has_no_orphans(date) and @chart.has_no_loops(date) } by {
@@ -48,6 +71,7 @@ fn Hierarchy.hand_over(edit self, source: Id, target: Id, period: Period<Time>) 
   }
 
   proof before.merged.edit_keeps_loop_free(@merged, source, period, :under(target))
+  proof before.merge_gives_successors(self, source, target, period)
 }
 
 // Each link is written over those before it.

@@ -44,6 +44,7 @@ A parent of `none` makes the node a root. A node that moves takes its descendant
 | `move(node, parent, date)` | Changes its parent from that date until the next date when its parent changes or its life ends, which is `next_change(node, date)`. |
 | `move_during(node, parent, period)` | Changes its parent for exactly that period, in place of any moves in it. |
 | `remove(node, period)` | Takes it out for that period. `Period.since(date)` closes it for good. |
+| `merge(source, target, date)` | Folds the source into the target, as described under Merges. |
 
 So a backdated `move` leaves later moves in force, with one exception. The hierarchy keeps each node's parent on each date, and not the calls that you made, so a move leaves no trace once the node has the same parent just before it. Say that Lyon is under North. Move it to South in 2028, and then to South in 2026, and it has one link to South, from 2026 on. A move to East in 2027 then lasts forever, and not until 2028. To choose when a move ends, use `move_during`.
 
@@ -55,56 +56,83 @@ Each change may fail with a `Refusal`, which prints as a sentence, and has a `pe
 |-|-|
 | `:cycle(node, parent)` | The node would be under itself. |
 | `:orphan(child, parent)` | The child would be alive, and its parent wouldn't. |
-| `:already_alive(node)` | The node to be added is alive. |
-| `:not_alive(node)` | The node to be moved or removed isn't. |
+| `:already_alive(node)` | The node to be added, or the source of a merge to be loaded, is alive. |
+| `:not_alive(node)` | The node to be moved, removed, merged or merged into isn't. |
+| `:merge_cycle(source, target)` | The source would be merged into itself, or into something under it. |
+| `:already_merged(source)` | A merge to be loaded overlaps another of its source. |
 
-Each change has to leave a forest by itself, so move a node's children before you close it. To make several changes or none, make them to a copy (`var draft = org`), and then keep it (`org = draft`).
+Each change has to leave a forest by itself, so move a node's children before you close it, or merge it instead. To make several changes or none, make them to a copy (`var draft = org`), and then keep it (`org = draft`).
+
+## Merges
+`org.merge("North", "South", 2026)` folds North into South. The merge's period runs from that date until the source's next life or merge that's already recorded, or else forever. In that period the source isn't alive, and whatever was directly under it is under the target's successor instead, including children that arrive later.
+
+On any date, a living node is its own successor, a merged node has its target's successor, and any other node has none. `successor(node, date)` returns it.
+
+A merge is refused for the first of these that applies:
+1. The source isn't alive on the date: `:not_alive(source)`, until it next is.
+2. The source is the target: `:merge_cycle`.
+3. The target isn't alive on the date: `:not_alive(target)`.
+4. A child would be orphaned, because the target has no successor then: `:orphan(child, target)`.
+5. The target, or a node that it's merged into, is the source or is under it: `:merge_cycle`.
+
+Adding the source again, or removing it, replaces the merge during that change's period, and gives no children back. The target can be closed or merged like any other node.
 
 ## Questions
 | Call | What it returns |
 |-|-|
 | `tree_on(date)` | The whole tree, with `roots`, `children(node)` and `outline()`, which lists each node and its depth as an indented report would. |
-| `place(node, date)` | `:absent`, `:root` or `:under(parent)`. There are also `is_alive(node, date)` and `next_change(node, date)`. |
+| `place(node, date)` | `:absent`, `:root` or `:under(parent)`. A merged node is absent. There are also `is_alive(node, date)` and `next_change(node, date)`. |
 | `chain(node, date)` | The node and then its ancestors, or an empty list if it isn't alive. |
 | `children(node, date)` | The nodes directly under it. |
 | `lifetime(node)` | The periods when it's alive. |
 | `periods_under(node, ancestor)` | The periods when it's anywhere under that ancestor. |
 | `links_of(node)`, `links()` | One node's links, or everyone's, each with a `node`, a `parent` and a `period`. |
+| `successor(node, date)` | The living node that stands for it, or none. |
+| `merges()` | Every `Merge`, each with a `source`, a `target` and a `period`. |
 
-To save a hierarchy, store its `links()` in a table, or in a record of yours that's Json or Bytes. `Hierarchy.from_links(links)` loads them in any order, and refuses them if they overlap or don't form a forest. To keep the order of roots and siblings, load them in the order that `links()` gave.
+To save a hierarchy, store its `links()` and its `merges()` in tables, or in a record of yours that's Json or Bytes. `Hierarchy.from_links(links, merges)` loads them in any order. It refuses links that overlap or don't form a forest, and merges that overlap a life or another merge of their source, or lead in a circle. Links that were saved without merges load by `from_links(links)`, so **start saving the merges before you make one,** or its source will come back as simply closed. To keep the order of roots and siblings, load them in the order that `links()` gave.
 
 ## Totals
 `totals(facts, credit)` adds up facts whose amounts are Ints, Decimals, floats or Durations. In its result, `total(node)` includes what's under the node, `own(node)` doesn't, and `nodes()` lists all that were credited, including any that have since closed.
 
 | Credit | A fact counts toward |
 |-|-|
-| `:then` | Its node, and the ancestors that it had on the fact's date. |
-| `:on(date)` | Its node, and the ancestors that it has on that date. |
-| `:on_or_inherited(date)` | The same. But if its node isn't alive on that date, the fact passes to the nearest of its ancestors of the time that is. |
+| `:then` | Its node's successor on the fact's date, and the ancestors that this had then. |
+| `:on(date)` | Its node's successor on that date, and the ancestors that this has then. |
+| `:on_or_inherited(date)` | The same. But if there's no such successor, the fact passes up the chain that `:then` would give it, to the first node that has a successor on that date, and counts toward that successor. |
 
-A fact is never dropped. If one has no chain, the call fails with `Unplaced`, which gives its position in the list. `credited_chain(node, date, credit)` returns one fact's chain, so you can set such facts aside first, or work out something other than a sum.
+A fact is never dropped. If one has no chain, the call fails with `Unplaced`, which gives its position in the list and its own node. `credited_chain(node, date, credit)` returns one fact's chain, so you can set such facts aside first, or work out something other than a sum.
 
 Amounts are added with `+`, in the order of the list. The call panics if a running total of integers, Decimals or Durations overflows, even if later facts would bring it back. A Duration holds about 320 million hours, which 100,000 people work in two years, so total such times as Ints of seconds. A total of floats is rounded, and can reach infinity.
 
 ## Speed
 A fact or a `chain` takes one lookup for each ancestor. A move climbs from the new parent once for each time that its chain changes during the period. `tree_on` looks at every node, and `children` and `remove` look at every node that was ever a child of theirs. A backdated change takes longer for each later move of its node or its parent, so enter old history oldest first. `from_links` does that itself, whatever order the links are in. In bench/main.stet, a company of 100,000 nodes takes 200,000 moves in about half a second, and totals a million facts in a little over two.
 
+A `successor`, or a fact, takes one more lookup for each merge that it follows. A merge looks at every node that was ever the source's child, and writes a link for each of them each time that the target's successor changes. Ten thousand merges of small teams in a company of 100,000 take about a tenth of a second. Long rows of teams that are each merged into the next cost more, since every member needs a link to each later team, and most if they're backdated. A hundred such rows of 100 teams of eight make four million links, and take 13 seconds if the newest merge is entered first.
+
 ## What's proved
 Changes:
-- On every date, no living node is under itself or under a parent that isn't alive, whatever calls were made.
-- A change puts its node where it was asked to for its period, and affects no other node or date. A refused change affects nothing.
-- A change is refused exactly when making it would leave a loop or an orphan, add a node that's alive, move one that isn't, or remove nothing.
+- On every date, no living node is under itself or under a parent that isn't alive, whatever calls were made. Nor do merges lead in a circle, and no node is both alive and merged.
+- An add, a move or a removal puts its node where it was asked to for its period, and ends any merge of it for that period. It changes no other place or merge. A refused change affects nothing.
+- Such a change is refused exactly when making it would leave a loop or an orphan, add a node that's alive, move one that isn't, or remove nothing.
 - A refusal's period is the whole of the first stretch, within the change's period, in which its reason holds.
-- The reason fits the call, so only `add` gives `:already_alive`, and only a move gives `:cycle`. The node's own lifetime is reported before its parent's, and that before a loop. A removal names a child that would be orphaned no later than any other.
+- The reason fits the call, so of those three only `add` gives `:already_alive`, and only a move gives `:cycle`. The node's own lifetime is reported before its parent's, and that before a loop. A removal names a child that would be orphaned no later than any other.
+
+Merges:
+- A merge takes its source out, and records its target, for just the period that's described above. The source's children of each date go under the target's successor, and no other place or merge changes.
+- In that period the source has the target's successor. Outside it, no node's successor changes.
+- A merge is refused exactly when one of its five reasons holds. It gives the first of them, with the whole of its first stretch, and names a child that would be orphaned no later than any other. A refused merge affects nothing.
 
 Questions:
+- `successor` follows the rule above.
 - `tree_on`, `chain`, `children`, `lifetime` and `periods_under` agree with each node's parent on every date. No node is listed twice. Periods come in order, and never touch or overlap.
 - A date's `outline` has each living node once and no other. A root's depth is 0, and any other row is one deeper than the nearest shallower row above it, which is its parent's.
 
 Saving and loading:
 - `links` and `links_of` give a node exactly one link for each date when it's alive, with its parent of that date, and none for any other date. Those of `links_of` are in order, and only touch if their parents differ.
-- `from_links` accepts links, in any order, exactly when they don't overlap and form a forest on every date. What it builds has those links and no others. If it refuses them, they have the fault that it names on every date of the period that it names, though that may be only part of the time when they have it.
-- So a hierarchy's own links always load, and put each node where it was on every date.
+- `merges` gives a node exactly one row for each date when it's merged, with its target of that date, and none for any other date.
+- `from_links` accepts links and merges, in any order, exactly when no node's rows overlap, and on every date the links form a forest and the merges lead in no circle. What it builds has those links and merges, and no others. If it refuses them, they have the fault that it names on every date of the period that it names, though that may be only part of the time when they have it.
+- So a hierarchy's own links and merges always load, and give each node the same place and successor on every date.
 
 Totals:
 - Each fact is credited to one whole chain, as the table above says. Each node's `total` and `own` are the sums of exactly the facts that are credited to it, and `nodes` lists just the credited nodes, once each.
@@ -114,12 +142,13 @@ The proofs are checked with Ints for ids, times and amounts, and also with Texts
 
 ## What's only tested
 These are compared with a plain model that keeps a whole tree for each date, or checked by examples:
-- The order of roots and siblings, in a tree and in its outline, and that a save and a load keep it.
+- The order of roots and siblings, in a tree and in its outline, and that a merge, a save and a load keep it.
+- That the rows of `merges` are in order, and are joined where they touch and have the same target.
 - Which fault a load is refused for if it has several, and how much of its period is named.
-- Writing links as JSON or bytes, and reading them back.
+- Writing links and merges as JSON or bytes, and reading them back.
 - The text of messages.
 - That a total of Durations is exact unless it panics, and that one of floats is what `+` gives.
-- How long a load takes, for a few shapes of long history with their links in several orders.
-- That calls come to an end. Only the climb from a node to its root is proved to.
+- How long a load takes, for a few shapes of long history with their links in several orders, and how long 10,000 merges take.
+- That calls come to an end. Only the climb from a node to its root, and finding a successor, are proved to.
 
 Two things are checked at run time, and panic: a sum of integers, Decimals or Durations that overflows, and a period that's built by hand with no dates in it, or that starts at NaN. Each has a test.

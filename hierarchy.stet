@@ -9,10 +9,10 @@ part links
 part merge_rows
 part merge_terms
 part merging
+part proofs/folding
 part proofs/loading
 part proofs/outlines
 part proofs/restoring
-part proofs/successors
 part refusal
 part totals
 part tree

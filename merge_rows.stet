@@ -66,23 +66,10 @@ fn Hierarchy.with_merges(
     invariant has_rows_of(built.merged, rows, order[..at])
       and never_overlap_among(rows, order[..at])
 
+    merge = merges[position]
     proof built.second_merge_is_fault(rows, order[..at], position)
-    prove every date: Time {
-      if not built.is_alive(merges[position].source, date)
-          and built.holds(:ends_within(merges[position].target, merges[position].source), date) {
-        lead_up(rows, merges[position].target, merges[position].source, date)
-      }
-    } by {
-      built.trail_follows_rows(
-        rows,
-        order[..at],
-        merges[position].target,
-        merges[position].source,
-        date,
-      )
-    }
-
-    built.restore(merges[position])
+    proof built.circle_follows_rows(rows, order[..at], merge.target, merge.source)
+    built.restore(merge)
   }
 
   proof has_all_rows(built.merged, rows, order[..order.size])

@@ -47,31 +47,13 @@ fn Hierarchy.hand_over(edit self, source: Id, target: Id, period: Period<Time>) 
   spec before = self
   links = @handovers(source, target, period)
   write_links(edit @chart, links)
-
-  // So far, just the source's children have moved.
-  prove every node: Id {
-    every date: Time {
-      @chart.place(node, date)
-        == if period.has(date) and before.place(node, date) == :under(source) {
-          :under(before.merged.top(target, date))
-        } else {
-          before.place(node, date)
-        }
-    }
-  }
-
+  spec handed = @chart
   @chart.write(source, period, :absent)
   @merged.write(source, period, :under(target))
-  prove every date: Time { @chart.has_no_orphans(date) and @chart.has_no_loops(date) } by {
-    if period.has(date) {
-      before.chart.merge_keeps_date(@chart, source, before.merged.top(target, date), date)
-    } else {
-      before.chart.write_keeps_date(@chart, source, date)
-    }
-  }
-
+  proof before.writes_fold_source(links, handed, @chart, source, target, period)
+  proof before.fold_keeps_forest(@chart, source, target, period)
   proof before.merged.edit_keeps_loop_free(@merged, source, period, :under(target))
-  proof before.merge_gives_successors(self, source, target, period)
+  proof before.fold_is_merge(self, source, target, period)
 }
 
 // Each link is written over those before it.

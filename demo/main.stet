@@ -1,4 +1,4 @@
-// Reorganizes a company's sales territories, and reports the same sales in two ways.
+// Reorganizes a company's sales territories, and reports the same sales in three ways.
 
 import hierarchy { Credit, Fact, Hierarchy, Period }
 import time { Date }
@@ -56,4 +56,10 @@ fn main() {
   december = first_of(2026, 12)
   report("Sales in 2026, as they were made", territories, sales, :then, december)
   report("Restated for December's territories", territories, sales, :on(december), december)
+
+  // Lyon's own sales pass to Oslo.
+  merged = first_of(2028, 1)
+  territories.merge("Lyon", "Oslo", merged)
+  heir = territories.successor("Lyon", merged) else "nobody"
+  report("Restated once Lyon is part of {heir}", territories, sales, :on(merged), merged)
 }

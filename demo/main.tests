@@ -1,6 +1,6 @@
 import system { FakeLog, FakeStdout }
 
-test "the demo refuses two changes, and reports Lyon's sales both ways" {
+test "the demo refuses two changes, and reports Lyon's sales three ways" {
   var stdout = FakeStdout.new()
   code = with Console = edit stdout, Log = FakeLog.new() { main() }
   expect code == 0
@@ -23,5 +23,11 @@ test "the demo refuses two changes, and reports Lyon's sales both ways" {
           Oslo        100.00
         South          42.50
           Lyon         42.50
+
+    Restated once Lyon is part of Oslo
+      World           142.50
+        North           0.00
+        South           0.00
+        Oslo          142.50
     """
 }

@@ -40,21 +40,24 @@ proof fn Hierarchy.second_merge_is_fault(self, rows: [Link<Id, Time>], taken: [I
   }
 }
 
-proof fn Hierarchy.trail_follows_rows(
+// Nothing is under a node that isn't alive, so only merges can lead to it.
+proof fn Hierarchy.circle_follows_rows(
   self,
   rows: [Link<Id, Time>],
   taken: [Int],
   start: Id,
   end: Id,
-  date: Time,
 ) {
   require has_rows_of(@merged, rows, taken)
-  require not @is_alive(end, date), @holds(:ends_within(start, end), date)
-  claim lead_up(rows, start, end, date)
-
-  @chart.ancestor_is_parent(@merged.top(start, date), end, date)
-  @merged.trail_is_path(start, date)
-  path_leads_up(rows, @merged.trail(start, date), start, end, date)
+  claim every date: Time {
+    if not @is_alive(end, date) and @holds(:ends_within(start, end), date) {
+      lead_up(rows, start, end, date)
+    }
+  } by {
+    @chart.ancestor_is_parent(@merged.top(start, date), end, date)
+    @merged.trail_is_path(start, date)
+    path_leads_up(rows, @merged.trail(start, date), start, end, date)
+  }
 }
 
 // A hierarchy's own merges have no fault that a load could refuse them for.

@@ -109,7 +109,6 @@ pub fn Hierarchy.from_links(
   claim every saved: Hierarchy<Id, Time> {
     if saved.is_saved_as(links, merges) { succeeds }
   } by {
-    forest_is_not_refused(saved.chart, links)
     saved.merges_are_not_refused(links, as_links(merges))
   }
 

@@ -20,6 +20,7 @@ proof fn Chart.path_is_short(self, nodes: [Id], date: Time) {
   claim nodes.size <= @histories.size
   claim nodes.all_distinct(node => node)
 
+  // With no repeats, a path can't have more nodes than the chart does.
   prove every j in 0..nodes.size {
     every i in 0..j { nodes[i] != nodes[j] }
   } by {
@@ -50,10 +51,7 @@ proof fn Chart.climb_stops(self, node: Id, date: Time, limit: Int) {
     @climb(node, date, limit + 1) == nodes
   }
 
-  if @place(node, date) is :under(parent) and limit > 0 {
-    @climb_is_path(parent, date, limit - 1)
-    @climb_stops(parent, date, limit - 1)
-  }
+  if @place(node, date) is :under(parent) and limit > 0 { @climb_stops(parent, date, limit - 1) }
 }
 
 // A trail is a path from its node to one that's under nothing.
@@ -66,10 +64,7 @@ internal proof fn Chart.trail_is_path(self, node: Id, date: Time) {
   claim nodes[nodes.size - 1] == @top(node, date)
 
   @climb_is_path(node, date, @histories.size)
-  if @place(nodes[nodes.size - 1], date) is :under(_) {
-    prove every i in 0..nodes.size - 1 { @place(nodes[i], date) == :under(nodes[i + 1]) }
-    @path_is_short(nodes, date)
-  }
+  if @place(nodes[nodes.size - 1], date) is :under(_) { @path_is_short(nodes, date) }
 }
 
 // A trail is its node followed by its parent's trail.
@@ -80,7 +75,6 @@ internal proof fn Chart.trail_step(self, node: Id, date: Time) {
 
   if @place(node, date) is :under(parent) {
     @trail_is_path(node, date)
-    @climb_is_path(parent, date, @histories.size - 1)
     @climb_stops(parent, date, @histories.size - 1)
   }
 }
@@ -96,10 +90,6 @@ internal proof fn Chart.chain_is_path(self, node: Id, date: Time) {
   claim nodes.all_distinct(above => above)
 
   @trail_is_path(node, date)
-  prove every i in 1..nodes.size {
-    @place(nodes[i - 1], date) == :under(nodes[i]) and @place(nodes[i], date) != :absent
-  }
-
   @path_is_short(nodes, date)
 }
 

@@ -8,8 +8,6 @@ proof fn Hierarchy.only_top_leads_back(self, source: Id, target: Id, date: Time)
   claim @leads_back(source, target, date) == @holds(:ends_within(target, source), date)
 
   @merged.trail_is_path(target, date)
-  nodes = @merged.trail(target, date)
-  prove every i in 0..nodes.size - 1 { @merged.place(nodes[i], date) == :under(nodes[i + 1]) }
 }
 
 // In the period, this chart has the source's children where the target's merges end, and doesn't

@@ -75,12 +75,10 @@ proof fn has_no_cycle<Id: Key + Copy + Owned, Time: Ordered + Copy + Owned>(
   claim not have_fault(links, :cycle(node, parent), date)
 
   if is_listed_under(links, node, parent, date) {
-    prove chart.place(node, date) == :under(parent)
     chart.trail_step(node, date)
     prove every path: List<Id> {
       if path.first() == parent and is_linked_path(links, path, date) { not path.has(node) }
     } by {
-      prove chart.is_path(path, date)
       if path.find(node) is some(at) { chart.path_climbs(path, date, at) }
     }
   }

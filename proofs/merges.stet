@@ -8,8 +8,6 @@ internal proof fn Chart.top_step(self, node: Id, date: Time) {
     == if @place(node, date) is :under(parent) { @top(parent, date) } else { node }
 
   @trail_step(node, date)
-  @trail_is_path(node, date)
-  if @place(node, date) is :under(parent) { @trail_is_path(parent, date) }
 }
 
 // A trail that ends at another node ends at one that's known to have a child.
@@ -19,7 +17,6 @@ internal proof fn Chart.top_is_parent(self, node: Id, date: Time) {
   claim @top(node, date) == node or @may_have_children(@top(node, date), date)
 
   @trail_step(node, date)
-  @top_step(node, date)
   if @place(node, date) is :under(parent) { @top_is_parent(parent, date) }
 }
 
@@ -42,7 +39,6 @@ proof fn Chart.trail_leads_up(
   claim not nodes.has(start)
 
   @trail_step(start, date)
-  @top_step(start, date)
   if @place(start, date) is :under(parent) { @trail_leads_up(after, moved, parent, nodes, date) }
 }
 
@@ -67,7 +63,7 @@ internal proof fn Chart.edit_keeps_loop_free(
   prove every date: Time { after.has_no_loops(date) } by {
     prove every nodes: List<Id> { not after.has_no_way_up(nodes, date) } by {
       if after.has_no_way_up(nodes, date) {
-        prove not @has_no_way_up(nodes, date)
+        // There was no loop before, so this one runs through the node that was written.
         prove nodes.has(node) and period.has(date)
         if place is :under(parent) { @trail_leads_up(after, node, parent, nodes, date) }
       }
@@ -112,7 +108,6 @@ proof fn Chart.fold_leads_up(
   claim not nodes.has(start)
 
   @chain_step(start, date)
-  @below_step(start, source, date)
   if @place(start, date) is :under(parent) {
     @fold_leads_up(after, source, heir, parent, nodes, date)
   }
@@ -133,6 +128,7 @@ internal proof fn Chart.merge_keeps_date(
 
   prove every nodes: List<Id> { not after.has_no_way_up(nodes, date) } by {
     if after.has_no_way_up(nodes, date) {
+      // The heir is in no loop, and so no other node is.
       @fold_leads_up(after, source, heir, heir, nodes, date)
       @fold_leads_up(after, source, heir, nodes[0], nodes, date)
     }
@@ -152,7 +148,5 @@ internal proof fn Chart.top_stays(self, after: Chart<Id, Time>, moved: Id, start
   claim after.top(start, date) == @top(start, date)
 
   @trail_step(start, date)
-  @top_step(start, date)
-  after.top_step(start, date)
   if @place(start, date) is :under(parent) { @top_stays(after, moved, parent, date) }
 }

@@ -25,8 +25,5 @@ internal proof fn Hierarchy.has_one_row(
   claim row_count(rows, node) == Int(@is_alive(node, date))
 
   @chart.chain_step(node, date)
-  if @place(node, date) is :under(parent) {
-    @has_one_row(tree, rows, parent, date)
-    prove rows.sum(row => tree.children(row.node).count_of(node)) == row_count(rows, parent)
-  }
+  if @place(node, date) is :under(parent) { @has_one_row(tree, rows, parent, date) }
 }

@@ -65,7 +65,6 @@ proof fn Hierarchy.merges_are_not_refused(self, links: [Link<Id, Time>], rows: [
   require is_chart_of(@chart, links), is_chart_of(@merged, rows), never_overlap(rows)
   claim every refused: Refusal<Id, Time> { not is_true_of_merges(refused, links, rows) } by {
     date = refused.period.start
-    prove refused.period.has(date)
     if refused.reason is :merge_cycle(source, target) {
       has_no_cycle(@merged, rows, source, target, date)
     }

@@ -42,7 +42,9 @@ pub type Hierarchy<Id: Key + Copy + Owned, Time: Ordered + Copy + Owned> {
 
 pub fn Hierarchy.new() -> Hierarchy<Id, Time> {
   claim every node: Id {
-    every date: Time { result.place(node, date) == :absent }
+    every date: Time {
+      result.place(node, date) == :absent and result.merged.place(node, date) == :absent
+    }
   }
 
   Hierarchy { chart: Chart.new(), merged: Chart.new() }

@@ -1,8 +1,8 @@
 # Notes
 
 ## Open questions about the spec
-- **If a merge would orphan several children, whose stretch does its refusal name?** Here it's that of the one child that's named, as for a removal, even if another child would be an orphan for longer. Otherwise the refusal would be false of that child for part of its period.
-- **Should a load refuse a merge whose source or target has no links?** Here it doesn't, since a node can be removed for its whole life after a merge, and what's saved always has to load. So a misspelled name in a hand-edited merge isn't noticed until a fact has no chain.
+- **May a merged node be added again under itself, or under a node that's merged into it?** Here it may, since the parent's successors are those from before the change. If North is merged into South, adding North under North puts it under South, though North is its own successor afterward. The other reading would refuse it as a loop.
+- **Which parent does a move's refusal name, if the loop is through that parent's successor?** Here it's the parent as it was given, as for an orphan, and the stretch runs on through any change of successor. If North merges into South in 2026, moving South to North in 2024 gets "moving South under North would form a loop from 2026 on".
 
 ## Rules that must always hold
 1. On no date is a node under itself, directly or through others.
@@ -13,16 +13,20 @@
 6. Each fact is counted once for one living node and once for each ancestor in that node's chain. No fact is dropped or counted twice. A total of anything but floats is exact, or else the call panics.
 7. A hierarchy's own links and merges always load, and keep each node's place and successor on every date. Other links are refused exactly when they overlap or don't form a forest, and other merges exactly when they overlap a life or another merge of their source, or lead in a circle.
 8. On no date do merges lead in a circle, and on no date is a node both alive and merged.
+9. An add or a move whose parent is alive throughout its period has the same result as if that parent had no merges.
 
 ## Other rules
 Changes:
 - A node can live more than once, so a lifetime may have gaps.
+- On each date of its period, an add, a move or a temporary move puts the node under the successor of the parent that it names, as things stand before the change. That parent may be merged already. These are ordinary links, so a backdated move ends where the next of them begins.
+- If that parent has no successor on some date of the period, the change is refused as an orphan. The refusal names the parent as it was given, and the whole first stretch in which it has no successor.
+- A move is refused as a loop if the parent's successor is the node, or is under it. That refusal names the parent as it was given too.
 - A backdated move lasts until the node's next recorded change, and cancels no later move. To replace those, give the move a period.
 - A move isn't remembered once it no longer changes the parent. So a move to the parent that a node already has is accepted, and records nothing. Stretches with the same parent are joined, and a later `move` runs through the date where they met.
 - After a temporary move, a node goes back to the parent that it had when that move was entered, even if it has since been given an earlier move.
-- If an add, a move or a removal has several things wrong with it, the refusal is for the first of these in this order, even if another comes earlier in time: the node's own lifetime, a node that's its own new parent, the parent's lifetime, and any other loop.
+- If an add, a move or a removal has several things wrong with it, the refusal is for the first of these in this order, even if another comes earlier in time: the node's own lifetime, a node that's named as its own new parent, a parent with no successor, and any other loop.
 - If a removal would orphan several children, the refusal names one of those that would be orphaned first.
-- Adding a node under itself is refused as an orphan, since that parent isn't alive.
+- Adding a node under itself is refused as an orphan, unless it's merged and has a successor throughout the period.
 - A removal is refused if the node isn't alive at any time in its period, so that a misspelled name is noticed. If it's alive for part of the period, that part is removed.
 
 Merges:
@@ -30,6 +34,7 @@ Merges:
 - On any date, a living node is its own successor, a merged node has its target's successor, and any other node has none.
 - On each date of a merge's period, whatever was directly under the source is under the target's successor instead. Those are ordinary links, so a backdated move of such a child ends where they begin.
 - A merge is refused for the first of these, each judged as things stand before it: the source isn't alive on the date; it's the target; the target isn't alive on the date; a child would be orphaned as the target has no successor; the target, or a node that it's merged into, is the source or is under it. The fourth names the target, and one of the children orphaned first.
+- If a merge would orphan several children, its refusal gives the stretch of the one child that it names, even if another would be an orphan for longer.
 - Adding or removing the source replaces its merge during that change's period, and gives no children back. A removal of just a time when it's merged is refused, since it isn't alive then.
 - A node that's merged from the first date of its only life counts as removed for its whole life. A merge outlasts the removal of all of its source's or its target's life.
 
@@ -42,6 +47,8 @@ Totals:
 
 Loading and asking:
 - A load is refused for an overlap of links if there's one, and otherwise for the first link that lacks its parent or closes a loop. If the links are right, it's refused for the first merge that overlaps a life, overlaps another merge or closes a circle. Rows are taken in the order of their starts, and those that start together in the order of their list.
+- A load doesn't follow merges, so it refuses a link to a parent that isn't alive, even if that parent is merged.
+- A load accepts a merge whose source or target has no links. So a misspelled name in a hand-edited merge isn't noticed by the load.
 - A refused load names a period that lies within one link or merge, so the fault may begin earlier or last longer.
 - Links that are loaded without their merges give the same trees, with each source simply closed.
 - A question about a node that was never added gets an empty answer, and isn't a failure.

@@ -3,8 +3,9 @@
 
 part of hierarchy
 
-// Brings a node to life for a period, under a parent or, if that's none, as a root. A node may be
-// added again for any period when it isn't alive, and that replaces any merge of it in the period.
+// Brings a node to life for a period, under a parent or, if that's none, as a root. While the
+// parent is merged, the node is under its successor. A node may be added again for any period when
+// it isn't alive, and that replaces any merge of it in the period.
 pub fn Hierarchy.add(edit self, node: Id, parent: Id?, period: Period<Time>)
     fails Refusal<Id, Time> {
   claim if succeeds {
@@ -32,7 +33,7 @@ pub fn Hierarchy.add(edit self, node: Id, parent: Id?, period: Period<Time>)
   proof @chart.can_put_is_exact(node, period, place_under(parent))
   @refuse_if(:alive(node), period, :already_alive(node))
   if parent is some(above) {
-    @refuse_if(:absent(above), period, :orphan(node, above))
+    @refuse_if(:heirless(above), period, :orphan(node, above))
 
     // A node that isn't alive has nothing below it, so adding it can't form a loop.
     prove every date: Time {
@@ -42,7 +43,7 @@ pub fn Hierarchy.add(edit self, node: Id, parent: Id?, period: Period<Time>)
     }
   }
 
-  @write(node, period, place_under(parent))
+  @write_under(node, parent, period)
 }
 
 // Gives a node a new parent, or none, from a date until its `next_change`. So a backdated move
@@ -172,7 +173,30 @@ fn Hierarchy.first_orphan(
   earliest
 }
 
-// Every change but a merge comes through here, and has to have shown that it leaves a forest.
+// Writes an add or a move that's been checked.
+fn Hierarchy.write_under(edit self, node: Id, parent: Id?, period: Period<Time>) {
+  some(above) = parent else return @write(node, period, :root)
+
+  // The parent's merges may lead through the node's own, so they're followed before that ends.
+  links = @links_under(node, above, period)
+  write_links(edit @chart, links)
+  if @merged.histories.has(node) { @merged.write(node, period, :absent) }
+}
+
+// The links that put a node under whatever a parent's merges end at, on each date of a period.
+fn Hierarchy.links_under(self, node: Id, parent: Id, within: Period<Time>) -> List<Link<Id, Time>> {
+  var found = List<Link<Id, Time>>(), date = within.start
+  loop {
+    (heir, until) = @follow_merges(parent, date)
+    period = Period { start: date, end: earlier_end(until, within.end) }
+    found.push(Link { node, parent: heir, period })
+    next = until else return found
+    if not within.has(next) { return found }
+    date = next
+  }
+}
+
+// Puts a node in one place for a period. Its caller has to have shown that this leaves a forest.
 fn Hierarchy.write(edit self, node: Id, period: Period<Time>, place: Place<Id>) {
   proved require every date: Time {
     if period.has(date) { @chart.can_put(node, place, date) }

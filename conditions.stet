@@ -7,6 +7,8 @@ type Condition<Id: Key + Copy + Owned> =
   | alive(Id)
   | absent(Id)
   | merged(Id)
+  // The node has no successor.
+  | heirless(Id)
   // The first node is directly under the second. The third, if there is one, is to take the
   // second's children, and has no successor.
   | stranded(Id, Id, Id?)
@@ -75,10 +77,23 @@ fn Hierarchy.read(self, condition: Condition<Id>, date: Time) -> Reading<Time> {
       holds: @merged.place(node, date) != :absent,
       until: @merged.next_change(node, date),
     }
+    :heirless(node) => @read_heirless(node, date)
     :stranded(node, parent, target) => @read_stranded(node, parent, target, date)
     :below(node, ancestor) => @read_below(node, ancestor, date)
     :ends_within(node, ancestor) => @read_ends_within(node, ancestor, date)
   }
+}
+
+fn Hierarchy.read_heirless(self, node: Id, date: Time) -> Reading<Time> {
+  claim is_before_end(date, result.until)
+  claim every later: Time {
+    if date <= later and is_before_end(later, result.until) {
+      @holds(:heirless(node), later) == result.holds
+    }
+  }
+
+  (last, until) = @follow_merges(node, date)
+  Reading { holds: not @is_alive(last, date), until: earlier_end(until, @next_change(last, date)) }
 }
 
 fn Hierarchy.read_stranded(self, node: Id, parent: Id, target: Id?, date: Time) -> Reading<Time> {
@@ -92,11 +107,8 @@ fn Hierarchy.read_stranded(self, node: Id, parent: Id, target: Id?, date: Time) 
   until = @next_change(node, date)
   if not @is_child(node, parent, date) { return Reading { holds: false, until } }
   some(first) = target else return Reading { holds: true, until }
-  (last, followed) = @follow_merges(first, date)
-  Reading {
-    holds: not @is_alive(last, date),
-    until: earlier_end(until, earlier_end(followed, @next_change(last, date))),
-  }
+  heirless = @read_heirless(first, date)
+  Reading { holds: heirless.holds, until: earlier_end(until, heirless.until) }
 }
 
 fn Hierarchy.read_ends_within(self, node: Id, ancestor: Id, date: Time) -> Reading<Time> {
@@ -237,6 +249,7 @@ spec fn Hierarchy.holds(self, condition: Condition<Id>, date: Time) -> Bool {
     :alive(node) => @place(node, date) != :absent
     :absent(node) => @place(node, date) == :absent
     :merged(node) => @merged.place(node, date) != :absent
+    :heirless(node) => @heir(node, date) is none
     :stranded(node, parent, target) =>
       @place(node, date) == :under(parent) and not @has_heir(target, date)
     :below(node, ancestor) => @chart.is_below(node, ancestor, date)

@@ -132,8 +132,7 @@ pub fn Model.apply(edit self, change: Change) {
   match change {
     :add(node, parent, period) => {
       refuse(:already_alive(node), date => is_in(period, date) and @is_alive(node, date))
-      if parent == node { refuse(:orphan(node, node), date => is_in(period, date)) }
-      @write(node, period, if parent is some(above) { :under(above) } else { :root })
+      @put_under(node, parent, period)
     }
     :move(node, parent, start) => {
       same = runs(date => date >= start and @places[date][node] == @places[start][node])
@@ -141,17 +140,25 @@ pub fn Model.apply(edit self, change: Change) {
     }
     :move_during(node, parent, period) => {
       refuse(:not_alive(node), date => is_in(period, date) and not @is_alive(node, date))
-      @write(node, period, if parent is some(above) { :under(above) } else { :root })
+      place: Place<Node> = if parent is some(above) { :under(above) } else { :root }
+      @write(node, parent, period, _ => place)
     }
     :remove(node, period) => {
       if runs(date => is_in(period, date) and @is_alive(node, date)).is_empty() {
         refuse(:not_alive(node), date => is_in(period, date))
       }
 
-      @write(node, period, :absent)
+      @write(node, none, period, _ => :absent)
     }
     :merge(source, target, start) => @merge(source, target, start)
   }
+}
+
+fn Model.put_under(edit self, node: Node, parent: Node?, period: Period<Date>) {
+  some(named) = parent else return @write(node, none, period, _ => :root)
+  heirs = List.filled_by(date_count, date => @successor(named, date))
+  refuse(:orphan(node, named), date => is_in(period, date) and heirs[date] is none)
+  @write(node, named, period, date => :under(heirs[date] else panic("that's an orphan")))
 }
 
 fn Model.merge(edit self, source: Node, target: Node, start: Date) {
@@ -218,15 +225,22 @@ fn Model.forget_if_never_alive(edit self, node: Node) {
   if runs(date => @is_alive(node, date)).is_empty() { @order.retain(other => other != node) }
 }
 
-fn Model.write(edit self, node: Node, period: Period<Date>, place: Place<Node>) {
+// `named` is the parent that the change gave, if it gave one.
+fn Model.write(
+  edit self,
+  node: Node,
+  named: Node?,
+  period: Period<Date>,
+  place_on: fn(Date) -> Place<Node>,
+) {
   var next = self
   for date in period.start..(period.end else date_count) {
-    next.places[date][node] = place
+    next.places[date][node] = place_on(date)
     next.targets[date][node] = none
   }
 
   refuse_earliest(next.orphans())
-  if place is :under(parent) {
+  if named is some(parent) {
     refuse(:cycle(node, parent), date => next.ancestors(node, date).has(node))
   }
 

@@ -48,7 +48,7 @@ pub fn Hierarchy.add(edit self, node: Id, parent: Id?, period: Period<Time>)
 
 // Gives a node a new parent, or none, from a date until its `next_change`. So a backdated move
 // leaves later moves in force, except one that no longer changes the parent, which it runs through.
-// The node's descendants go with it.
+// The node's descendants go with it. While the parent is merged, the node is under its successor.
 pub fn Hierarchy.move(edit self, node: Id, parent: Id?, date: Time) fails Refusal<Id, Time> {
   spec period = Period { start: date, end: (old self).next_change(node, date) }
   claim if succeeds {
@@ -71,7 +71,7 @@ pub fn Hierarchy.move(edit self, node: Id, parent: Id?, date: Time) fails Refusa
 }
 
 // Gives a node a new parent, or none, for exactly this period, in place of any that it had then.
-// The node has to be alive throughout.
+// The node has to be alive throughout. While the parent is merged, the node is under its successor.
 pub fn Hierarchy.move_during(edit self, node: Id, parent: Id?, period: Period<Time>)
     fails Refusal<Id, Time> {
   claim if succeeds {
@@ -94,11 +94,11 @@ pub fn Hierarchy.move_during(edit self, node: Id, parent: Id?, period: Period<Ti
   @refuse_if(:absent(node), period, :not_alive(node))
   if parent is some(above) {
     if above == node { fail Refusal { reason: :cycle(node, above), period } }
-    @refuse_if(:absent(above), period, :orphan(node, above))
-    @refuse_if(:below(above, node), period, :cycle(node, above))
+    @refuse_if(:heirless(above), period, :orphan(node, above))
+    @refuse_if(:ends_within(above, node), period, :cycle(node, above))
   }
 
-  @write(node, period, place_under(parent))
+  @write_under(node, parent, period)
 }
 
 // Takes a node out for a period, along with any moves or merges of it in that period. To close a

@@ -17,9 +17,11 @@ pub type Reason<Id: Key + Copy + Owned> =
   | already_merged(Id)
   // The node that was to be changed, or merged into, isn't alive.
   | not_alive(Id)
-  // This child, which comes first, would be under this parent while the parent isn't alive.
+  // This child, which comes first, would be under this parent while the parent isn't alive, with
+  // no successor that could take the child.
   | orphan(Id, Id)
-  // This node, which comes first, would be under itself by way of this new parent.
+  // This node, which comes first, would be under itself by way of this new parent, or of its
+  // successor.
   | cycle(Id, Id)
   // This source, which comes first, would be merged into itself or into something under it, by way
   // of this target.

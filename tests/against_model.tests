@@ -30,11 +30,7 @@ test "merges in a full tree have the same effects as in the model" {
   var outcomes = Set<Text>()
   for seed in 0..300 {
     var rng = random.new(seed), org = Org.new(), plain = Model.new()
-    for node in 0..node_count {
-      parent = Node.of(rng.below(node + 1) - 1)
-      _ = apply_to_both(edit org, edit plain, :add(node, parent, Period<Date>.since(0)))
-    }
-
+    fill(edit org, edit plain, edit rng)
     for _ in 0..15 {
       _ = apply_to_both(edit org, edit plain, random_change(edit rng))
       outcomes.add(apply_to_both(edit org, edit plain, random_merge(edit rng)))
@@ -44,6 +40,27 @@ test "merges in a full tree have the same effects as in the model" {
   }
 
   expect outcomes == Set.of(["made", "not alive", "orphan", "own target", "merge loop"])
+}
+
+test "adds and moves under merged parents have the same effects as in the model" {
+  var outcomes = Set<Text>()
+  for seed in 0..200 {
+    var rng = random.new(seed), org = Org.new(), plain = Model.new()
+    fill(edit org, edit plain, edit rng)
+    for _ in 0..4 {
+      _ = apply_to_both(edit org, edit plain, random_merge(edit rng))
+    }
+
+    for _ in 0..20 {
+      change = random_change(edit rng)
+      is_followed = names_merged_parent(change, plain)
+      outcome = apply_to_both(edit org, edit plain, change)
+      if is_followed { outcomes.add(outcome) }
+      if is_followed and outcome == "made" { expect_same(org, plain) }
+    }
+  }
+
+  expect outcomes == Set.of(["made", "already alive", "not alive", "orphan", "loop"])
 }
 
 test "any facts have the same totals as in the model" (
@@ -105,6 +122,23 @@ test "a save and a load before each change make no difference" (seed: u8) {
     apply(edit kept, change) catch _ {}
     apply(edit reloaded, change) catch _ {}
     expect reloaded.links() == kept.links() and reloaded.merges() == kept.merges()
+  }
+}
+
+// Adds every node for all time, each as a root or under an earlier one.
+fn fill(edit org: Org, edit plain: Model, edit rng: random.Rng) {
+  for node in 0..node_count {
+    parent = Node.of(rng.below(node + 1) - 1)
+    _ = apply_to_both(edit org, edit plain, :add(node, parent, Period<Date>.since(0)))
+  }
+}
+
+fn names_merged_parent(change: Change, plain: Model) -> Bool {
+  match change {
+    :add(_, some(parent), period) | :move_during(_, some(parent), period) =>
+      not runs(date => period.has(date) and plain.targets[date][parent] is not none).is_empty()
+    :move(_, some(parent), date) => plain.targets[date][parent] is not none
+    else => false
   }
 }
 

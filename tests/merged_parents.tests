@@ -84,6 +84,73 @@ test "a closed node can't be added under one that's merged into it" {
     == refusal(:orphan("South", "East"), since(2029))
 }
 
+test "a move follows one merge after another, and is the same after a save and a load" {
+  var org = co()
+  org.add("Metz", "Co", since(2020))
+  org.merge("South", "East", 2028)
+  org.merge("North", "South", 2026)
+  if each(false, true) { org = Org.from_links(org.links(), org.merges()) }
+  org.move("Metz", "North", 2024)
+  expect org.links_of("Metz") == [
+    link("Metz", "Co", between(2020, 2024)),
+    link("Metz", "North", between(2024, 2026)),
+    link("Metz", "South", between(2026, 2028)),
+    link("Metz", "East", since(2028)),
+  ]
+  expect Org.from_links(org.links(), org.merges()).links() == org.links()
+}
+
+test "a temporary move follows its parent's merge, and then goes back" {
+  var org = planned()
+  org.move_during("East", "North", between(2025, 2027))
+  expect org.links_of("East") == [
+    link("East", "Co", between(2020, 2025)),
+    link("East", "North", between(2025, 2026)),
+    link("East", "South", between(2026, 2027)),
+    link("East", "Co", since(2027)),
+  ]
+}
+
+test "the links that follow a merge are ordinary, so a backdated move ends at the next of them" {
+  var org = planned()
+  org.add("Nice", "North", since(2024))
+  org.move("Nice", "East", 2025)
+  expect org.links_of("Nice") == [
+    link("Nice", "North", between(2024, 2025)),
+    link("Nice", "East", between(2025, 2026)),
+    link("Nice", "South", since(2026)),
+  ]
+}
+
+test "a move to a merged parent whose successor the node is under records nothing" {
+  var org = planned()
+  org.move("Lyon", "North", 2028)
+  expect org.links() == planned().links()
+}
+
+test "a move is refused if its parent's successor is the node, or is under it" {
+  var org = planned()
+  expect refused(() => org.move("South", "North", 2024))
+    == refusal(:cycle("South", "North"), since(2026))
+
+  // The loop is through North until 2026, and then through South.
+  org.move_during("North", "East", between(2025, 2026))
+  org.move_during("South", "East", between(2026, 2029))
+  before = org.links()
+  expect refused(() => org.move("East", "North", 2024))
+    == refusal(:cycle("East", "North"), between(2025, 2029))
+  expect org.links() == before
+}
+
+test "a move is refused for a parent with no successor, ahead of an earlier loop" {
+  var org = co()
+  org.merge("East", "South", 2028)
+  org.merge("East", "North", 2026)
+  org.remove("South", between(2030, 2032))
+  expect refused(() => org.move("North", "East", 2024))
+    == refusal(:orphan("North", "East"), between(2030, 2032))
+}
+
 test "a load still refuses a link to a parent that's merged" {
   org = planned()
   links = org.links() + [link("Nice", "North", since(2024))]

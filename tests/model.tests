@@ -140,8 +140,7 @@ pub fn Model.apply(edit self, change: Change) {
     }
     :move_during(node, parent, period) => {
       refuse(:not_alive(node), date => is_in(period, date) and not @is_alive(node, date))
-      place: Place<Node> = if parent is some(above) { :under(above) } else { :root }
-      @write(node, parent, period, _ => place)
+      @put_under(node, parent, period)
     }
     :remove(node, period) => {
       if runs(date => is_in(period, date) and @is_alive(node, date)).is_empty() {

@@ -177,6 +177,9 @@ fn Hierarchy.first_orphan(
 fn Hierarchy.write_under(edit self, node: Id, parent: Id?, period: Period<Time>) {
   some(above) = parent else return @write(node, period, :root)
 
+  // Most parents are never merged, and nor is any during a load, so this saves them making a list.
+  if not @merged.histories.has(above) { return @write(node, period, :under(above)) }
+
   // The parent's merges may lead through the node's own, so they're followed before that ends.
   links = @links_under(node, above, period)
   write_links(edit @chart, links)

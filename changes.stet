@@ -9,16 +9,23 @@ part of hierarchy
 pub fn Hierarchy.add(edit self, node: Id, parent: Id?, period: Period<Time>)
     fails Refusal<Id, Time> {
   claim if succeeds {
-    @chart.is_edit_of(old @chart, node, period, place_under(parent))
+    (old self).puts_under(@chart, node, parent, period)
       and @merged.is_edit_of(old @merged, node, period, :absent)
   }
 
   claim if fails { identical(self, old self) }
   claim succeeds == (old self).can_add(node, parent, period)
   claim every forced: Chart<Id, Time> {
-    if forced.is_edit_of(old @chart, node, period, place_under(parent)) {
+    if (old self).puts_under(forced, node, parent, period) {
       succeeds == (forced.is_forest() and (old self).is_absent_throughout(node, period))
     }
+  }
+
+  claim if (old self).is_living_parent(parent, period) {
+    succeeds == (old self).is_absent_throughout(node, period)
+      and if succeeds {
+        @chart.is_edit_of(old @chart, node, period, place_under(parent))
+      }
   }
 
   claim if fails refused { @is_true_refusal(refused, node, period, place_under(parent)) }
@@ -30,16 +37,20 @@ pub fn Hierarchy.add(edit self, node: Id, parent: Id?, period: Period<Time>)
     }
   }
 
-  proof @chart.can_put_is_exact(node, period, place_under(parent))
+  proof @can_put_under_is_exact(node, parent, period)
+  if parent is some(above) {
+    proof @stands_for_itself(above)
+  }
+
   @refuse_if(:alive(node), period, :already_alive(node))
   if parent is some(above) {
     @refuse_if(:heirless(above), period, :orphan(node, above))
 
     // A node that isn't alive has nothing below it, so adding it can't form a loop.
     prove every date: Time {
-      if period.has(date) { not @chart.is_below(above, node, date) }
+      if period.has(date) { not @chart.is_below(@merged.top(above, date), node, date) }
     } by {
-      @chart.ancestor_is_parent(above, node, date)
+      @chart.ancestor_is_parent(@merged.top(above, date), node, date)
     }
   }
 
@@ -52,16 +63,23 @@ pub fn Hierarchy.add(edit self, node: Id, parent: Id?, period: Period<Time>)
 pub fn Hierarchy.move(edit self, node: Id, parent: Id?, date: Time) fails Refusal<Id, Time> {
   spec period = Period { start: date, end: (old self).next_change(node, date) }
   claim if succeeds {
-    @chart.is_edit_of(old @chart, node, period, place_under(parent))
+    (old self).puts_under(@chart, node, parent, period)
       and @merged.is_edit_of(old @merged, node, period, :absent)
   }
 
   claim if fails { identical(self, old self) }
   claim succeeds == (old self).can_move(node, parent, period)
   claim every forced: Chart<Id, Time> {
-    if forced.is_edit_of(old @chart, node, period, place_under(parent)) {
+    if (old self).puts_under(forced, node, parent, period) {
       succeeds == (forced.is_forest() and (old self).is_alive_throughout(node, period))
     }
+  }
+
+  claim if (old self).is_living_parent(parent, period) {
+    succeeds == (old self).can_move_directly(node, parent, period)
+      and if succeeds {
+        @chart.is_edit_of(old @chart, node, period, place_under(parent))
+      }
   }
 
   claim if fails refused { @is_true_refusal(refused, node, period, place_under(parent)) }
@@ -75,22 +93,33 @@ pub fn Hierarchy.move(edit self, node: Id, parent: Id?, date: Time) fails Refusa
 pub fn Hierarchy.move_during(edit self, node: Id, parent: Id?, period: Period<Time>)
     fails Refusal<Id, Time> {
   claim if succeeds {
-    @chart.is_edit_of(old @chart, node, period, place_under(parent))
+    (old self).puts_under(@chart, node, parent, period)
       and @merged.is_edit_of(old @merged, node, period, :absent)
   }
 
   claim if fails { identical(self, old self) }
   claim succeeds == (old self).can_move(node, parent, period)
   claim every forced: Chart<Id, Time> {
-    if forced.is_edit_of(old @chart, node, period, place_under(parent)) {
+    if (old self).puts_under(forced, node, parent, period) {
       succeeds == (forced.is_forest() and (old self).is_alive_throughout(node, period))
     }
+  }
+
+  claim if (old self).is_living_parent(parent, period) {
+    succeeds == (old self).can_move_directly(node, parent, period)
+      and if succeeds {
+        @chart.is_edit_of(old @chart, node, period, place_under(parent))
+      }
   }
 
   claim if fails refused { @is_true_refusal(refused, node, period, place_under(parent)) }
   claim if fails refused { @is_reason_for_move(refused.reason, node, period) }
 
-  proof @chart.can_put_is_exact(node, period, place_under(parent))
+  proof @can_put_under_is_exact(node, parent, period)
+  if parent is some(above) {
+    proof @stands_for_itself(above)
+  }
+
   @refuse_if(:absent(node), period, :not_alive(node))
   if parent is some(above) {
     if above == node { fail Refusal { reason: :cycle(node, above), period } }
@@ -175,21 +204,44 @@ fn Hierarchy.first_orphan(
 
 // Writes an add or a move that's been checked.
 fn Hierarchy.write_under(edit self, node: Id, parent: Id?, period: Period<Time>) {
+  proved require every date: Time {
+    if period.has(date) { @chart.can_put(node, @destination(parent, date), date) }
+  }
+
+  claim (old self).puts_under(@chart, node, parent, period)
+  claim @merged.is_edit_of(old @merged, node, period, :absent)
+
   some(above) = parent else return @write(node, period, :root)
+  proof @stands_for_itself(above)
 
   // Most parents are never merged, and nor is any during a load, so this saves them making a list.
   if not @merged.histories.has(above) { return @write(node, period, :under(above)) }
 
   // The parent's merges may lead through the node's own, so they're followed before that ends.
+  spec before = self
   links = @links_under(node, above, period)
   write_links(edit @chart, links)
   if @merged.histories.has(node) { @merged.write(node, period, :absent) }
+  proof before.writes_put_under(links, @chart, node, above, period)
+  proof before.can_put_under_is_exact(node, parent, period)
+  proof before.merged.edit_keeps_loop_free(@merged, node, period, :absent)
 }
 
 // The links that put a node under whatever a parent's merges end at, on each date of a period.
 fn Hierarchy.links_under(self, node: Id, parent: Id, within: Period<Time>) -> List<Link<Id, Time>> {
+  claim every link in result { @is_link_under(link, node, parent, within) }
+  claim every date: Time {
+    if within.has(date) { is_listed(result, node, date) }
+  }
+
   var found = List<Link<Id, Time>>(), date = within.start
   loop {
+    invariant within.has(date)
+    invariant every link in found { @is_link_under(link, node, parent, within) }
+    invariant every past: Time {
+      if within.start <= past < date { is_listed(found, node, past) }
+    }
+
     (heir, until) = @follow_merges(parent, date)
     period = Period { start: date, end: earlier_end(until, within.end) }
     found.push(Link { node, parent: heir, period })
@@ -237,15 +289,65 @@ fn place_under<Id: Key + Copy + Owned>(parent: Id?) -> Place<Id> {
   if parent is some(above) { :under(above) } else { :root }
 }
 
+// Where an add or a move would put its node on a date. That's under the parent's successor, if it
+// has one, and otherwise under a node that isn't alive.
+spec fn Hierarchy.destination(self, parent: Id?, date: Time) -> Place<Id> {
+  if parent is some(above) { :under(@merged.top(above, date)) } else { :root }
+}
+
+// This chart has the node at its destination throughout the period, and all else as it was.
+spec fn Hierarchy.puts_under(
+  self,
+  chart: Chart<Id, Time>,
+  node: Id,
+  parent: Id?,
+  period: Period<Time>,
+) -> Bool {
+  every other: Id {
+    every date: Time {
+      chart.place(other, date)
+        == if other == node and period.has(date) {
+          @destination(parent, date)
+        } else {
+          @place(other, date)
+        }
+    }
+  }
+}
+
+// The link takes the node to where the parent's merges end, within this period.
+spec fn Hierarchy.is_link_under(
+  self,
+  link: Link<Id, Time>,
+  node: Id,
+  parent: Id,
+  within: Period<Time>,
+) -> Bool {
+  link.node == node and every date: Time {
+    if link.period.has(date) {
+      within.has(date) and link.parent == @merged.top(parent, date)
+    }
+  }
+}
+
 spec fn Hierarchy.can_add(self, node: Id, parent: Id?, period: Period<Time>) -> Bool {
   every date: Time {
     if period.has(date) {
-      not @is_alive(node, date) and if parent is some(above) { @is_alive(above, date) }
+      not @is_alive(node, date) and if parent is some(above) { @has_heir(above, date) }
     }
   }
 }
 
 spec fn Hierarchy.can_move(self, node: Id, parent: Id?, period: Period<Time>) -> Bool {
+  every date: Time {
+    if period.has(date) {
+      @is_alive(node, date) and @chart.can_put(node, @destination(parent, date), date)
+    }
+  }
+}
+
+// The node could go under this very parent, with no merges followed.
+spec fn Hierarchy.can_move_directly(self, node: Id, parent: Id?, period: Period<Time>) -> Bool {
   every date: Time {
     if period.has(date) {
       @is_alive(node, date) and @chart.can_put(node, place_under(parent), date)
@@ -263,6 +365,11 @@ spec fn Hierarchy.is_alive_throughout(self, node: Id, period: Period<Time>) -> B
   every date: Time {
     if period.has(date) { @is_alive(node, date) }
   }
+}
+
+// There's no parent, or else it's alive throughout the period.
+spec fn Hierarchy.is_living_parent(self, parent: Id?, period: Period<Time>) -> Bool {
+  if parent is some(above) { @is_alive_throughout(above, period) }
 }
 
 spec fn Hierarchy.is_absent_throughout(self, node: Id, period: Period<Time>) -> Bool {
@@ -310,7 +417,8 @@ spec fn Hierarchy.is_orphan_refusal(
     and @is_first_period(refused.period, :stranded(child, parent, target), period)
 }
 
-// A move is refused for the node's own lifetime, or else for its parent's, or else for a loop.
+// A move is refused for the node's own lifetime, or else for a parent with no successor, or else
+// for a loop.
 spec fn Hierarchy.is_reason_for_move(
   self,
   reason: Reason<Id>,
@@ -320,13 +428,16 @@ spec fn Hierarchy.is_reason_for_move(
   match reason {
     :not_alive(_) => true
     :orphan(_, _) => @is_alive_throughout(node, period)
-    :cycle(_, parent) => @is_alive_throughout(node, period) and @is_alive_throughout(parent, period)
+    :cycle(_, parent) => @is_alive_throughout(node, period) and every date: Time {
+      if period.has(date) { @has_heir(parent, date) }
+    }
     :already_alive(_) | :already_merged(_) | :merge_cycle(_, _) => false
   }
 }
 
 // The refusal is about this change, and names the whole of the first stretch in which its reason
-// holds. That is, up to and including its end, it has just the dates when the reason holds.
+// holds. That is, up to and including its end, it has just the dates when the reason holds. The
+// place has the parent as the caller gave it.
 spec fn Hierarchy.is_true_refusal(
   self,
   refused: Refusal<Id, Time>,
@@ -355,11 +466,12 @@ spec fn Hierarchy.is_true_reason(
     :orphan(child, parent) => if place == :absent {
       parent == node and @place(child, date) == :under(node)
     } else {
-      child == node and place == :under(parent) and not @is_alive(parent, date)
+      child == node and place == :under(parent) and not @has_heir(parent, date)
     }
     :cycle(named, parent) => named == node
       and place == :under(parent)
-      and (parent == node or @chart.is_below(parent, node, date))
+      and @heir(parent, date) is some(heir)
+      and (heir == node or @chart.is_below(heir, node, date))
     :already_merged(_) | :merge_cycle(_, _) => false
   }
 }

@@ -10,6 +10,7 @@ part merge_rows
 part merge_terms
 part merging
 part proofs/folding
+part proofs/following
 part proofs/loading
 part proofs/outlines
 part proofs/restoring

@@ -146,7 +146,7 @@ fn load_chart<Id: Key + Copy + Owned, Time: Ordered + Copy + Owned>(
       }
     }
 
-    invariant built.is_part_of(links)
+    invariant built.is_part_of(links) and built.has_no_merges()
 
     link = links[position]
     parent = link.parent else continue
@@ -159,6 +159,8 @@ fn load_chart<Id: Key + Copy + Owned, Time: Ordered + Copy + Owned>(
       built.chain_follows_links(links, parent, link.node, date)
     }
 
+    // The merges are loaded later, so this refuses a parent that isn't alive, even if it's merged.
+    proof built.stands_for_itself(parent)
     built.move_during(link.node, link.parent, link.period)
   }
 
@@ -181,7 +183,10 @@ fn oldest_first<Id: Key + Copy + Owned, Time: Ordered + Copy + Owned>(
 fn Hierarchy.as_roots(links: [Link<Id, Time>], order: [Int]) -> Hierarchy<Id, Time>
     fails Refusal<Id, Time> {
   proved require is_reordering(order, links.size)
-  claim if succeeds { result.has_only_roots(links) and never_overlap(links) }
+  claim if succeeds {
+    result.has_only_roots(links) and result.has_no_merges() and never_overlap(links)
+  }
+
   claim if fails refused { is_true_of_links(refused, links) }
 
   var chart = Chart<Id, Time>.new()
@@ -190,6 +195,7 @@ fn Hierarchy.as_roots(links: [Link<Id, Time>], order: [Int]) -> Hierarchy<Id, Ti
   var built = Hierarchy { chart, merged: Chart.new() }
   for at, position in order {
     invariant built.has_roots_of(links, order[..at]) and never_overlap_among(links, order[..at])
+    invariant built.has_no_merges()
 
     link = links[position]
     proof built.second_life_is_fault(links, order[..at], position)

@@ -239,24 +239,20 @@ proof fn Chart.stays_below(self, after: Chart<Id, Time>, moved: Id, start: Id, d
   }
 }
 
-// Putting a node where it can't go, on any date of a period, leaves a loop or an orphan.
-proof fn Chart.edit_breaks_forest(
-  self,
-  after: Chart<Id, Time>,
-  node: Id,
-  period: Period<Time>,
-  place: Place<Id>,
-  date: Time,
-) {
-  require @is_forest(), after.is_edit_of(self, node, period, place)
-  require period.has(date), not @can_put(node, place, date)
+// Putting a node where it can't go, on any date, leaves a loop or an orphan.
+internal proof fn Chart.write_breaks_forest(self, after: Chart<Id, Time>, node: Id, date: Time) {
+  require @is_forest(), not @can_put(node, after.place(node, date), date)
+  require every other: Id {
+    other == node or after.place(other, date) == @place(other, date)
+  }
+
   claim not after.is_forest()
 
   if after.is_forest() {
     @chain_step(node, date)
 
     // A parent that was below the node would be at least as deep as its own child.
-    if place is :under(parent) { @stays_below(after, node, parent, date) }
+    if after.place(node, date) is :under(parent) { @stays_below(after, node, parent, date) }
   }
 }
 
@@ -275,7 +271,7 @@ internal proof fn Chart.can_put_is_exact(self, node: Id, period: Period<Time>, p
     prove every date: Time {
       if period.has(date) and not @can_put(node, place, date) { not after.is_forest() }
     } by {
-      @edit_breaks_forest(after, node, period, place, date)
+      @write_breaks_forest(after, node, date)
     }
   }
 }

@@ -41,6 +41,12 @@ spec fn Hierarchy.has_only_roots(self, links: [Link<Id, Time>]) -> Bool {
   }
 }
 
+spec fn Hierarchy.has_no_merges(self) -> Bool {
+  every node: Id {
+    every date: Time { @merged.place(node, date) == :absent }
+  }
+}
+
 // It has the lifetimes that the links give, and some of the parents.
 spec fn Hierarchy.is_part_of(self, links: [Link<Id, Time>]) -> Bool {
   every node: Id {

@@ -195,7 +195,6 @@ fn Hierarchy.as_roots(links: [Link<Id, Time>], order: [Int]) -> Hierarchy<Id, Ti
   var built = Hierarchy { chart, merged: Chart.new() }
   for at, position in order {
     invariant built.has_roots_of(links, order[..at]) and never_overlap_among(links, order[..at])
-    invariant built.has_no_merges()
 
     link = links[position]
     proof built.second_life_is_fault(links, order[..at], position)

@@ -63,10 +63,7 @@ fn write_links<Id: Key + Copy + Owned, Time: Ordered + Copy + Owned>(
 ) {
   claim has_written(chart, old chart, links)
 
-  spec before = chart
-  for at, link in links {
-    invariant has_written(chart, before, links[..at])
-
+  for link in links {
     chart.write(link.node, link.period, place_under(link.parent))
   }
 }

@@ -24,6 +24,7 @@ proof fn Chart.path_is_short(self, nodes: [Id], date: Time) {
   prove every j in 0..nodes.size {
     every i in 0..j { nodes[i] != nodes[j] }
   } by {
+    // A repeat would be a loop.
     @path_has_no_repeats(nodes, date, i, j)
   }
 

@@ -7,6 +7,7 @@ proof fn Hierarchy.stands_for_itself(self, node: Id) {
   claim every date: Time {
     if @merged.place(node, date) == :absent { @merged.top(node, date) == node }
   } by {
+    // A trail that's under nothing has no step to take.
     @merged.top_step(node, date)
   }
 }

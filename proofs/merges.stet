@@ -128,8 +128,10 @@ internal proof fn Chart.merge_keeps_date(
 
   prove every nodes: List<Id> { not after.has_no_way_up(nodes, date) } by {
     if after.has_no_way_up(nodes, date) {
-      // The heir is in no loop, and so no other node is.
+      // The heir is in no loop.
       @fold_leads_up(after, source, heir, heir, nodes, date)
+
+      // So no other node is.
       @fold_leads_up(after, source, heir, nodes[0], nodes, date)
     }
   }

@@ -36,7 +36,7 @@ A node's id can be anything that's a key of a Map. A time can be of any ordered 
 `Period.since(start)` never ends. `Period.between(start, end)` includes its start and not its end, and fails with `EmptyPeriod` unless the start comes first. A period has `start`, `end`, `has(date)` and `overlap(other)`.
 
 ## Changes
-A parent of `none` makes the node a root. A node that moves takes its descendants with it.
+A parent of `none` makes the node a root. A node that moves takes its descendants with it. An add or a move follows its parent's merges, as described under Merges.
 
 | Call | What it does |
 |-|-|
@@ -54,8 +54,8 @@ Each change may fail with a `Refusal`, which prints as a sentence, and has a `pe
 
 | Reason | During that period |
 |-|-|
-| `:cycle(node, parent)` | The node would be under itself. |
-| `:orphan(child, parent)` | The child would be alive, and its parent wouldn't. |
+| `:cycle(node, parent)` | The node would be under itself, by way of the parent or its successor. |
+| `:orphan(child, parent)` | The child would be alive, and its parent wouldn't be, nor have a successor to take the child. A removal or a load looks for no successor. |
 | `:already_alive(node)` | The node to be added, or the source of a merge to be loaded, is alive. |
 | `:not_alive(node)` | The node to be moved, removed, merged or merged into isn't. |
 | `:merge_cycle(source, target)` | The source would be merged into itself, or into something under it. |
@@ -64,7 +64,7 @@ Each change may fail with a `Refusal`, which prints as a sentence, and has a `pe
 Each change has to leave a forest by itself, so move a node's children before you close it, or merge it instead. To make several changes or none, make them to a copy (`var draft = org`), and then keep it (`org = draft`).
 
 ## Merges
-`org.merge("North", "South", 2026)` folds North into South. The merge's period runs from that date until the source's next life or merge that's already recorded, or else forever. In that period the source isn't alive, and whatever was directly under it is under the target's successor instead, including children that arrive later.
+`org.merge("North", "South", 2026)` folds North into South. The merge's period runs from that date until the source's next life or merge that's already recorded, or else forever. In that period the source isn't alive, and whatever was directly under it is under the target's successor instead, including children that were due to arrive later.
 
 On any date, a living node is its own successor, a merged node has its target's successor, and any other node has none. `successor(node, date)` returns it.
 
@@ -76,6 +76,8 @@ A merge is refused for the first of these that applies:
 5. The target, or a node that it's merged into, is the source or is under it: `:merge_cycle`.
 
 Adding the source again, or removing it, replaces the merge during that change's period, and gives no children back. The target can be closed or merged like any other node.
+
+`add`, `move` and `move_during` may name a parent that's merged, or is going to be. On each date of the change's period, the node goes under the successor that this parent has before the change. So after the merge above, `org.add("Nice", "North", Period.since(2024))` puts Nice under North until 2026, and under South from then on. These are ordinary links, so a `move` of Nice in 2025 ends in 2026. If the parent has no successor on some date, the change is refused with `:orphan`, and if its successor is the node or is under it, with `:cycle`. Both name the parent as you gave it.
 
 ## Questions
 | Call | What it returns |
@@ -90,7 +92,7 @@ Adding the source again, or removing it, replaces the merge during that change's
 | `successor(node, date)` | The living node that stands for it, or none. |
 | `merges()` | Every `Merge`, each with a `source`, a `target` and a `period`. |
 
-To save a hierarchy, store its `links()` and its `merges()` in tables, or in a record of yours that's Json or Bytes. `Hierarchy.from_links(links, merges)` loads them in any order. It refuses links that overlap or don't form a forest, and merges that overlap a life or another merge of their source, or lead in a circle. Links that were saved without merges load by `from_links(links)`, so **start saving the merges before you make one,** or its source will come back as simply closed. To keep the order of roots and siblings, load them in the order that `links()` gave.
+To save a hierarchy, store its `links()` and its `merges()` in tables, or in a record of yours that's Json or Bytes. `Hierarchy.from_links(links, merges)` loads them in any order. It refuses links that overlap or don't form a forest, and merges that overlap a life or another merge of their source, or lead in a circle. It doesn't follow merges, so a link's parent has to be alive. Links that were saved without merges load by `from_links(links)`, so **start saving the merges before you make one,** or its source will come back as simply closed. To keep the order of roots and siblings, load them in the order that `links()` gave.
 
 ## Totals
 `totals(facts, credit)` adds up facts whose amounts are Ints, Decimals, floats or Durations. In its result, `total(node)` includes what's under the node, `own(node)` doesn't, and `nodes()` lists all that were credited, including any that have since closed.
@@ -110,13 +112,16 @@ A fact or a `chain` takes one lookup for each ancestor. A move climbs from the n
 
 A `successor`, or a fact, takes one more lookup for each merge that it follows. A merge looks at every node that was ever the source's child, and writes a link for each of them each time that the target's successor changes. Ten thousand merges of small teams in a company of 100,000 take about a tenth of a second. Long rows of teams that are each merged into the next cost more, since every member needs a link to each later team, and most if they're backdated. A hundred such rows of 100 teams of eight make four million links, and take 13 seconds if the newest merge is entered first.
 
+An add or a move under a merged parent writes a link each time that the parent's successor changes, and follows the merges afresh for each. Adding 100,000 nodes under teams that merge, and moving each to another, takes about 0.4 seconds. Doing that for one node takes a tenth of a second if each parent begins a row of 1,000 merges on different dates, and 11 seconds with rows of 10,000.
+
 ## What's proved
 Changes:
 - On every date, no living node is under itself or under a parent that isn't alive, whatever calls were made. Nor do merges lead in a circle, and no node is both alive and merged.
-- An add, a move or a removal puts its node where it was asked to for its period, and ends any merge of it for that period. It changes no other place or merge. A refused change affects nothing.
+- On each date of its period, an add or a move puts its node under the successor that its parent had before the change, or makes it a root if it was given none. A removal takes its node out. Each ends any merge of the node for that period, and changes no other place or merge. A refused change affects nothing.
+- If the parent is alive throughout, the node goes directly under it, and the change is refused just when it would be if no merges were followed.
 - Such a change is refused exactly when making it would leave a loop or an orphan, add a node that's alive, move one that isn't, or remove nothing.
-- A refusal's period is the whole of the first stretch, within the change's period, in which its reason holds.
-- The reason fits the call, so of those three only `add` gives `:already_alive`, and only a move gives `:cycle`. The node's own lifetime is reported before its parent's, and that before a loop. A removal names a child that would be orphaned no later than any other.
+- A refusal's period is the whole of the first stretch, within the change's period, in which its reason holds. An add's or a move's refusal names the parent as it was given, and for an orphan that reason is that this parent has no successor.
+- The reason fits the call, so of those three only `add` gives `:already_alive`, and only a move gives `:cycle`. The node's own lifetime is reported before a parent with no successor, and that before a loop. A removal names a child that would be orphaned no later than any other.
 
 Merges:
 - A merge takes its source out, and records its target, for just the period that's described above. The source's children of each date go under the target's successor, and no other place or merge changes.
@@ -148,7 +153,7 @@ These are compared with a plain model that keeps a whole tree for each date, or 
 - Writing links and merges as JSON or bytes, and reading them back.
 - The text of messages.
 - That a total of Durations is exact unless it panics, and that one of floats is what `+` gives.
-- How long a load takes, for a few shapes of long history with their links in several orders, and how long 10,000 merges take.
+- How long a load takes, for a few shapes of long history with their links in several orders, how long 10,000 merges take, and how long adds and moves under merged parents take.
 - That calls come to an end. Only the climb from a node to its root, and finding a successor, are proved to.
 
 Two things are checked at run time, and panic: a sum of integers, Decimals or Durations that overflows, and a period that's built by hand with no dates in it, or that starts at NaN. Each has a test.

@@ -115,35 +115,42 @@ A `successor`, or a fact, takes one more lookup for each merge that it follows. 
 An add or a move under a merged parent writes a link each time that the parent's successor changes, and follows the merges afresh for each. Adding 100,000 nodes under teams that merge, and moving each to another, takes about 0.4 seconds. Doing that for one node takes a tenth of a second if each parent begins a row of 1,000 merges on different dates, and 11 seconds with rows of 10,000.
 
 ## What's proved
-Changes:
+The proofs are for Ints as ids, times and amounts. The calls that the demo makes are also proved for Texts, dates and Decimals. Other types, such as Moments, tuples, floats and Durations, run the same code, but aren't proved.
+
+Each rule says what's true once a call has returned or been refused. The rules don't show that a call can't panic or run forever.
+
+Always:
 - On every date, no living node is under itself or under a parent that isn't alive, whatever calls were made. Nor do merges lead in a circle, and no node is both alive and merged.
-- On each date of its period, an add or a move puts its node under the successor that its parent had before the change, or makes it a root if it was given none. A removal takes its node out. Each ends any merge of the node for that period, and changes no other place or merge. A refused change affects nothing.
-- If the parent is alive throughout, the node goes directly under it, and the change is refused just when it would be if no merges were followed.
-- Such a change is refused exactly when making it would leave a loop or an orphan, add a node that's alive, move one that isn't, or remove nothing.
-- A refusal's period is the whole of the first stretch, within the change's period, in which its reason holds. An add's or a move's refusal names the parent as it was given, and for an orphan that reason is that this parent has no successor.
-- The reason fits the call, so of those three only `add` gives `:already_alive`, and only a move gives `:cycle`. The node's own lifetime is reported before a parent with no successor, and that before a loop. A removal names a child that would be orphaned no later than any other.
+- A refused change or merge affects nothing.
+
+Adds, moves and removals:
+- On each date of its period, an add or a move puts its node under the successor that its parent had before the change, or makes it a root if it was given no parent. A removal takes its node out. Each ends any merge of the node for that period, and changes no other place or merge.
+- Each is refused exactly when it would leave a loop or an orphan, add a node that's alive, move one that isn't, or remove nothing.
+- If the parent is alive throughout the period, merges make no difference to where the node goes, or to whether the change is refused.
+- A refusal gives a true reason, and the whole of the first stretch of the change's period in which that reason holds. An add's or a move's refusal names the parent as you gave it.
+- If several things are wrong, the node's own lifetime is reported first, then a parent with no successor, and then a loop. Only an add gives `:already_alive`, and only a move gives `:cycle`.
+- If a removal would orphan several children, it names one of those that would be orphaned first. The period is that child's alone, so others may be orphans for longer.
 
 Merges:
-- A merge takes its source out, and records its target, for just the period that's described above. The source's children of each date go under the target's successor, and no other place or merge changes.
+- A merge takes its source out, and records its target, for just the period that's described under Merges. The source's children of each date go under the target's successor, and no other place or merge changes.
 - In that period the source has the target's successor. Outside it, no node's successor changes.
-- A merge is refused exactly when one of its five reasons holds. It gives the first of them, with the whole of its first stretch, and names a child that would be orphaned no later than any other. A refused merge affects nothing.
+- A merge is refused exactly when one of its five reasons holds. The refusal gives the first of them, with the whole of its first stretch. If several children would be orphaned, it names one of the first, with that child's period alone.
 
 Questions:
-- `successor` follows the rule above.
+- `successor` gives a living node itself, a merged node its target's successor, and any other node none.
 - `tree_on`, `chain`, `children`, `lifetime` and `periods_under` agree with each node's parent on every date. No node is listed twice. Periods come in order, and never touch or overlap.
-- A date's `outline` has each living node once and no other. A root's depth is 0, and any other row is one deeper than the nearest shallower row above it, which is its parent's.
+- A date's `outline` has each living node once and no other. Roots have a depth of 0, and every other node is indented one step under its parent.
 
 Saving and loading:
 - `links` and `links_of` give a node exactly one link for each date when it's alive, with its parent of that date, and none for any other date. Those of `links_of` are in order, and only touch if their parents differ.
 - `merges` gives a node exactly one row for each date when it's merged, with its target of that date, and none for any other date.
-- `from_links` accepts links and merges, in any order, exactly when no node's rows overlap, and on every date the links form a forest and the merges lead in no circle. What it builds has those links and merges, and no others. If it refuses them, they have the fault that it names on every date of the period that it names, though that may be only part of the time when they have it.
-- So a hierarchy's own links and merges always load, and give each node the same place and successor on every date.
+- `from_links` accepts links and merges, in any order, exactly when no node has two rows for one date, the links always form a forest, and the merges never lead in a circle. What it builds has those links and merges, and no others.
+- A refused load names a real fault, which lasts for all of the period that it gives, and perhaps longer.
+- A hierarchy's own links and merges always load, and give each node the same place and successor on every date.
 
 Totals:
-- Each fact is credited to one whole chain, as the table above says. Each node's `total` and `own` are the sums of exactly the facts that are credited to it, and `nodes` lists just the credited nodes, once each.
+- Each fact is credited to one whole chain, as the table under Totals says. Each node's `total` and `own` are the sums of exactly the facts that are credited to it, and `nodes` lists just the credited nodes, once each.
 - `totals` fails exactly when a fact has no chain. It names the first such fact, with the fact's own date for `:then`, and otherwise the chosen date.
-
-The proofs are checked with Ints for ids, times and amounts, and also with Texts, dates and Decimals for the calls that the demo makes. They don't cover floats or Durations. They're about calls that return.
 
 ## What's only tested
 These are compared with a plain model that keeps a whole tree for each date, or checked by examples:
@@ -154,6 +161,6 @@ These are compared with a plain model that keeps a whole tree for each date, or 
 - The text of messages.
 - That a total of Durations is exact unless it panics, and that one of floats is what `+` gives.
 - How long a load takes, for a few shapes of long history with their links in several orders, how long 10,000 merges take, and how long adds and moves under merged parents take.
-- That calls come to an end. Only the climb from a node to its root, and finding a successor, are proved to.
+- That calls other than `chain` and `successor` come to an end, and that no call panics except as below.
 
 Two things are checked at run time, and panic: a sum of integers, Decimals or Durations that overflows, and a period that's built by hand with no dates in it, or that starts at NaN. Each has a test.

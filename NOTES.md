@@ -1,8 +1,7 @@
 # Notes
 
 ## Open questions about the spec
-- **May a merged node be added again under itself, or under a node that's merged into it?** Here it may, since the parent's successors are those from before the change. If North is merged into South, adding North under North puts it under South, though North is its own successor afterward. The other reading would refuse it as a loop.
-- **Which parent does a move's refusal name, if the loop is through that parent's successor?** Here it's the parent as it was given, as for an orphan, and the stretch runs on through any change of successor. If North merges into South in 2026, moving South to North in 2024 gets "moving South under North would form a loop from 2026 on".
+None.
 
 ## Rules that must always hold
 1. On no date is a node under itself, directly or through others.
@@ -20,13 +19,13 @@ Changes:
 - A node can live more than once, so a lifetime may have gaps.
 - On each date of its period, an add, a move or a temporary move puts the node under the successor of the parent that it names, as things stand before the change. That parent may be merged already. These are ordinary links, so a backdated move ends where the next of them begins.
 - If that parent has no successor on some date of the period, the change is refused as an orphan. The refusal names the parent as it was given, and the whole first stretch in which it has no successor.
-- A move is refused as a loop if the parent's successor is the node, or is under it. That refusal names the parent as it was given too.
+- A move is refused as a loop if the parent's successor is the node, or is under it. That refusal names the parent as it was given too, and its stretch runs on through any change of successor. If North merges into South in 2026, moving South to North in 2024 gets "moving South under North would form a loop from 2026 on".
 - A backdated move lasts until the node's next recorded change, and cancels no later move. To replace those, give the move a period.
 - A move isn't remembered once it no longer changes the parent. So a move to the parent that a node already has is accepted, and records nothing. Stretches with the same parent are joined, and a later `move` runs through the date where they met.
 - After a temporary move, a node goes back to the parent that it had when that move was entered, even if it has since been given an earlier move.
 - If an add, a move or a removal has several things wrong with it, the refusal is for the first of these in this order, even if another comes earlier in time: the node's own lifetime, a node that's named as its own new parent, a parent with no successor, and any other loop.
 - If a removal would orphan several children, the refusal names one of those that would be orphaned first.
-- Adding a node under itself is refused as an orphan, unless it's merged and has a successor throughout the period.
+- A merged node may be added again under itself, or under a node that's merged into it, since the parent's successors are those from before the change. If North is merged into South, adding North under North puts it under South. Adding a node under itself is refused as an orphan if it has no successor at some time in the period.
 - A removal is refused if the node isn't alive at any time in its period, so that a misspelled name is noticed. If it's alive for part of the period, that part is removed.
 
 Merges:

@@ -61,6 +61,17 @@ pub fn Hierarchy.add(edit self, node: Id, parent: Id?, period: Period<Time>)
 // leaves later moves in force, except one that no longer changes the parent, which it runs through.
 // The node's descendants go with it. While the parent is merged, the node is under its successor.
 pub fn Hierarchy.move(edit self, node: Id, parent: Id?, date: Time) fails Refusal<Id, Time> {
+  claim if succeeds {
+    every later: Time {
+      @place(node, later)
+        == if date <= later and (old self).only_follows_merges(node, date, later) {
+          (old self).destination(parent, later)
+        } else {
+          (old self).place(node, later)
+        }
+    }
+  }
+
   spec period = Period { start: date, end: (old self).next_change(node, date) }
   claim if succeeds {
     (old self).puts_under(@chart, node, parent, period)
@@ -293,6 +304,18 @@ fn place_under<Id: Key + Copy + Owned>(parent: Id?) -> Place<Id> {
 // has one, and otherwise under a node that isn't alive.
 spec fn Hierarchy.destination(self, parent: Id?, date: Time) -> Place<Id> {
   if parent is some(above) { :under(@merged.top(above, date)) } else { :root }
+}
+
+// Each change of the node's place after `start`, up to and including `last`, only passes it from
+// its parent to that parent's successor.
+spec fn Hierarchy.only_follows_merges(self, node: Id, start: Time, last: Time) -> Bool {
+  every date: Time {
+    if start <= date and @next_change(node, date) is some(next) and next <= last {
+      @place(node, date) is :under(parent)
+        and @heir(parent, next) is some(heir)
+        and @place(node, next) == :under(heir)
+    }
+  }
 }
 
 // This chart has the node at its destination throughout the period, and all else as it was.

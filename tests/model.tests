@@ -135,8 +135,9 @@ pub fn Model.apply(edit self, change: Change) {
       @put_under(node, parent, period)
     }
     :move(node, parent, start) => {
-      same = runs(date => date >= start and @places[date][node] == @places[start][node])
-      @apply(:move_during(node, parent, same[0]))
+      var end = start + 1
+      while end < date_count and @stays_or_passes_on(node, end - 1, end) { end += 1 }
+      @apply(:move_during(node, parent, Period { start, end: Date.of(end) }))
     }
     :move_during(node, parent, period) => {
       refuse(:not_alive(node), date => is_in(period, date) and not @is_alive(node, date))
@@ -151,6 +152,14 @@ pub fn Model.apply(edit self, change: Change) {
     }
     :merge(source, target, start) => @merge(source, target, start)
   }
+}
+
+// From one date to the next, the node keeps its place or goes to its parent's successor.
+fn Model.stays_or_passes_on(self, node: Node, eve: Date, date: Date) -> Bool {
+  if @places[date][node] == @places[eve][node] { return true }
+  @places[eve][node] is :under(before)
+    and @places[date][node] is :under(after)
+    and @successor(before, date) == after
 }
 
 fn Model.put_under(edit self, node: Node, parent: Node?, period: Period<Date>) {

@@ -1,5 +1,6 @@
 // Moves out of a parent that's due to merge.
 
+import random
 import ./helpers { Org, between, co, link, refusal, refused, since }
 
 test "a transfer outlasts its old parent's merge, whichever was entered first" {
@@ -89,4 +90,43 @@ test "a move ends where the node goes back to a parent that lives again" {
   org.move("Nice", "East", 2025)
   expect org.links_of("Nice")[1..]
     == [link("Nice", "East", between(2025, 2028)), link("Nice", "North", since(2028))]
+}
+
+const team_count = 6
+
+type Team = Int where 0 <= it < team_count
+type Year = Int where 0 <= it <= team_count
+
+data Transfer { from: Team, to: Team, year: Year }
+
+// Each team that's drawn as a source merges into a later one, in the year after its own number.
+test "everyone ends up where their transfer sent them, in any order of entry" (
+  pairs: List<(Team, Team)>,
+  transfers: List<Transfer>,
+  seed: u8,
+) {
+  targets = Map.of_pairs(pairs.filter(((source, target)) => source < target))
+  var org = Org.new(), rng = random.new(seed)
+  for team in 0..team_count { org.add("team {team}", none, since(0)) }
+  for member, transfer in transfers { org.add("{member}", "team {transfer.from}", since(0)) }
+
+  var turns = List.filled_by(transfers.size + team_count, turn => turn)
+  rng.shuffle(edit turns)
+  for turn in turns {
+    if transfers.get(turn) is some(transfer) {
+      org.move("{turn}", "team {transfer.to}", transfer.year)
+    } else {
+      source: Team = turn - transfers.size
+      target = targets.get(source) else continue
+      org.merge("team {source}", "team {target}", source + 1)
+    }
+  }
+
+  for member, transfer in transfers {
+    for year in 0..=team_count {
+      var team = if year < transfer.year { transfer.from } else { transfer.to }
+      while team < year and targets.get(team) is some(target) { team = target }
+      expect org.place("{member}", year) == :under("team {team}")
+    }
+  }
 }

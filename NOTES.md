@@ -13,14 +13,16 @@ None.
 7. A hierarchy's own links and merges always load, and keep each node's place and successor on every date. Other links are refused exactly when they overlap or don't form a forest, and other merges exactly when they overlap a life or another merge of their source, or lead in a circle.
 8. On no date do merges lead in a circle, and on no date is a node both alive and merged.
 9. An add or a move whose parent is alive throughout its period has the same result as if that parent had no merges.
+10. A move cancels no later change of parent but one to the old parent's successor, and has the same result after a save and a load as without one.
 
 ## Other rules
 Changes:
 - A node can live more than once, so a lifetime may have gaps.
-- On each date of its period, an add, a move or a temporary move puts the node under the successor of the parent that it names, as things stand before the change. That parent may be merged already. These are ordinary links, so a backdated move ends where the next of them begins.
+- On each date of its period, an add, a move or a temporary move puts the node under the successor of the parent that it names, as things stand before the change. That parent may be merged already.
 - If that parent has no successor on some date of the period, the change is refused as an orphan. The refusal names the parent as it was given, and the whole first stretch in which it has no successor.
 - A move is refused as a loop if the parent's successor is the node, or is under it. That refusal names the parent as it was given too, and its stretch runs on through any change of successor. If North merges into South in 2026, moving South to North in 2024 gets "moving South under North would form a loop from 2026 on".
-- A backdated move lasts until the node's next recorded change, and cancels no later move. To replace those, give the move a period.
+- A move runs through each date on which its node only passes from its parent to that parent's successor, as things stand before the move. It ends at any other change of parent, or when the node's life ends, and the whole of that period is checked. To replace later moves, give the move a period.
+- Only the links and merges decide where a move ends. So it also runs through a move to the old parent's successor that was entered for the very date of the merge. It ends where the node goes from that successor back to a parent that lives again, or on to that parent's next target.
 - A move isn't remembered once it no longer changes the parent. So a move to the parent that a node already has is accepted, and records nothing. Stretches with the same parent are joined, and a later `move` runs through the date where they met.
 - After a temporary move, a node goes back to the parent that it had when that move was entered, even if it has since been given an earlier move.
 - If an add, a move or a removal has several things wrong with it, the refusal is for the first of these in this order, even if another comes earlier in time: the node's own lifetime, a node that's named as its own new parent, a parent with no successor, and any other loop.
@@ -31,7 +33,7 @@ Changes:
 Merges:
 - A merge runs from its date until the source's next life or merge that's already recorded, or else forever. In that period the source isn't alive, and is merged into the target. Touching stretches with the same target are joined.
 - On any date, a living node is its own successor, a merged node has its target's successor, and any other node has none.
-- On each date of a merge's period, whatever was directly under the source is under the target's successor instead. Those are ordinary links, so a backdated move of such a child ends where they begin.
+- On each date of a merge's period, whatever was directly under the source is under the target's successor instead.
 - A merge is refused for the first of these, each judged as things stand before it: the source isn't alive on the date; it's the target; the target isn't alive on the date; a child would be orphaned as the target has no successor; the target, or a node that it's merged into, is the source or is under it. The fourth names the target, and one of the children orphaned first.
 - If a merge would orphan several children, its refusal gives the stretch of the one child that it names, even if another would be an orphan for longer.
 - Adding or removing the source replaces its merge during that change's period, and gives no children back. A removal of just a time when it's merged is refused, since it isn't alive then.

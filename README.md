@@ -41,12 +41,12 @@ A parent of `none` makes the node a root. A node that moves takes its descendant
 | Call | What it does |
 |-|-|
 | `add(node, parent, period)` | Brings a node to life. It can be added again for a period when it isn't alive. |
-| `move(node, parent, date)` | Changes its parent from that date until the next date when its parent changes or its life ends, which is `next_change(node, date)`. |
+| `move(node, parent, date)` | Changes its parent from that date until its life ends or its parent next changes, other than to that parent's successor. |
 | `move_during(node, parent, period)` | Changes its parent for exactly that period, in place of any moves in it. |
 | `remove(node, period)` | Takes it out for that period. `Period.since(date)` closes it for good. |
 | `merge(source, target, date)` | Folds the source into the target, as described under Merges. |
 
-So a backdated `move` leaves later moves in force, with one exception. The hierarchy keeps each node's parent on each date, and not the calls that you made, so a move leaves no trace once the node has the same parent just before it. Say that Lyon is under North. Move it to South in 2028, and then to South in 2026, and it has one link to South, from 2026 on. A move to East in 2027 then lasts forever, and not until 2028. To choose when a move ends, use `move_during`.
+So a backdated `move` leaves later moves in force, with two exceptions. One is a move on the date of a merge, as described under Merges. For the other, the hierarchy keeps each node's parent on each date, and not the calls that you made, so a move leaves no trace once the node has the same parent just before it. Say that Lyon is under North. Move it to South in 2028, and then to South in 2026, and it has one link to South, from 2026 on. A move to East in 2027 then lasts forever, and not until 2028. To choose when a move ends, use `move_during`.
 
 The return at the end of a `move_during` counts as a later move. If Lyon is lent from North to South for 2030, and is then moved to East in 2027, it still goes back to North in 2031.
 
@@ -77,7 +77,11 @@ A merge is refused for the first of these that applies:
 
 Adding the source again, or removing it, replaces the merge during that change's period, and gives no children back. The target can be closed or merged like any other node.
 
-`add`, `move` and `move_during` may name a parent that's merged, or is going to be. On each date of the change's period, the node goes under the successor that this parent has before the change. So after the merge above, `org.add("Nice", "North", Period.since(2024))` puts Nice under North until 2026, and under South from then on. These are ordinary links, so a `move` of Nice in 2025 ends in 2026. If the parent has no successor on some date, the change is refused with `:orphan`, and if its successor is the node or is under it, with `:cycle`. Both name the parent as you gave it.
+`add`, `move` and `move_during` may name a parent that's merged, or is going to be. On each date of the change's period, the node goes under the successor that this parent has before the change. So after the merge above, `org.add("Nice", "North", Period.since(2024))` puts Nice under North until 2026, and under South from then on. If the parent has no successor on some date, the change is refused with `:orphan`, and if its successor is the node or is under it, with `:cycle`. Both name the parent as you gave it.
+
+A `move` out of a parent that's due to merge outlasts the merge. It runs through each date on which the node only passes from its parent to that parent's successor, as things stand before the move. So moving Lyon or Nice from North to East in 2025 keeps it there after 2026, and is refused if East closes in 2028. `next_change` still gives the date of the merge, and `move_during` keeps to its period.
+
+Only the links and merges decide this, and not the calls that made them. So **a move that you entered to that same successor, on the very date of the merge, is run through too.** If you move Lyon to South in 2026, merge North into South in 2026, and then move Lyon to East in 2025, it stays under East.
 
 ## Questions
 | Call | What it returns |
@@ -125,6 +129,7 @@ Always:
 
 Adds, moves and removals:
 - On each date of its period, an add or a move puts its node under the successor that its parent had before the change, or makes it a root if it was given no parent. A removal takes its node out. Each ends any merge of the node for that period, and changes no other place or merge.
+- A `move` lasts until the first change of its node's place that isn't from a parent to that parent's successor, and changes nothing from then on.
 - Each is refused exactly when it would leave a loop or an orphan, add a node that's alive, move one that isn't, or remove nothing.
 - If the parent is alive throughout the period, merges make no difference to where the node goes, or to whether the change is refused.
 - A refusal gives a true reason, and the whole of the first stretch of the change's period in which that reason holds. An add's or a move's refusal names the parent as you gave it.

@@ -57,9 +57,10 @@ pub fn Hierarchy.add(edit self, node: Id, parent: Id?, period: Period<Time>)
   @write_under(node, parent, period)
 }
 
-// Gives a node a new parent, or none, from a date until its `next_change`. So a backdated move
-// leaves later moves in force, except one that no longer changes the parent, which it runs through.
-// The node's descendants go with it. While the parent is merged, the node is under its successor.
+// Gives a node a new parent, or none, from a date until its next change, other than one that only
+// passes it from its parent to that parent's successor. So a backdated move outlasts the old
+// parent's merge, and leaves other moves in force unless they no longer change the parent. The
+// node's descendants go with it. While the new parent is merged, the node is under its successor.
 pub fn Hierarchy.move(edit self, node: Id, parent: Id?, date: Time) fails Refusal<Id, Time> {
   claim if succeeds {
     every later: Time {
@@ -72,7 +73,7 @@ pub fn Hierarchy.move(edit self, node: Id, parent: Id?, date: Time) fails Refusa
     }
   }
 
-  spec period = Period { start: date, end: (old self).next_change(node, date) }
+  spec period = (old self).move_period(node, date)
   claim if succeeds {
     (old self).puts_under(@chart, node, parent, period)
       and @merged.is_edit_of(old @merged, node, period, :absent)
@@ -96,7 +97,27 @@ pub fn Hierarchy.move(edit self, node: Id, parent: Id?, date: Time) fails Refusa
   claim if fails refused { @is_true_refusal(refused, node, period, place_under(parent)) }
   claim if fails refused { @is_reason_for_move(refused.reason, node, period) }
 
-  @move_during(node, parent, Period { start: date, end: @next_change(node, date) })
+  @move_during(node, parent, @move_period(node, date))
+}
+
+// The period of a move on this date.
+fn Hierarchy.move_period(self, node: Id, date: Time) -> Period<Time> {
+  claim every later: Time {
+    result.has(later) == (date <= later and @only_follows_merges(node, date, later))
+  }
+
+  var reached = date
+  while @next_change(node, reached) is some(next) {
+    invariant date <= reached and @only_follows_merges(node, date, reached)
+
+    is_passed_on = @place(node, reached) is :under(parent)
+      and @successor(parent, next) is some(heir)
+      and @is_child(node, heir, next)
+    if not is_passed_on { return Period { start: date, end: next } }
+    reached = next
+  }
+
+  Period.since(date)
 }
 
 // Gives a node a new parent, or none, for exactly this period, in place of any that it had then.

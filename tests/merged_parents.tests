@@ -111,15 +111,12 @@ test "a temporary move follows its parent's merge, and then goes back" {
   ]
 }
 
-test "the links that follow a merge are ordinary, so a backdated move ends at the next of them" {
+test "a backdated move runs through the links by which an add followed a merge" {
   var org = planned()
   org.add("Nice", "North", since(2024))
   org.move("Nice", "East", 2025)
-  expect org.links_of("Nice") == [
-    link("Nice", "North", between(2024, 2025)),
-    link("Nice", "East", between(2025, 2026)),
-    link("Nice", "South", since(2026)),
-  ]
+  expect org.links_of("Nice")
+    == [link("Nice", "North", between(2024, 2025)), link("Nice", "East", since(2025))]
 }
 
 test "a move to a merged parent whose successor the node is under records nothing" {

@@ -1,4 +1,4 @@
-import hierarchy { Fact, Refusal, Unplaced }
+import hierarchy { Credit, Fact, Refusal, Unplaced }
 import sim
 import tasks
 import ./helpers { Org, acme, between, co, since }
@@ -66,6 +66,33 @@ test "a fact from after its node closed has nobody to inherit it" {
     node: "oslo",
     date: 2026,
   }
+}
+
+// What's said when one fact can't be counted.
+fn complaint(org: Org, fact: Fact<Text, Int, Int>, credit: Credit<Int>) -> Text {
+  _ = org.totals([fact], credit) catch unplaced { return "{unplaced}" }
+  "nothing"
+}
+
+test "a late fact that can't be inherited is refused for its own date" {
+  var org = co()
+  org.remove("East", since(2024))
+  expect complaint(org, sale("East", 2025, 1), :on_or_inherited(2030))
+    == "fact 0 can't be counted, as East isn't alive on 2025"
+  expect complaint(org, sale("East", 2025, 1), :on(2030))
+    == "fact 0 can't be counted, as East isn't alive on 2030"
+  expect org.totals([sale("East", 2023, 1)], :on_or_inherited(2030)).own("Co") == 1
+}
+
+test "a fact whose whole chain has closed is refused for the chosen date, even if it was merged" {
+  var org = co()
+  org.add("Solo", none, between(2020, 2024))
+  expect complaint(org, sale("Solo", 2023, 1), :on_or_inherited(2030))
+    == "fact 0 can't be counted, as Solo isn't alive on 2030"
+
+  org.merge("East", "Solo", 2022)
+  expect complaint(org, sale("East", 2023, 1), :on_or_inherited(2030))
+    == "fact 0 can't be counted, as East isn't alive on 2030"
 }
 
 test "a merged node's facts go to its successor, on their own date or a chosen one" {

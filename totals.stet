@@ -69,7 +69,18 @@ pub fn Hierarchy.totals<Id: Key + Copy + Owned, Time: Ordered + Copy + Owned, Am
       and @credited(fact.node, fact.date, credit).size == 0
       and unplaced.date == match credit {
         :then => fact.date
-        :on(chosen) | :on_or_inherited(chosen) => chosen
+        :on(chosen) => chosen
+        :on_or_inherited(chosen) => if @has_heir(fact.node, fact.date) { chosen } else { fact.date }
+      }
+  }
+
+  // The date is never one that's blameless: the node has no successor then, and with inheritance
+  // it's only the chosen date if the fact had a chain of its own to pass up.
+  claim if fails unplaced {
+    facts.get(unplaced.index) is some(fact)
+      and not @has_heir(fact.node, unplaced.date)
+      and if credit is :on_or_inherited(_) and unplaced.date != fact.date {
+        @credited(fact.node, fact.date, :then).size > 0
       }
   }
 

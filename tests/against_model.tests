@@ -77,7 +77,12 @@ test "any facts have the same totals as in the model" (
   if facts.find_where(fact => plain.credited(fact.node, fact.date, credit).is_empty()) is some(at) {
     looked_at = match credit {
       :then => facts[at].date
-      :on(chosen) | :on_or_inherited(chosen) => chosen
+      :on(chosen) => chosen
+      :on_or_inherited(chosen) => if plain.successor(facts[at].node, facts[at].date) is none {
+        facts[at].date
+      } else {
+        chosen
+      }
     }
 
     expect org.totals(facts, credit) fails Unplaced { index, node, date }

@@ -41,7 +41,7 @@ Merges:
 
 Totals:
 - A fact is credited to its node's successor, on the fact's date or on the chosen one. If there's none, the totals are refused, naming the fact's own node.
-- With inheritance, a fact whose node has no successor on the chosen date goes up the chain that it had on its own date, to the first node that does have one, and is credited to that successor. A fact that's dated after its node closed without a merge has no such chain, so it's refused even then.
+- With inheritance, a fact whose node has no successor on the chosen date goes up the chain that it had on its own date, to the first node that does have one, and is credited to that successor. A fact that's dated after its node closed without a merge has no such chain, so it's refused even then, and the refusal gives the fact's own date.
 - With `:on(date)`, a fact's own date isn't looked at, so it may be from before its node began.
 - A total that overflows is a panic, and not a failure, even if later facts would bring it back.
 - Floats are allowed as amounts, and round without warning.

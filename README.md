@@ -107,7 +107,7 @@ To save a hierarchy, store its `links()` and its `merges()` in tables, or in a r
 | `:on(date)` | Its node's successor on that date, and the ancestors that this has then. |
 | `:on_or_inherited(date)` | The same. But if there's no such successor, the fact passes up the chain that `:then` would give it, to the first node that has a successor on that date, and counts toward that successor. |
 
-A fact is never dropped. If one has no chain, the call fails with `Unplaced`, which gives its position in the list and its own node. `credited_chain(node, date, credit)` returns one fact's chain, so you can set such facts aside first, or work out something other than a sum.
+A fact is never dropped. If one has no chain, the call fails with `Unplaced`, which gives its position in the list, its own node, and a date on which that node has no successor. That's the fact's own date for `:then`, and the chosen one for `:on`. For `:on_or_inherited`, it's the fact's own date if its node has no successor then, and otherwise the chosen one. `credited_chain(node, date, credit)` returns one fact's chain, so you can set such facts aside first, or work out something other than a sum.
 
 Amounts are added with `+`, in the order of the list. The call panics if a running total of integers, Decimals or Durations overflows, even if later facts would bring it back. A Duration holds about 320 million hours, which 100,000 people work in two years, so total such times as Ints of seconds. A total of floats is rounded, and can reach infinity.
 
@@ -155,7 +155,7 @@ Saving and loading:
 
 Totals:
 - Each fact is credited to one whole chain, as the table under Totals says. Each node's `total` and `own` are the sums of exactly the facts that are credited to it, and `nodes` lists just the credited nodes, once each.
-- `totals` fails exactly when a fact has no chain. It names the first such fact, with the fact's own date for `:then`, and otherwise the chosen date.
+- `totals` fails exactly when a fact has no chain. It names the first such fact, with the date that's described under Totals, on which its node has no successor.
 
 ## What's only tested
 These are compared with a plain model that keeps a whole tree for each date, or checked by examples:

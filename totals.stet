@@ -19,8 +19,9 @@ pub type Credit<Time: Ordered + Copy + Owned> =
   // first node that has a successor on this date, and that successor gets it.
   | on_or_inherited(Time)
 
-// A fact has no chain to be counted under, because its node has no successor on this date. The
-// index is the fact's position in the list.
+// A fact has no chain to be counted under, because its node has no successor on this date. With
+// inheritance, that's the fact's own date if the node has none then, and otherwise the chosen date.
+// The index is the fact's position in the list.
 pub data Unplaced<Id: Key + Copy + Owned, Time: Ordered + Copy + Owned> {
   index: Int,
   node: Id,
@@ -140,7 +141,10 @@ pub fn Hierarchy.totals<Id: Key + Copy + Owned, Time: Ordered + Copy + Owned, Am
 
     nodes = @credited_chain(fact.node, fact.date, credit)
     if nodes.is_empty() {
-      fail Unplaced { index, node: fact.node, date: credit.tree_date(fact.date) }
+      has_nowhere_to_start =
+        credit is :on_or_inherited(_) and @successor(fact.node, fact.date) is none
+      date = if has_nowhere_to_start { fact.date } else { credit.tree_date(fact.date) }
+      fail Unplaced { index, node: fact.node, date }
     }
 
     sums.add(nodes, fact.amount)

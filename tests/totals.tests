@@ -64,7 +64,7 @@ test "a fact from after its node closed has nobody to inherit it" {
   expect org.totals([sale("oslo", 2025, -5)], :on_or_inherited(2026)) fails Unplaced {
     index: 0,
     node: "oslo",
-    date: 2026,
+    date: 2025,
   }
 }
 

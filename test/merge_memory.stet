@@ -11,25 +11,43 @@ const memory_limit = 100_000_000
 
 fn team(number: Int) -> Text { "team {number}" }
 
-fn merge_in_a_row() {
-  var org = Org.new()
+// In each, everyone passes through a row of teams on one date, and only the last link is kept.
+type Shape = merged | moved
+
+fn pass_along(shape: Shape) {
+  var org = Org.new(), members = List<Text>()
   for number in 0..team_count {
     org.add(team(number), none, Period.since(0))
-    for member in 0..team_size {
-      org.add("member {number}.{member}", team(number), Period.since(0))
+    for seat in 0..team_size {
+      member = "member {number}.{seat}"
+      org.add(member, team(number), Period.since(0))
+      members.push(member)
     }
   }
 
-  for number in 1..team_count { org.merge(team(number - 1), team(number), 1) }
-  if org.children(team(team_count - 1), 1).size != team_count * team_size {
-    panic("a member was lost")
+  for number in 1..team_count {
+    match shape {
+      :merged => org.merge(team(number - 1), team(number), 1)
+      :moved => {
+        for member in members[..team_count] { org.move(member, team(number), 1) }
+      }
+    }
   }
+
+  arrived = org.children(team(team_count - 1), 1).size
+  expected = if shape == :merged { members.size } else { team_count + team_size }
+  if arrived != expected { panic("a member was lost") }
 }
 
 fn main() -> u8 {
-  merge_in_a_row()
-  :ok(_, _, peak) = Process.resource_usage() else panic("the memory can't be measured")
-  if peak < memory_limit { return 0 }
-  Console.print("the merges used {peak} bytes")
-  1
+  for shape in Shape.all {
+    pass_along(shape)
+    :ok(_, _, peak) = Process.resource_usage() else panic("the memory can't be measured")
+    if peak >= memory_limit {
+      Console.print("{shape}: {peak} bytes")
+      return 1
+    }
+  }
+
+  0
 }

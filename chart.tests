@@ -1,0 +1,37 @@
+import ./history { Place }
+import ./period { Period }
+
+// With so few groups and dates, links are often cut, joined and overwritten.
+type Group = Int where 0 <= it <= 1
+type Date = Int where 0 <= it <= 3
+
+const group_size = 150
+
+// The most nodes that a parent may still list on a date when they aren't its children.
+const max_leftovers = 128
+
+// Each write is made to every node of a group.
+test "a chart lists a parent's children of each date, and few others" (
+  writes: List<(Group, Period<Date>, Place<Group>)>,
+) {
+  var chart = Chart<Int, Date>.new()
+  for (group, period, drawn) in writes {
+    place: Place<Int> = match drawn {
+      :absent => :absent
+      :root => :root
+      :under(parent) => :under(parent)
+    }
+
+    for seat in 0..group_size { chart.write(2 * seat + group, period, place) }
+  }
+
+  nodes = chart.nodes()
+  for parent in 0..=1 {
+    for date in 0..=3 {
+      listed = chart.possible_children.get(parent)?.nodes else Set()
+      children = nodes.filter(node => chart.place(node, date) == :under(parent))
+      expect children.all(child => listed.has(child))
+      expect listed.size <= children.size + max_leftovers
+    }
+  }
+}

@@ -64,6 +64,10 @@ internal fn earlier_end<Time: Ordered + Copy + Owned>(a: Time?, b: Time?) -> Tim
   if a is some(date) and is_before_end(date, b) { a } else { b }
 }
 
+internal fn later_end<Time: Ordered + Copy + Owned>(a: Time?, b: Time?) -> Time? {
+  if a is some(date) and is_before_end(date, b) { b } else { a }
+}
+
 // The end itself is neither before the end nor past it.
 internal spec fn is_past_end<Time: Ordered + Copy + Owned>(date: Time, end: Time?) -> Bool {
   end is some(limit) and limit < date

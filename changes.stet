@@ -210,8 +210,12 @@ fn Hierarchy.first_orphan(
   claim if result is some(refused) { @is_orphan_refusal(refused, parent, target, within) }
   claim @strands_none_until(result?.period.start, parent, target, within)
 
+  // Most targets always have a successor, and then no child has to be looked at.
+  at_risk = try @chart.time_as_parent(parent, within)
+  if target is some(named) and @first_period_when(:heirless(named), at_risk) is none { return none }
+
   var earliest: Refusal<Id, Time>? = none
-  possible = (try @chart.possible_children.get(parent)).nodes
+  possible = @chart.possible_children(parent, within.start, within.end)
   for child in possible {
     invariant if earliest is some(refused) { @is_orphan_refusal(refused, parent, target, within) }
     invariant every done: Id {

@@ -3,32 +3,41 @@
 part forest, proofs/chains, proofs/merges
 
 import ./history { History, Place }
-import ./period { Period, is_before_end }
+import ./period { Period, earlier_end, is_before_end, later_end }
+import ./roster { Roster, Stay }
+
+// So few children are quicker to look through than a roster is to keep up to date.
+const max_first_children = 128
 
 internal type Chart<Id: Key + Copy + Owned, Time: Ordered + Copy + Owned> {
   internal readonly histories: Map<Id, History<Id, Time>>,
-  internal readonly possible_children: Map<Id, PossibleChildren<Id, Time>>,
+  families: Map<Id, Family<Id, Time>>,
+  // The links of the children that their parents' families had no room for.
+  rosters: Map<Id, Roster<Id, Time>>,
   // A new node takes this as its rank, so that it comes after all the others.
   write_count: Int = 0,
 }
   claim every node, known in @histories {
     every date: Time {
       if known.place(date) is :under(parent) {
-        @possible_children.get(parent) is some(listed)
-          and listed.nodes.has(node)
-          and is_before_end(date, listed.until)
+        @families.get(parent) is some(family)
+          and is_before_end(date, family.until)
+          and (family.first_children.has(node) or is_rostered(@rosters, node, parent, date))
       }
     }
   }
 
-// Every node that was ever put under a parent, so that finding its children needs no search of the
-// whole chart, and when the last of those links ends. A link still counts once it's overwritten.
-internal data PossibleChildren<Id: Key + Copy + Owned, Time: Ordered + Copy + Owned> {
-  nodes: Set<Id>,
+// The first nodes that were ever put under a parent, so that finding its children needs no search
+// of the whole chart, and when the last of all its links ends. Here a link still counts once it's
+// overwritten.
+type Family<Id: Key + Copy + Owned, Time: Ordered + Copy + Owned> {
+  first_children: Set<Id>,
   until: Time?,
 }
 
-internal fn Chart.new() -> Chart<Id, Time> { Chart { histories: Map(), possible_children: Map() } }
+internal fn Chart.new() -> Chart<Id, Time> {
+  Chart { histories: Map(), families: Map(), rosters: Map() }
+}
 
 internal fn Chart.place(self, node: Id, date: Time) -> Place<Id> {
   if @histories.get(node) is some(known) { known.place(date) } else { :absent }
@@ -48,7 +57,22 @@ internal fn Chart.next_change(self, node: Id, date: Time) -> Time? {
 
 // If this is false, nothing is under the node on this date or any later one.
 internal fn Chart.may_have_children(self, node: Id, date: Time) -> Bool {
-  @possible_children.get(node) is some(listed) and is_before_end(date, listed.until)
+  @families.get(node) is some(family) and is_before_end(date, family.until)
+}
+
+// The part of a period in which anything may be under the node.
+internal fn Chart.time_as_parent(self, node: Id, within: Period<Time>) -> Period<Time>? {
+  if not @may_have_children(node, within.start) { return none }
+  Period { start: within.start, end: earlier_end(within.end, @families[node].until) }
+}
+
+// Whatever is under the node on any date from `first` up to and including `last`, and a few others.
+internal fn Chart.possible_children(self, node: Id, first: Time, last: Time?) -> Set<Id> {
+  var found = copy (@families.get(node) else return Set()).first_children
+  others = (@rosters.get(node) else return found).children(first, last)
+  found.reserve(others.size)
+  for child in take others { found.put(child) }
+  found
 }
 
 // The nodes in the order in which they were added, which the Map loses when one is removed.
@@ -75,19 +99,56 @@ internal fn Chart.write(edit self, node: Id, period: Period<Time>, place: Place<
 
   @write_count += 1
   edit known = @histories.get_or_insert(node, History.new(rank: @write_count))
+  rank = known.rank
+
+  // A roster has each link whole, so any that this one joins are replaced along with the rest.
+  whole = known.joined(period, place)
+  if not @rosters.is_empty() { cut_stays(edit @rosters, node, known, whole) }
   known.set(period, place)
 
   // A node that's never alive has no link to save, so a load would forget its rank. Forgetting it
   // here too makes the order the same with or without one.
   if known.start() is none { @histories.swap_remove(node) }
   if place is :under(parent) {
-    edit listed =
-      @possible_children.get_or_insert(parent, PossibleChildren { nodes: Set(), until: period.end })
-    listed.nodes.add(node)
-    if listed.until is some(until) and is_before_end(until, period.end) {
-      listed.until = period.end
+    edit family =
+      @families.get_or_insert(parent, Family { first_children: Set(), until: whole.end })
+    family.until = later_end(family.until, whole.end)
+    if family.first_children.size < max_first_children {
+      family.first_children.add(node)
+    } else if not family.first_children.has(node) {
+      @rosters.get_or_insert(parent, Roster.new()).add(Stay { child: node, rank, period: whole })
     }
   }
+}
+
+// Takes a node off its parents' rosters for a period.
+fn cut_stays<Id: Key + Copy + Owned, Time: Ordered + Copy + Owned>(
+  edit rosters: Map<Id, Roster<Id, Time>>,
+  node: Id,
+  known: History<Id, Time>,
+  gap: Period<Time>,
+) {
+  var date = gap.start
+  loop {
+    if known.step_on(date) is some(step)
+        and step.place is :under(parent)
+        and edit rosters.get(parent) is some(roster) {
+      roster.cut(node, known.rank, step.start, gap)
+    }
+
+    next = known.next_change(date) else return
+    if not gap.has(next) { return }
+    date = next
+  }
+}
+
+spec fn is_rostered<Id: Key + Copy + Owned, Time: Ordered + Copy + Owned>(
+  rosters: Map<Id, Roster<Id, Time>>,
+  child: Id,
+  parent: Id,
+  date: Time,
+) -> Bool {
+  rosters.get(parent) is some(roster) and roster.lists(child, date)
 }
 
 // The node is in this place throughout the period, and all else is as it was before.

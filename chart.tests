@@ -28,7 +28,7 @@ test "a chart lists a parent's children of each date, and few others" (
   nodes = chart.nodes()
   for parent in 0..=1 {
     for date in 0..=3 {
-      listed = chart.possible_children.get(parent)?.nodes else Set()
+      listed = chart.possible_children(parent, date, date)
       children = nodes.filter(node => chart.place(node, date) == :under(parent))
       expect children.all(child => listed.has(child))
       expect listed.size <= children.size + max_leftovers

@@ -6,7 +6,10 @@ import ./period { Period, is_before_end }
 pub type Place<Id: Key + Copy + Owned> = absent | root | under(Id)
 
 // A step lasts until the next one starts.
-type Step<Id: Key + Copy + Owned, Time: Ordered + Copy + Owned> { start: Time, place: Place<Id> }
+internal data Step<Id: Key + Copy + Owned, Time: Ordered + Copy + Owned> {
+  start: Time,
+  place: Place<Id>,
+}
 
 // A node is absent before its first step. Each step has a different place from the one before it.
 internal type History<Id: Key + Copy + Owned, Time: Ordered + Copy + Owned> {
@@ -41,6 +44,20 @@ internal fn History.next_change(self, date: Time) -> Time? {
   }
 
   @steps.get(@started_by(date))?.start
+}
+
+// The step that's in force on a date, unless that's before the first.
+internal fn History.step_on(self, date: Time) -> read Step<Id, Time>? {
+  @steps[..@started_by(date)].last()
+}
+
+// The period, along with any time just before or after it when the node is in this place already.
+internal fn History.joined(self, period: Period<Time>, place: Place<Id>) -> Period<Time> {
+  var start = period.start, end = period.end
+  earlier = @steps[..@steps.partition_point(step => step.start < period.start)]
+  if earlier.last() is some(step) and step.place == place { start = step.start }
+  if period.end is some(date) and @place(date) == place { end = @next_change(date) }
+  Period { start, end }
 }
 
 // Puts the node in a place for the whole of a period, whatever was there before.

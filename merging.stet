@@ -101,7 +101,7 @@ fn Hierarchy.handovers(self, source: Id, target: Id, within: Period<Time>) -> Li
   }
 
   var found = List<Link<Id, Time>>()
-  possible = (@chart.possible_children.get(source) else return []).nodes
+  possible = @chart.possible_children(source, within.start, within.end)
   for child in possible {
     invariant every link in found { @is_handover(link, source, target, within) }
     invariant every done: Id {
@@ -133,6 +133,7 @@ fn Hierarchy.handovers_of(
     if within.has(date) and @place(child, date) == :under(source) { is_listed(result, child, date) }
   }
 
+  known = @chart.histories.get(child) else return []
   var found = List<Link<Id, Time>>(), date = within.start
   loop {
     invariant within.has(date)
@@ -143,8 +144,8 @@ fn Hierarchy.handovers_of(
       }
     }
 
-    var end = earlier_end(@next_change(child, date), within.end)
-    if @is_child(child, source, date) {
+    var end = earlier_end(known.next_change(date), within.end)
+    if known.step_on(date)?.place is some(:under(parent)) and parent == source {
       (heir, until) = @follow_merges(target, date)
       end = earlier_end(end, until)
       found.push(Link { node: child, parent: heir, period: Period { start: date, end } })

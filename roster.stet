@@ -84,6 +84,14 @@ internal fn Roster.cut(edit self, child: Id, rank: Int, start: Time, gap: Period
   }
 }
 
+internal spec fn Roster.lists(self, child: Id, date: Time) -> Bool {
+  any shelf in @shelves { shelf.lists(child, date) }
+}
+
+spec fn Shelf.lists(self, child: Id, date: Time) -> Bool {
+  any stay in @stays { stay.child == child and stay.period.has(date) }
+}
+
 // The position of the shelf that has this stay, or would be given it.
 fn Roster.shelf_for(self, start: Time, rank: Int) -> Size {
   // Links mostly come in the order of their starts.

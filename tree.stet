@@ -51,8 +51,8 @@ pub fn Hierarchy.children(self, node: Id, date: Time) -> List<Id> {
   claim every child: Id { result.has(child) == (@place(child, date) == :under(node)) }
   claim result.all_distinct(child => child)
 
-  possible = @chart.possible_children.get(node) else return []
-  possible.nodes.keys().filter(child => @is_child(child, node, date))
+  possible = @chart.possible_children(node, date, date)
+  possible.into_list().into_filtered(child => @is_child(child, node, date))
 }
 
 pub fn Tree.children(self, node: Id) -> [Id] {

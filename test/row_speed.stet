@@ -1,0 +1,67 @@
+// Checks that a long row of merges takes about as long in any order of the same calls.
+
+import hierarchy { Hierarchy, Period }
+
+type Org = Hierarchy<Text, Int>
+
+const team_count = 1000
+const max_slowdown = 3
+
+// Each team is merged into the next, a day after the one before it.
+table Shape | members: Int | hires: Int {
+  staffed   | 8            | 0
+  hiring    | 0            | 1000
+}
+
+type Call = merge(Int) | hire(Int)
+
+fn team(number: Int) -> Text { "team {number}" }
+
+// In this order, no call has to follow any merge.
+fn easy_order(shape: Shape) -> List<Call> {
+  List.filled_by(shape.hires, number => Call.hire(number))
+    + List.filled_by(team_count - 1, number => Call.merge(number))
+}
+
+// This gives up once it's over the limit.
+fn time_of(shape: Shape, calls: [Call], limit: Duration) -> Duration {
+  var org = Org.new()
+  for number in 0..team_count {
+    org.add(team(number), none, Period.since(0))
+    for seat in 0..shape.members {
+      org.add("member {number}.{seat}", team(number), Period.since(0))
+    }
+  }
+
+  start = Clock.monotonic()
+  for call in calls {
+    match call {
+      :merge(number) => org.merge(team(number), team(number + 1), number + 1)
+      :hire(number) => org.add("hire {number}", team(0), Period.since(0))
+    }
+
+    if Clock.monotonic() - start > limit { return Clock.monotonic() - start }
+  }
+
+  everyone = team_count * shape.members + shape.hires
+  if org.children(team(team_count - 1), team_count).size != everyone { panic("someone was lost") }
+  Clock.monotonic() - start
+}
+
+fn is_quick_in_reverse(shape: Shape) -> Bool {
+  calls = easy_order(shape)
+  limit = time_of(shape, calls, 10m) * max_slowdown
+  time_of(shape, calls.reversed(), limit) <= limit
+}
+
+fn main() -> u8 {
+  var code: u8 = 0
+  for shape in Shape.all {
+    // One slow run may be the machine's fault, so it gets a second try.
+    if is_quick_in_reverse(shape) or is_quick_in_reverse(shape) { continue }
+    Console.print("{shape}: over {max_slowdown} times slower in reverse")
+    code = 1
+  }
+
+  code
+}

@@ -114,9 +114,9 @@ Amounts are added with `+`, in the order of the list. The call panics if a runni
 ## Speed
 A fact or a `chain` takes one lookup for each ancestor. A move climbs from the new parent once for each time that its chain changes during the period. `tree_on` looks at every node. `children`, `remove` and `merge` look at the children of their own date or period, and at most 128 others, so ten years of daily lists for a depot that gets 100 new parcels a day take well under a second. A backdated change takes longer for each later move of its node or its parent, so enter old history oldest first. `from_links` does that itself, whatever order the links are in. In bench/main.stet, a company of 100,000 nodes takes 200,000 moves in about half a second, and totals a million facts in a little over two.
 
-A `successor`, or a fact, takes one more lookup for each merge that it follows. A merge writes a link for each of the source's children each time that the target's successor changes. Ten thousand merges of small teams in a company of 100,000 take about a tenth of a second. Long rows of teams that are each merged into the next cost more, since every member needs a link to each later team, and most if they're backdated. A hundred such rows of 100 teams of eight make four million links, and take 13 seconds if the newest merge is entered first. If a row's merges are all on one date, few links are kept, but each merge still hands over everyone so far. A row of 2,000 teams of eight takes about 4 seconds and 30 MB.
+A `successor`, or a fact, takes one more lookup for each merge that it follows. A merge writes a link for each of the source's children each time that the target's successor changes. Ten thousand merges of small teams in a company of 100,000 take about a tenth of a second. Long rows of teams that are each merged into the next cost more, since every member needs a link to each later team. A row of 1,000 teams of eight makes four million links, and takes 600 MB and from 2 to 5 seconds, whichever merge is entered first. If a row's merges are all on one date, few links are kept, but each merge still hands over everyone so far. A row of 2,000 teams of eight takes about 4 seconds and 30 MB.
 
-An add or a move under a merged parent writes a link each time that the parent's successor changes, and follows the merges afresh for each. Adding 100,000 nodes under teams that merge, and moving each to another, takes about 0.4 seconds. Doing that for one node takes a tenth of a second if each parent begins a row of 1,000 merges on different dates, and 11 seconds with rows of 10,000.
+An add or a move under a merged parent writes a link each time that the parent's successor changes. Adding 100,000 nodes under teams that merge, and moving each to another, takes about 0.4 seconds. Adding 1,000 nodes under the first of a row of 1,000 merges on different dates makes a million links, and takes about half a second, before or after the merges are entered.
 
 ## What's proved
 The proofs are for Ints as ids, times and amounts. The calls that the demo makes are also proved for Texts, dates and Decimals. Other types, such as Moments, tuples, floats and Durations, run the same code, but aren't proved.
@@ -166,6 +166,7 @@ These are compared with a plain model that keeps a whole tree for each date, or 
 - The text of messages.
 - That a total of Durations is exact unless it panics, and that one of floats is what `+` gives.
 - How long a load takes, for a few shapes of long history with their links in several orders, how long 10,000 merges take, and how long adds and moves under merged parents take.
+- That a long row of merges takes about as long in either order.
 - How long it takes to find children where turnover is high, and that overwritten links give back their memory.
 - That calls other than `chain` and `successor` come to an end, and that no call panics except as below.
 

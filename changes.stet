@@ -270,15 +270,15 @@ fn Hierarchy.links_under(self, node: Id, parent: Id, within: Period<Time>) -> Li
     if within.has(date) { is_listed(result, node, date) }
   }
 
-  var found = List<Link<Id, Time>>(), date = within.start
+  var found = List<Link<Id, Time>>(), date = within.start, hops = List<Hop<Id, Time>>()
   loop {
-    invariant within.has(date)
+    invariant within.has(date) and @leads_through(parent, hops, date)
     invariant every link in found { @is_link_under(link, node, parent, within) }
     invariant every past: Time {
       if within.start <= past < date { is_listed(found, node, past) }
     }
 
-    (heir, until) = @follow_merges(parent, date)
+    (heir, until) = @follow_merges(parent, date, edit hops)
     period = Period { start: date, end: earlier_end(until, within.end) }
     found.push(Link { node, parent: heir, period })
     next = until else return found

@@ -33,14 +33,15 @@ fn Hierarchy.periods_when(
 
   claim are_apart(result)
 
-  var found = List<Period<Time>>(), date = within.start
+  var found = List<Period<Time>>(), date = within.start, hops = List<Hop<Id, Time>>()
   loop {
     invariant within.has(date) and are_apart(found)
+    invariant @has_hops_for(condition, hops, date)
     invariant every past: Time {
       covers(found, past) == (within.start <= past < date and @holds(condition, past))
     }
 
-    reading = @read(condition, date)
+    reading = @read(condition, date, edit hops)
     if reading.holds {
       add_period(edit found, Period { start: date, end: earlier_end(reading.until, within.end) })
     }
@@ -62,7 +63,14 @@ fn Hierarchy.first_period_when(
   @periods_when(condition, within).first()
 }
 
-fn Hierarchy.read(self, condition: Condition<Id>, date: Time) -> Reading<Time> {
+fn Hierarchy.read(
+  self,
+  condition: Condition<Id>,
+  date: Time,
+  edit hops: List<Hop<Id, Time>>,
+) -> Reading<Time> {
+  proved require @has_hops_for(condition, hops, date)
+  claim @has_hops_for(condition, hops, date)
   claim is_before_end(date, result.until)
   claim every later: Time {
     if date <= later and is_before_end(later, result.until) {
@@ -77,14 +85,21 @@ fn Hierarchy.read(self, condition: Condition<Id>, date: Time) -> Reading<Time> {
       holds: @merged.place(node, date) != :absent,
       until: @merged.next_change(node, date),
     }
-    :heirless(node) => @read_heirless(node, date)
-    :stranded(node, parent, target) => @read_stranded(node, parent, target, date)
+    :heirless(node) => @read_heirless(node, date, edit hops)
+    :stranded(node, parent, target) => @read_stranded(node, parent, target, date, edit hops)
     :below(node, ancestor) => @read_below(node, ancestor, date)
-    :ends_within(node, ancestor) => @read_ends_within(node, ancestor, date)
+    :ends_within(node, ancestor) => @read_ends_within(node, ancestor, date, edit hops)
   }
 }
 
-fn Hierarchy.read_heirless(self, node: Id, date: Time) -> Reading<Time> {
+fn Hierarchy.read_heirless(
+  self,
+  node: Id,
+  date: Time,
+  edit hops: List<Hop<Id, Time>>,
+) -> Reading<Time> {
+  proved require @leads_through(node, hops, date)
+  claim @leads_through(node, hops, date)
   claim is_before_end(date, result.until)
   claim every later: Time {
     if date <= later and is_before_end(later, result.until) {
@@ -92,11 +107,20 @@ fn Hierarchy.read_heirless(self, node: Id, date: Time) -> Reading<Time> {
     }
   }
 
-  (last, until) = @follow_merges(node, date)
+  (last, until) = @follow_merges(node, date, edit hops)
   Reading { holds: not @is_alive(last, date), until: earlier_end(until, @next_change(last, date)) }
 }
 
-fn Hierarchy.read_stranded(self, node: Id, parent: Id, target: Id?, date: Time) -> Reading<Time> {
+fn Hierarchy.read_stranded(
+  self,
+  node: Id,
+  parent: Id,
+  target: Id?,
+  date: Time,
+  edit hops: List<Hop<Id, Time>>,
+) -> Reading<Time> {
+  proved require if target is some(first) { @leads_through(first, hops, date) }
+  claim if target is some(first) { @leads_through(first, hops, date) }
   claim is_before_end(date, result.until)
   claim every later: Time {
     if date <= later and is_before_end(later, result.until) {
@@ -107,11 +131,19 @@ fn Hierarchy.read_stranded(self, node: Id, parent: Id, target: Id?, date: Time) 
   until = @next_change(node, date)
   if not @is_child(node, parent, date) { return Reading { holds: false, until } }
   some(first) = target else return Reading { holds: true, until }
-  heirless = @read_heirless(first, date)
+  heirless = @read_heirless(first, date, edit hops)
   Reading { holds: heirless.holds, until: earlier_end(until, heirless.until) }
 }
 
-fn Hierarchy.read_ends_within(self, node: Id, ancestor: Id, date: Time) -> Reading<Time> {
+fn Hierarchy.read_ends_within(
+  self,
+  node: Id,
+  ancestor: Id,
+  date: Time,
+  edit hops: List<Hop<Id, Time>>,
+) -> Reading<Time> {
+  proved require @leads_through(node, hops, date)
+  claim @leads_through(node, hops, date)
   claim is_before_end(date, result.until)
   claim every later: Time {
     if date <= later and is_before_end(later, result.until) {
@@ -133,47 +165,10 @@ fn Hierarchy.read_ends_within(self, node: Id, ancestor: Id, date: Time) -> Readi
     return Reading { holds: false, until: none }
   }
 
-  (last, until) = @follow_merges(node, date)
+  (last, until) = @follow_merges(node, date, edit hops)
   if last == ancestor { return Reading { holds: true, until } }
   below = @read_below(last, ancestor, date)
   Reading { holds: below.holds, until: earlier_end(until, below.until) }
-}
-
-// The node that this one's merges end at on a date, alive or not, and when that may next change.
-fn Hierarchy.follow_merges(self, node: Id, date: Time) -> (Id, Time?) {
-  claim is_before_end(date, result.1)
-  claim every later: Time {
-    if date <= later and is_before_end(later, result.1) { @merged.top(node, later) == result.0 }
-  }
-
-  claim terminates
-
-  var current = copy node, until: Time? = none
-  loop {
-    decreases @merged.trail(current, date).size
-    invariant is_before_end(date, until)
-    invariant every later: Time {
-      if date <= later and is_before_end(later, until) {
-        @merged.top(node, later) == @merged.top(current, later)
-      }
-    }
-
-    prove every later: Time {
-      @merged.top(current, later)
-        == if @merged.place(current, later) is :under(next) {
-          @merged.top(next, later)
-        } else {
-          current
-        }
-    } by {
-      @merged.top_step(current, later)
-    }
-
-    proof @merged.trail_step(current, date)
-    until = earlier_end(until, @merged.next_change(current, date))
-    :under(target) = @merged.place(current, date) else return (current, until)
-    current = target
-  }
 }
 
 // Climbs from a node until it meets the ancestor or runs out of parents. The answer stands until
@@ -257,6 +252,20 @@ spec fn Hierarchy.holds(self, condition: Condition<Id>, date: Time) -> Bool {
       last = @merged.top(node, date)
       last == ancestor or @chart.is_below(last, ancestor, date)
     }
+  }
+}
+
+// If the condition follows a node's merges, these hops are along them.
+spec fn Hierarchy.has_hops_for(
+  self,
+  condition: Condition<Id>,
+  hops: [Hop<Id, Time>],
+  date: Time,
+) -> Bool {
+  match condition {
+    :heirless(node) | :stranded(_, _, some(node)) | :ends_within(node, _) =>
+      @leads_through(node, hops, date)
+    :alive(_) | :absent(_) | :merged(_) | :stranded(_, _, none) | :below(_, _) => true
   }
 }
 

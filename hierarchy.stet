@@ -4,6 +4,7 @@ pub module
 
 part changes
 part conditions
+part following
 part link_terms
 part links
 part merge_rows
@@ -84,7 +85,7 @@ pub fn Hierarchy.successor(self, node: Id, date: Time) -> Id? {
   claim terminates
 
   proof @merged.top_step(node, date)
-  (last, _) = @follow_merges(node, date)
+  last = @end_of_merges(node, date)
   if @is_alive(last, date) { last } else { none }
 }
 

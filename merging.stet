@@ -134,9 +134,9 @@ fn Hierarchy.handovers_of(
   }
 
   known = @chart.histories.get(child) else return []
-  var found = List<Link<Id, Time>>(), date = within.start
+  var found = List<Link<Id, Time>>(), date = within.start, hops = List<Hop<Id, Time>>()
   loop {
-    invariant within.has(date)
+    invariant within.has(date) and @leads_through(target, hops, date)
     invariant every link in found { @is_handover(link, source, target, within) }
     invariant every past: Time {
       if within.start <= past < date and @place(child, past) == :under(source) {
@@ -146,7 +146,7 @@ fn Hierarchy.handovers_of(
 
     var end = earlier_end(known.next_change(date), within.end)
     if known.step_on(date)?.place is some(:under(parent)) and parent == source {
-      (heir, until) = @follow_merges(target, date)
+      (heir, until) = @follow_merges(target, date, edit hops)
       end = earlier_end(end, until)
       found.push(Link { node: child, parent: heir, period: Period { start: date, end } })
     }

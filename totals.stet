@@ -218,8 +218,7 @@ pub fn Hierarchy.credited_chain(self, node: Id, date: Time, credit: Credit<Time>
 
 // The chain of a node's successor, which is empty if it has none.
 fn Hierarchy.successor_chain(self, node: Id, date: Time) -> List<Id> {
-  (last, _) = @follow_merges(node, date)
-  @chain(last, date)
+  @chain(@end_of_merges(node, date), date)
 }
 
 // The date of the tree that a fact is counted in.

@@ -1,0 +1,87 @@
+// Follows a node's merges to where they end, on one date or on one after another.
+
+part of hierarchy
+
+// A node's merges lead through this one, at least until this time.
+type Hop<Id: Key + Copy + Owned, Time: Ordered + Copy + Owned> { node: Id, until: Time? }
+
+// The node that this one's merges end at on a date, alive or not.
+fn Hierarchy.end_of_merges(self, node: Id, date: Time) -> Id {
+  claim result == @merged.top(node, date)
+  claim terminates
+
+  var current = copy node
+  loop {
+    decreases @merged.trail(current, date).size
+    invariant @merged.top(node, date) == @merged.top(current, date)
+
+    proof @merged.top_step(current, date)
+    proof @merged.trail_step(current, date)
+    :under(target) = @merged.place(current, date) else return current
+    current = target
+  }
+}
+
+// The same, along with when that may next change. A caller that goes forward in time passes the
+// same `hops` again, so that this carries on from the last that still stands, and not from the
+// start of a long row.
+fn Hierarchy.follow_merges(
+  self,
+  node: Id,
+  date: Time,
+  edit hops: List<Hop<Id, Time>>,
+) -> (Id, Time?) {
+  proved require @leads_through(node, hops, date)
+  claim @leads_through(node, hops, date)
+  claim is_before_end(date, result.1)
+  claim every later: Time {
+    if date <= later and is_before_end(later, result.1) { @merged.top(node, later) == result.0 }
+  }
+
+  claim terminates
+
+  while hops.last() is some(hop) and not is_before_end(date, hop.until) {
+    decreases hops.size
+    invariant @leads_through(node, hops, date)
+
+    hops.pop()
+  }
+
+  var reached = hops.last() else Hop<Id, Time> { node, until: none }
+  loop {
+    decreases @merged.trail(reached.node, date).size
+    invariant is_before_end(date, reached.until)
+    invariant @leads_through(node, hops, date) and @leads_by(node, reached, date)
+
+    prove every later: Time {
+      @merged.top(reached.node, later)
+        == if @merged.place(reached.node, later) is :under(next) {
+          @merged.top(next, later)
+        } else {
+          reached.node
+        }
+    } by {
+      @merged.top_step(reached.node, later)
+    }
+
+    proof @merged.trail_step(reached.node, date)
+    known = @merged.histories.get(reached.node) else return (reached.node, reached.until)
+    until = earlier_end(reached.until, known.next_change(date))
+    :under(target) = known.place(date) else return (reached.node, until)
+    reached = Hop { node: target, until }
+    hops.push(reached)
+  }
+}
+
+// From this date until the hop's end, the node's merges end where the hop's do.
+spec fn Hierarchy.leads_by(self, node: Id, hop: Hop<Id, Time>, date: Time) -> Bool {
+  every later: Time {
+    if date <= later and is_before_end(later, hop.until) {
+      @merged.top(node, later) == @merged.top(hop.node, later)
+    }
+  }
+}
+
+spec fn Hierarchy.leads_through(self, node: Id, hops: [Hop<Id, Time>], date: Time) -> Bool {
+  every hop in hops { @leads_by(node, hop, date) }
+}

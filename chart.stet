@@ -3,7 +3,7 @@
 part forest, proofs/chains, proofs/merges
 
 import ./history { History, Place }
-import ./period { Period, earlier_end, is_before_end, later_end }
+import ./period { Period, earlier_end, is_before_end, is_past_end, later_end }
 import ./roster { Roster, Stay }
 
 // So few children are quicker to look through than a roster is to keep up to date.
@@ -62,16 +62,36 @@ internal fn Chart.may_have_children(self, node: Id, date: Time) -> Bool {
 
 // The part of a period in which anything may be under the node.
 internal fn Chart.time_as_parent(self, node: Id, within: Period<Time>) -> Period<Time>? {
+  claim every date: Time {
+    (result is some(part) and part.has(date))
+      == (within.has(date) and @may_have_children(node, date))
+  }
+
   if not @may_have_children(node, within.start) { return none }
   Period { start: within.start, end: earlier_end(within.end, @families[node].until) }
 }
 
 // Whatever is under the node on any date from `first` up to and including `last`, and a few others.
 internal fn Chart.possible_children(self, node: Id, first: Time, last: Time?) -> Set<Id> {
+  claim every child: Id {
+    every date: Time {
+      if first <= date and not is_past_end(date, last) and @place(child, date) == :under(node) {
+        result.has(child)
+      }
+    }
+  }
+
   var found = copy (@families.get(node) else return Set()).first_children
   others = (@rosters.get(node) else return found).children(first, last)
   found.reserve(others.size)
-  for child in take others { found.put(child) }
+  spec first_children = found
+  spec all = others
+  for at, child in take others {
+    invariant found.has_all(first_children) and every done in all[..at] { found.has(done) }
+
+    found.put(child)
+  }
+
   found
 }
 
@@ -128,17 +148,27 @@ fn cut_stays<Id: Key + Copy + Owned, Time: Ordered + Copy + Owned>(
   known: History<Id, Time>,
   gap: Period<Time>,
 ) {
-  var date = gap.start
+  claim every child: Id {
+    every parent: Id {
+      every date: Time {
+        if is_rostered(old rosters, child, parent, date) and not (child == node and gap.has(date)) {
+          is_rostered(rosters, child, parent, date)
+        }
+      }
+    }
+  }
+
+  var reached = gap.start
   loop {
-    if known.step_on(date) is some(step)
+    if known.step_on(reached) is some(step)
         and step.place is :under(parent)
         and edit rosters.get(parent) is some(roster) {
       roster.cut(node, known.rank, step.start, gap)
     }
 
-    next = known.next_change(date) else return
+    next = known.next_change(reached) else return
     if not gap.has(next) { return }
-    date = next
+    reached = next
   }
 }
 

@@ -53,6 +53,10 @@ internal fn History.step_on(self, date: Time) -> read Step<Id, Time>? {
 
 // The period, along with any time just before or after it when the node is in this place already.
 internal fn History.joined(self, period: Period<Time>, place: Place<Id>) -> Period<Time> {
+  claim every date: Time {
+    if period.has(date) { result.has(date) } else if result.has(date) { @place(date) == place }
+  }
+
   var start = period.start, end = period.end
   earlier = @steps[..@steps.partition_point(step => step.start < period.start)]
   if earlier.last() is some(step) and step.place == place { start = step.start }

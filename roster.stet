@@ -1,6 +1,6 @@
 // The links to one parent, kept so that those of any time can be found without visiting the others.
 
-import ./period { Period, is_before_end, later_end }
+import ./period { Period, is_before_end, is_past_end, later_end }
 
 // A full shelf is split in two.
 const full_size = 64
@@ -18,6 +18,7 @@ type Shelf<Id: Key + Copy + Owned, Time: Ordered + Copy + Owned> {
   stays: List<Stay<Id, Time>>,
   span: Period<Time>,
 }
+  claim every stay in @stays { is_within(stay.period, @span) }
 
 // The stays run from shelf to shelf in the order of their starts, and then of their ranks.
 internal type Roster<Id: Key + Copy + Owned, Time: Ordered + Copy + Owned> {
@@ -30,10 +31,21 @@ internal fn Roster.is_empty(self) -> Bool { @shelves.is_empty() }
 
 // The children of any date from `first` up to and including `last`, once for each of their stays.
 internal fn Roster.children(self, first: Time, last: Time?) -> List<Id> {
+  claim every child: Id {
+    every date: Time {
+      if first <= date and not is_past_end(date, last) and @lists(child, date) { result.has(child) }
+    }
+  }
+
   var found = List<Id>()
-  for shelf in @shelves {
+  for at, shelf in @shelves {
+    invariant every done in @shelves[..at] { has_found(found, done.stays, first, last) }
+
     if not reaches(shelf.span, first, last) { continue }
-    for stay in shelf.stays {
+    for position, stay in shelf.stays {
+      invariant every done in @shelves[..at] { has_found(found, done.stays, first, last) }
+      invariant has_found(found, shelf.stays[..position], first, last)
+
       if reaches(stay.period, first, last) { found.push(stay.child) }
     }
   }
@@ -42,6 +54,12 @@ internal fn Roster.children(self, first: Time, last: Time?) -> List<Id> {
 }
 
 internal fn Roster.add(edit self, take stay: Stay<Id, Time>) {
+  claim every child: Id {
+    every date: Time {
+      if (old self).lists(child, date) or (old stay).is_about(child, date) { @lists(child, date) }
+    }
+  }
+
   if @shelves.is_empty() { return @shelves.push(Shelf.of([stay])) }
 
   at = @shelf_for(stay.period.start, stay.rank)
@@ -59,6 +77,14 @@ internal fn Roster.add(edit self, take stay: Stay<Id, Time>) {
 
 // Takes a gap out of the child's stay that has this start, if there is one.
 internal fn Roster.cut(edit self, child: Id, rank: Int, start: Time, gap: Period<Time>) {
+  claim every other: Id {
+    every date: Time {
+      if (old self).lists(other, date) and not (other == child and gap.has(date)) {
+        @lists(other, date)
+      }
+    }
+  }
+
   if @shelves.is_empty() { return }
   at = @shelf_for(start, rank)
   edit shelf = @shelves[at]
@@ -67,8 +93,9 @@ internal fn Roster.cut(edit self, child: Id, rank: Int, start: Time, gap: Period
   }) else return
 
   period = copy shelf.stays[position].period
-  if period.start < gap.start {
-    shelf.stays[position].period = Period { start: period.start, end: gap.start }
+  lost = period.overlap(gap) else return
+  if period.start < lost.start {
+    shelf.stays[position].period = Period { start: period.start, end: lost.start }
   } else {
     remove_and_shrink(edit shelf.stays, position)
   }
@@ -79,7 +106,7 @@ internal fn Roster.cut(edit self, child: Id, rank: Int, start: Time, gap: Period
     shelf.span = span_of(shelf.stays)
   }
 
-  if gap.end is some(end) and is_before_end(end, period.end) {
+  if lost.end is some(end) and is_before_end(end, period.end) {
     @add(Stay { child, rank, period: Period { start: end, end: period.end } })
   }
 }
@@ -89,7 +116,24 @@ internal spec fn Roster.lists(self, child: Id, date: Time) -> Bool {
 }
 
 spec fn Shelf.lists(self, child: Id, date: Time) -> Bool {
-  any stay in @stays { stay.child == child and stay.period.has(date) }
+  any stay in @stays { stay.is_about(child, date) }
+}
+
+spec fn Stay.is_about(self, child: Id, date: Time) -> Bool { @child == child and @period.has(date) }
+
+spec fn has_found<Id: Key + Copy + Owned, Time: Ordered + Copy + Owned>(
+  found: [Id],
+  stays: [Stay<Id, Time>],
+  first: Time,
+  last: Time?,
+) -> Bool {
+  every stay in stays {
+    if reaches(stay.period, first, last) { found.has(stay.child) }
+  }
+}
+
+spec fn is_within<Time: Ordered + Copy + Owned>(period: Period<Time>, span: Period<Time>) -> Bool {
+  span.start <= period.start and later_end(span.end, period.end) == span.end
 }
 
 // The position of the shelf that has this stay, or would be given it.
@@ -111,6 +155,8 @@ fn Stay.is_up_to(self, start: Time, rank: Int) -> Bool {
 fn span_of<Id: Key + Copy + Owned, Time: Ordered + Copy + Owned>(
   stays: [Stay<Id, Time>],
 ) -> Period<Time> {
+  claim every stay in stays { is_within(stay.period, result) }
+
   var span = stays[0].period
   for stay in stays { span = span_of_both(span, stay.period) }
   span

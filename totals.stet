@@ -142,8 +142,15 @@ pub fn Hierarchy.totals<Id: Key + Copy + Owned, Time: Ordered + Copy + Owned, Am
     nodes = @credited_chain(fact.node, fact.date, credit)
     if nodes.is_empty() {
       has_nowhere_to_start =
-        credit is :on_or_inherited(_) and @successor(fact.node, fact.date) is none
+        credit is :on_or_inherited(_) and @successor_chain(fact.node, fact.date).is_empty()
       date = if has_nowhere_to_start { fact.date } else { credit.tree_date(fact.date) }
+
+      // A living node would be its own successor, and so have a chain.
+      prove not @is_alive(fact.node, date) by {
+        @merged.top_step(fact.node, date)
+        @chart.chain_step(fact.node, date)
+      }
+
       fail Unplaced { index, node: fact.node, date }
     }
 

@@ -217,7 +217,6 @@ fn Hierarchy.first_orphan(
   var earliest: Refusal<Id, Time>? = none
   possible = @chart.possible_children(parent, within.start, within.end)
   for child in possible {
-    invariant if earliest is some(refused) { @is_orphan_refusal(refused, parent, target, within) }
     invariant every done: Id {
       every date: Time {
         if possible.has(done)

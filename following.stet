@@ -15,7 +15,6 @@ fn Hierarchy.end_of_merges(self, node: Id, date: Time) -> Id {
     decreases @merged.trail(current, date).size
     invariant @merged.top(node, date) == @merged.top(current, date)
 
-    proof @merged.top_step(current, date)
     proof @merged.trail_step(current, date)
     :under(target) = @merged.place(current, date) else return current
     current = target

@@ -27,8 +27,6 @@ internal type Roster<Id: Key + Copy + Owned, Time: Ordered + Copy + Owned> {
 
 internal fn Roster.new() -> Roster<Id, Time> { Roster { shelves: [] } }
 
-internal fn Roster.is_empty(self) -> Bool { @shelves.is_empty() }
-
 // The children of any date from `first` up to and including `last`, once for each of their stays.
 internal fn Roster.children(self, first: Time, last: Time?) -> List<Id> {
   claim every child: Id {

@@ -45,5 +45,5 @@ test "a roster agrees with a plain list as it grows to many shelves and is empti
     expect roster.children(date, date) == expected.map(kept => kept.child)
   }
 
-  expect roster.is_empty()
+  expect roster.shelves.is_empty()
 }

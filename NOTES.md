@@ -1,7 +1,7 @@
 # Notes
 
 ## Open questions about the spec
-None.
+- **Does anyone rely on which of several tied orphans a refusal names, or on the order of `Hierarchy.children`?** Neither is promised. For a parent that has had at most 128 children, both go by when each was first put under it. For any further children they go by the start of the link, since remembering when each first came takes the memory that a row of merges can't spare.
 
 ## Rules that must always hold
 1. On no date is a node under itself, directly or through others.

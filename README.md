@@ -112,7 +112,7 @@ A fact is never dropped. If one has no chain, the call fails with `Unplaced`, wh
 Amounts are added with `+`, in the order of the list. The call panics if a running total of integers, Decimals or Durations overflows, even if later facts would bring it back. A Duration holds about 320 million hours, which 100,000 people work in two years, so total such times as Ints of seconds. A total of floats is rounded, and can reach infinity.
 
 ## Speed
-A fact or a `chain` takes one lookup for each ancestor. A move climbs from the new parent once for each time that its chain changes during the period. `tree_on` looks at every node. `children`, `remove` and `merge` look at the children of their own date or period, and at most 128 others, so ten years of daily lists for a depot that gets 100 new parcels a day take well under a second. A backdated change takes longer for each later move of its node or its parent, so enter old history oldest first. `from_links` does that itself, whatever order the links are in. In bench/main.stet, a company of 100,000 nodes takes 200,000 moves in about half a second, and totals a million facts in a little over two.
+A fact or a `chain` takes one lookup for each ancestor. A move climbs from the new parent once for each time that its chain changes during the period. `tree_on` looks at every node. `children`, `remove` and `merge` look at the children of their own date or period, and at most 128 others. They skip the links of other times in batches, so ten years of daily lists for a depot that gets 100 new parcels a day take well under a second. A backdated change takes longer for each later move of its node or its parent, so enter old history oldest first. `from_links` does that itself, whatever order the links are in. In bench/main.stet, a company of 100,000 nodes takes 200,000 moves in about half a second, and totals a million facts in a little over two.
 
 A `successor`, or a fact, takes one more lookup for each merge that it follows. A merge writes a link for each of the source's children each time that the target's successor changes. Ten thousand merges of small teams in a company of 100,000 take about a tenth of a second. Long rows of teams that are each merged into the next cost more, since every member needs a link to each later team. A row of 1,000 teams of eight makes four million links, and takes 600 MB and from 2 to 5 seconds, whichever merge is entered first. If a row's merges are all on one date, few links are kept, but each merge still hands over everyone so far. A row of 2,000 teams of eight takes about 4 seconds and 30 MB.
 

@@ -1,8 +1,5 @@
 # Notes
 
-## Open questions about the spec
-- **Does anyone rely on which of several tied orphans a refusal names, or on the order of `Hierarchy.children`?** Neither is promised. For a parent that has had at most 128 children, both go by when each was first put under it. For any further children they go by the start of the link, since remembering when each first came takes the memory that a row of merges can't spare.
-
 ## Rules that must always hold
 1. On no date is a node under itself, directly or through others.
 2. On no date is a living node under a parent that isn't alive.
@@ -26,7 +23,7 @@ Changes:
 - A move isn't remembered once it no longer changes the parent. So a move to the parent that a node already has is accepted, and records nothing. Stretches with the same parent are joined, and a later `move` runs through the date where they met.
 - After a temporary move, a node goes back to the parent that it had when that move was entered, even if it has since been given an earlier move.
 - If an add, a move or a removal has several things wrong with it, the refusal is for the first of these in this order, even if another comes earlier in time: the node's own lifetime, a node that's named as its own new parent, a parent with no successor, and any other loop.
-- If a removal would orphan several children, the refusal names one of those that would be orphaned first.
+- If a removal or a merge would orphan several children, the refusal names one of those that would be orphaned first. Which one isn't promised.
 - A merged node may be added again under itself, or under a node that's merged into it, since the parent's successors are those from before the change. If North is merged into South, adding North under North puts it under South. Adding a node under itself is refused as an orphan if it has no successor at some time in the period.
 - A removal is refused if the node isn't alive at any time in its period, so that a misspelled name is noticed. If it's alive for part of the period, that part is removed.
 

@@ -1,171 +1,172 @@
-import ./helpers { Org, acme, between, refusal, refused, since }
+import ./helpers { Org, between, co, refusal, refused, since }
 
 test "a node is alive for the period that it was added for" {
-  var org = acme()
-  org.add("fair", "south", between(2022, 2024))
-  expect org.place("fair", 2021) == :absent and org.place("fair", 2024) == :absent
-  expect org.place("fair", 2022) == :under("south") and org.place("acme", 2022) == :root
+  var org = co()
+  org.add("Fair", "South", between(2022, 2024))
+  expect org.place("Fair", 2021) == :absent and org.place("Fair", 2024) == :absent
+  expect org.place("Fair", 2022) == :under("South") and org.place("Co", 2022) == :root
   expect org.place("unknown", 2022) == :absent
 }
 
 test "a node can live again, but not twice at once" {
-  var org = acme()
-  org.add("fair", "south", between(2022, 2024))
-  org.add("fair", "north", between(2026, 2028))
-  expect refused(() => org.add("fair", "acme", since(2023)))
-    == refusal(:already_alive("fair"), between(2023, 2024))
-  expect not org.is_alive("fair", 2025)
+  var org = co()
+  org.add("Fair", "South", between(2022, 2024))
+  org.add("Fair", "North", between(2026, 2028))
+  expect refused(() => org.add("Fair", "Co", since(2023)))
+    == refusal(:already_alive("Fair"), between(2023, 2024))
+  expect not org.is_alive("Fair", 2025)
 }
 
 test "a node can't be added before its parent begins, or outlast it" {
-  var org = acme()
-  org.add("fair", "south", between(2022, 2024))
-  expect refused(() => org.add("stall", "fair", between(2021, 2023)))
-    == refusal(:orphan("stall", "fair"), between(2021, 2022))
-  expect refused(() => org.add("stall", "fair", since(2022)))
-    == refusal(:orphan("stall", "fair"), since(2024))
-  org.add("stall", "fair", between(2022, 2024))
+  var org = co()
+  org.add("Fair", "South", between(2022, 2024))
+  expect refused(() => org.add("Stall", "Fair", between(2021, 2023)))
+    == refusal(:orphan("Stall", "Fair"), between(2021, 2022))
+  expect refused(() => org.add("Stall", "Fair", since(2022)))
+    == refusal(:orphan("Stall", "Fair"), since(2024))
+  org.add("Stall", "Fair", between(2022, 2024))
 }
 
 test "a node can't be added under itself, or under one that was never added" {
   var org = Org.new()
-  parent = each("fair", "unknown")
-  expect refused(() => org.add("fair", parent, since(2020)))
-    == refusal(:orphan("fair", parent), since(2020))
+  parent = each("Fair", "unknown")
+  expect refused(() => org.add("Fair", parent, since(2020)))
+    == refusal(:orphan("Fair", parent), since(2020))
 }
 
 test "a move takes the node's descendants with it, and leaves the past alone" {
-  var org = acme()
-  org.move("north", "south", 2024)
-  expect org.chain("oslo", 2023) == ["oslo", "north", "acme"]
-  expect org.chain("oslo", 2024) == ["oslo", "north", "south", "acme"]
-  org.move("north", none, 2025)
-  expect org.chain("oslo", 2025) == ["oslo", "north"]
+  var org = co()
+  org.move("North", "South", 2024)
+  expect org.chain("Lyon", 2023) == ["Lyon", "North", "Co"]
+  expect org.chain("Lyon", 2024) == ["Lyon", "North", "South", "Co"]
+  org.move("North", none, 2025)
+  expect org.chain("Lyon", 2025) == ["Lyon", "North"]
 }
 
 test "a backdated move lasts until the next one, or until the node's end" {
-  var org = acme()
-  org.add("fair", "north", between(2020, 2030))
-  org.move("fair", "oslo", 2026)
-  org.move("fair", "south", 2022)
-  expect org.periods_under("fair", "south") == [between(2022, 2026)]
-  expect org.periods_under("fair", "oslo") == [between(2026, 2030)]
+  var org = co()
+  org.add("Fair", "North", between(2020, 2030))
+  org.move("Fair", "Lyon", 2026)
+  org.move("Fair", "South", 2022)
+  expect org.periods_under("Fair", "South") == [between(2022, 2026)]
+  expect org.periods_under("Fair", "Lyon") == [between(2026, 2030)]
 }
 
 test "a backdated move runs through a later one that no longer changes the parent" {
-  var org = acme()
-  org.move("oslo", "south", 2028)
-  org.move("oslo", "south", 2026)
-  expect org.next_change("oslo", 2027) is none
-  org.move("oslo", "acme", 2027)
-  expect org.periods_under("oslo", "south") == [between(2026, 2027)]
-  expect org.place("oslo", 2028) == :under("acme")
+  var org = co()
+  org.move("Lyon", "South", 2028)
+  org.move("Lyon", "South", 2026)
+  expect org.next_change("Lyon", 2027) is none
+  org.move("Lyon", "Co", 2027)
+  expect org.periods_under("Lyon", "South") == [between(2026, 2027)]
+  expect org.place("Lyon", 2028) == :under("Co")
 }
 
 test "a move for a period replaces the moves in it, and then gives way" {
-  var org = acme()
-  org.move("oslo", "acme", 2023)
-  org.move_during("oslo", "south", between(2022, 2025))
-  expect org.periods_under("oslo", "south") == [between(2022, 2025)]
-  expect org.place("oslo", 2025) == :under("acme")
+  var org = co()
+  org.move("Lyon", "Co", 2023)
+  org.move_during("Lyon", "South", between(2022, 2025))
+  expect org.periods_under("Lyon", "South") == [between(2022, 2025)]
+  expect org.place("Lyon", 2025) == :under("Co")
 }
 
 test "the return from a move for a period stays, even if the node moves before it" {
-  var org = acme()
-  org.move_during("oslo", "south", between(2030, 2031))
-  org.move("oslo", "acme", 2027)
-  expect org.place("oslo", 2029) == :under("acme")
-  expect org.place("oslo", 2031) == :under("north")
+  var org = co()
+  org.move_during("Lyon", "South", between(2030, 2031))
+  org.move("Lyon", "Co", 2027)
+  expect org.place("Lyon", 2029) == :under("Co")
+  expect org.place("Lyon", 2031) == :under("North")
 }
 
 test "a move that would form a loop years later is refused, with those years" {
-  var org = acme()
-  org.move_during("south", "oslo", between(2040, 2045))
-  expect refused(() => org.move("north", "south", 2024))
-    == refusal(:cycle("north", "south"), between(2040, 2045))
-  expect org.place("north", 2024) == :under("acme")
+  var org = co()
+  org.move_during("South", "Lyon", between(2040, 2045))
+  expect refused(() => org.move("North", "South", 2024))
+    == refusal(:cycle("North", "South"), between(2040, 2045))
+  expect org.place("North", 2024) == :under("Co")
 }
 
 test "two nodes can each be under the other, at different times" {
-  var org = acme()
-  org.move("south", "north", 2030)
-  org.move_during("north", "south", between(2020, 2030))
-  expect org.chain("north", 2029) == ["north", "south", "acme"]
-  expect org.chain("south", 2030) == ["south", "north", "acme"]
+  var org = co()
+  org.move("South", "North", 2030)
+  org.move_during("North", "South", between(2020, 2030))
+  expect org.chain("North", 2029) == ["North", "South", "Co"]
+  expect org.chain("South", 2030) == ["South", "North", "Co"]
 }
 
 test "a node can't be its own parent" {
-  var org = acme()
-  expect refused(() => org.move("oslo", "oslo", 2024))
-    == refusal(:cycle("oslo", "oslo"), since(2024))
+  var org = co()
+  expect refused(() => org.move("Lyon", "Lyon", 2024))
+    == refusal(:cycle("Lyon", "Lyon"), since(2024))
 }
 
 test "a move needs both nodes alive throughout" {
-  var org = acme()
-  org.add("fair", "south", between(2022, 2024))
-  expect refused(() => org.move("fair", "north", 2021))
-    == refusal(:not_alive("fair"), between(2021, 2022))
-  expect refused(() => org.move_during("fair", "north", since(2023)))
-    == refusal(:not_alive("fair"), since(2024))
-  expect refused(() => org.move("oslo", "fair", 2023))
-    == refusal(:orphan("oslo", "fair"), since(2024))
+  var org = co()
+  org.add("Fair", "South", between(2022, 2024))
+  expect refused(() => org.move("Fair", "North", 2021))
+    == refusal(:not_alive("Fair"), between(2021, 2022))
+  expect refused(() => org.move_during("Fair", "North", since(2023)))
+    == refusal(:not_alive("Fair"), since(2024))
+  expect refused(() => org.move("Lyon", "Fair", 2023))
+    == refusal(:orphan("Lyon", "Fair"), since(2024))
 }
 
 test "closing a node keeps its past, and cancels its later moves" {
-  var org = acme()
-  org.move("oslo", "south", 2030)
-  org.remove("oslo", since(2025))
-  expect org.lifetime("oslo") == [between(2020, 2025)]
-  expect org.periods_under("oslo", "south").is_empty()
-  org.remove("south", since(2025))
+  var org = co()
+  org.move("Lyon", "South", 2030)
+  org.remove("Lyon", since(2025))
+  expect org.lifetime("Lyon") == [between(2020, 2025)]
+  expect org.periods_under("Lyon", "South").is_empty()
+  org.remove("South", since(2025))
 }
 
 test "a node can be taken out for a while, or altogether" {
-  var org = acme()
-  org.remove("oslo", between(2022, 2023))
-  expect org.lifetime("oslo") == [between(2020, 2022), since(2023)]
-  org.remove("oslo", since(1900))
-  expect org.lifetime("oslo").is_empty()
+  var org = co()
+  org.remove("Lyon", between(2022, 2023))
+  expect org.lifetime("Lyon") == [between(2020, 2022), since(2023)]
+  org.remove("Lyon", since(1900))
+  expect org.lifetime("Lyon").is_empty()
 }
 
 test "a node can't be closed if it has a child years later, and the earliest is named" {
-  var org = acme()
-  org.add("fair", "south", between(2050, 2051))
-  org.move_during("oslo", "south", between(2040, 2045))
-  expect refused(() => org.remove("south", since(2025)))
-    == refusal(:orphan("oslo", "south"), between(2040, 2045))
+  var org = co()
+  org.add("Fair", "South", between(2050, 2051))
+  org.move_during("Lyon", "South", between(2040, 2045))
+  expect refused(() => org.remove("South", since(2025)))
+    == refusal(:orphan("Lyon", "South"), between(2040, 2045))
 }
 
 test "a node can close on the date that its last child leaves" {
-  var org = acme()
-  org.move("oslo", "south", 2025)
-  expect refused(() => org.remove("north", since(2024)))
-    == refusal(:orphan("oslo", "north"), between(2024, 2025))
-  org.remove("north", since(2025))
+  var org = co()
+  org.move("Lille", "South", 2024)
+  org.move("Lyon", "South", 2025)
+  expect refused(() => org.remove("North", since(2024)))
+    == refusal(:orphan("Lyon", "North"), between(2024, 2025))
+  org.remove("North", since(2025))
 }
 
 test "a removal that would remove nothing is refused" {
-  var org = acme()
-  expect refused(() => org.remove("olso", since(2025))) == refusal(:not_alive("olso"), since(2025))
-  expect refused(() => org.remove("oslo", between(2010, 2020)))
-    == refusal(:not_alive("oslo"), between(2010, 2020))
+  var org = co()
+  expect refused(() => org.remove("Loyn", since(2025))) == refusal(:not_alive("Loyn"), since(2025))
+  expect refused(() => org.remove("Lyon", between(2010, 2020)))
+    == refusal(:not_alive("Lyon"), between(2010, 2020))
 }
 
 test "a refusal says what's wrong, and when" {
-  expect "{refusal(:already_alive("oslo"), since(2020))}" == "oslo is already alive from 2020 on"
-  expect "{refusal(:not_alive("oslo"), since(2020))}" == "oslo isn't alive from 2020 on"
-  expect "{refusal(:cycle("north", "oslo"), since(2020))}"
-    == "moving north under oslo would form a loop from 2020 on"
-  expect "{refusal(:orphan("oslo", "north"), between(2020, 2021))}"
-    == "oslo would be left without its parent north from 2020 until 2021"
+  expect "{refusal(:already_alive("Lyon"), since(2020))}" == "Lyon is already alive from 2020 on"
+  expect "{refusal(:not_alive("Lyon"), since(2020))}" == "Lyon isn't alive from 2020 on"
+  expect "{refusal(:cycle("North", "Lyon"), since(2020))}"
+    == "moving North under Lyon would form a loop from 2020 on"
+  expect "{refusal(:orphan("Lyon", "North"), between(2020, 2021))}"
+    == "Lyon would be left without its parent North from 2020 until 2021"
 }
 
 test "changes to a copy can be kept or dropped together" {
-  var org = acme()
+  var org = co()
   var draft = org
-  draft.move("oslo", "south", 2025)
-  draft.remove("north", since(2025))
-  expect org.place("oslo", 2025) == :under("north")
+  for city in ["Lyon", "Lille"] { draft.move(city, "South", 2025) }
+  draft.remove("North", since(2025))
+  expect org.place("Lyon", 2025) == :under("North")
   org = draft
-  expect org.place("oslo", 2025) == :under("south") and not org.is_alive("north", 2025)
+  expect org.place("Lyon", 2025) == :under("South") and not org.is_alive("North", 2025)
 }

@@ -11,22 +11,6 @@ pub fn refusal(reason: Reason<Text>, period: Period<Int>) -> Refusal<Text, Int> 
   Refusal { reason, period }
 }
 
-// From 2020 on, acme has north and south under it, and north has oslo.
-pub fn acme() -> Org {
-  var org = Org.new()
-  org.add("acme", none, since(2020))
-  org.add("north", "acme", since(2020))
-  org.add("south", "acme", since(2020))
-  org.add("oslo", "north", since(2020))
-  org
-}
-
-// Tries a change, and returns its refusal if there was one.
-pub fn refused(change: fn() fails Refusal<Text, Int>) -> Refusal<Text, Int>? {
-  change() catch problem { return problem }
-  none
-}
-
 // From 2020 on, Co has North, South and East under it, and North has Lyon and Lille.
 pub fn co() -> Org {
   var org = Org.new()
@@ -34,6 +18,12 @@ pub fn co() -> Org {
   for region in ["North", "South", "East"] { org.add(region, "Co", since(2020)) }
   for city in ["Lyon", "Lille"] { org.add(city, "North", since(2020)) }
   org
+}
+
+// Tries a change, and returns its refusal if there was one.
+pub fn refused(change: fn() fails Refusal<Text, Int>) -> Refusal<Text, Int>? {
+  change() catch problem { return problem }
+  none
 }
 
 pub fn link(node: Str, parent: Text?, period: Period<Int>) -> Link<Text, Int> {

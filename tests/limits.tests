@@ -3,10 +3,15 @@
 import hierarchy { Fact }
 import sim
 import tasks
-import ./helpers { acme }
+import ./helpers { co }
 
 type Usd = Decimal(2)
-type Team = north | oslo | south
+
+table Team | node: Str {
+  north    | "North"
+  lyon     | "Lyon"
+  south    | "South"
+}
 
 // An amount is some halves of the largest one, and a few units more or less.
 data Drawn { team: Team, halves: Small, units: Small }
@@ -24,14 +29,14 @@ test "a total of integers or Decimals is exact, or else the call panics" (drawn:
 
 // The type holds from `low` to `high` units. The call may only panic if a running sum doesn't fit.
 fn expect_exact<Amount: Addable>(drawn: [Drawn], low: Int, high: Int, of_units: fn(Int) -> Amount) {
-  org = acme()
+  org = co()
   var facts = List<Fact<Text, Int, Amount>>(), own = Map<Text, i128>(), total = Map<Text, i128>()
   var do_all_fit = true
   for one in drawn {
     units = Int((i128(high) * one.halves / 2 + one.units).clamp(low, high))
-    facts.push(Fact { node: one.team.name, date: 2021, amount: of_units(units) })
-    own.get_or_insert(one.team.name, 0) += units
-    for node in org.chain(one.team.name, 2021) { total.get_or_insert(node, 0) += units }
+    facts.push(Fact { node: one.team.node, date: 2021, amount: of_units(units) })
+    own.get_or_insert(one.team.node, 0) += units
+    for node in org.chain(one.team.node, 2021) { total.get_or_insert(node, 0) += units }
     if (own.values() + total.values()).any(sum => not low <= sum <= high) { do_all_fit = false }
   }
 

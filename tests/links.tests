@@ -2,17 +2,17 @@ import bytes { Bytes }
 import hierarchy { Hierarchy, Link, Period }
 import json { Json }
 import time { Date }
-import ./helpers { Org, acme, between, link, refusal, refused, since }
+import ./helpers { Org, between, co, link, refusal, refused, since }
 
 test "a node's links are joined where its parent stays the same" {
-  var org = acme()
-  org.move("oslo", "north", 2022)
-  org.move("oslo", none, 2024)
-  org.remove("oslo", between(2026, 2027))
-  expect org.links_of("oslo") == [
-    link("oslo", "north", between(2020, 2024)),
-    link("oslo", none, between(2024, 2026)),
-    link("oslo", none, since(2027)),
+  var org = co()
+  org.move("Lyon", "North", 2022)
+  org.move("Lyon", none, 2024)
+  org.remove("Lyon", between(2026, 2027))
+  expect org.links_of("Lyon") == [
+    link("Lyon", "North", between(2020, 2024)),
+    link("Lyon", none, between(2024, 2026)),
+    link("Lyon", none, since(2027)),
   ]
 }
 
@@ -77,12 +77,12 @@ Saved is Json, Bytes
 
 test "links can be saved as JSON or bytes, and an empty period isn't read back" {
   var org = Hierarchy<Text, Date>.new()
-  org.add("acme", none, Period.since(Date { year: 2020, month: 1, day: 1 }))
+  org.add("Co", none, Period.since(Date { year: 2020, month: 1, day: 1 }))
   text = json.encode(Saved { links: org.links() })
   expect Hierarchy.from_links(json.decode<Saved>(text).links).links() == org.links()
   expect bytes.try_decode<Saved>(bytes.encode(Saved { links: org.links() }))?.links == org.links()
 
-  empty = `{"links":[{"node":"acme","period":{"start":"2020-01-01","end":"2020-01-01"}}]}`
+  empty = `{"links":[{"node":"Co","period":{"start":"2020-01-01","end":"2020-01-01"}}]}`
   expect json.decode<Saved>(empty) fails _
   expect json.decode<Saved>(empty.replace(`"end":"2020`, `"end":"2021`)).links.size == 1
 }

@@ -1,69 +1,69 @@
 import hierarchy { Credit, Fact, Refusal, Unplaced }
 import sim
 import tasks
-import ./helpers { Org, acme, between, co, since }
+import ./helpers { Org, between, co, since }
 
 type Usd = Decimal(2)
 
 fn sale(node: Str, date: Int, amount: Int) -> Fact<Text, Int, Int> { Fact { node, date, amount } }
 
-// Oslo moves from the north to the south in 2024.
+// Lyon moves from North to South in 2024.
 fn reorganized() -> Org {
-  var org = acme()
-  org.move("oslo", "south", 2024)
+  var org = co()
+  org.move("Lyon", "South", 2024)
   org
 }
 
 test "a fact goes to the ancestors of its own date, which on the day of a move are the new ones" {
-  sales = [sale("oslo", 2024, 20), sale("oslo", 2023, 1), sale("north", 2025, 300)]
+  sales = [sale("Lyon", 2024, 20), sale("Lyon", 2023, 1), sale("North", 2025, 300)]
   totals = reorganized().totals(sales, :then)
-  expect totals.total("north") == 301 and totals.own("north") == 300
-  expect totals.total("south") == 20 and totals.own("south") == 0
-  expect totals.total("oslo") == 21 and totals.total("acme") == 321
+  expect totals.total("North") == 301 and totals.own("North") == 300
+  expect totals.total("South") == 20 and totals.own("South") == 0
+  expect totals.total("Lyon") == 21 and totals.total("Co") == 321
 }
 
 test "facts can be restated under a later tree, or an earlier one" {
-  sales = [sale("oslo", 2023, 1), sale("oslo", 2024, 20)]
+  sales = [sale("Lyon", 2023, 1), sale("Lyon", 2024, 20)]
   later = reorganized().totals(sales, :on(2030))
-  expect later.total("north") == 0 and later.total("south") == 21
+  expect later.total("North") == 0 and later.total("South") == 21
   earlier = reorganized().totals(sales, :on(2020))
-  expect earlier.total("north") == 21 and earlier.total("south") == 0
+  expect earlier.total("North") == 21 and earlier.total("South") == 0
 }
 
 test "a fact from outside its node's life has no ancestors of its own, but can be restated" {
-  sales = [sale("oslo", 2021, 1), sale("oslo", 2019, 20)]
-  expect acme().totals(sales, :then) fails Unplaced { index: 1, node: "oslo", date: 2019 }
-  expect acme().totals(sales, :on(2021)).total("north") == 21
+  sales = [sale("Lyon", 2021, 1), sale("Lyon", 2019, 20)]
+  expect co().totals(sales, :then) fails Unplaced { index: 1, node: "Lyon", date: 2019 }
+  expect co().totals(sales, :on(2021)).total("North") == 21
 }
 
 test "a closed node's facts are refused, unless they may be inherited" {
-  var org = acme()
-  org.remove("oslo", since(2024))
-  org.move("north", "south", 2025)
-  sales = [sale("oslo", 2021, 5)]
-  expect org.totals(sales, :on(2026)) fails Unplaced { index: 0, node: "oslo", date: 2026 }
+  var org = co()
+  org.remove("Lyon", since(2024))
+  org.move("North", "South", 2025)
+  sales = [sale("Lyon", 2021, 5)]
+  expect org.totals(sales, :on(2026)) fails Unplaced { index: 0, node: "Lyon", date: 2026 }
 
   totals = org.totals(sales, :on_or_inherited(2026))
-  expect totals.nodes() == ["north", "south", "acme"]
-  expect totals.own("north") == 5 and totals.total("south") == 5
+  expect totals.nodes() == ["North", "South", "Co"]
+  expect totals.own("North") == 5 and totals.total("South") == 5
 }
 
 test "a fact that nobody is left to inherit is refused" {
-  var org = acme()
-  org.add("venture", none, between(2020, 2022))
-  expect org.totals([sale("venture", 2021, 5)], :on_or_inherited(2026)) fails Unplaced {
+  var org = co()
+  org.add("Venture", none, between(2020, 2022))
+  expect org.totals([sale("Venture", 2021, 5)], :on_or_inherited(2026)) fails Unplaced {
     index: 0,
-    node: "venture",
+    node: "Venture",
     date: 2026,
   }
 }
 
 test "a fact from after its node closed has nobody to inherit it" {
-  var org = acme()
-  org.remove("oslo", since(2024))
-  expect org.totals([sale("oslo", 2025, -5)], :on_or_inherited(2026)) fails Unplaced {
+  var org = co()
+  org.remove("Lyon", since(2024))
+  expect org.totals([sale("Lyon", 2025, -5)], :on_or_inherited(2026)) fails Unplaced {
     index: 0,
-    node: "oslo",
+    node: "Lyon",
     date: 2025,
   }
 }
@@ -140,22 +140,22 @@ test "a merged node's fact is refused once its target closes, unless it may be i
 test "money adds up exactly, and a refund cancels a sale" {
   amounts: List<Usd> = [0.10, 0.20, -0.30]
   totals =
-    acme().totals(amounts.map(amount => Fact { node: Text("oslo"), date: 2021, amount }), :then)
-  expect totals.total("acme") == 0 and totals.nodes() == ["oslo", "north", "acme"]
+    co().totals(amounts.map(amount => Fact { node: Text("Lyon"), date: 2021, amount }), :then)
+  expect totals.total("Co") == 0 and totals.nodes() == ["Lyon", "North", "Co"]
 }
 
-// Acme's total, if the first amount is Oslo's and the second is another node's.
+// Co's total, if the first amount is Lyon's and the second is another node's.
 fn total_of<Amount: Addable>(first: Amount, other: Str, second: Amount) -> Amount {
   facts: List<Fact<Text, Int, Amount>> = [
-    Fact { node: "oslo", date: 2021, amount: first },
+    Fact { node: "Lyon", date: 2021, amount: first },
     Fact { node: other, date: 2021, amount: second },
   ]
 
-  acme().totals(facts, :then).total("acme")
+  co().totals(facts, :then).total("Co")
 }
 
 test "a total that overflows panics, whether it's a node's own or only an ancestor's" {
-  other = each("oslo", "south")
+  other = each("Lyon", "South")
   (limit, step) = each((Int.max_value(), 1), (Int.min_value(), -1))
   expect total_of(limit - step, other, step) == limit
 
@@ -168,36 +168,36 @@ test "a total that overflows panics, whether it's a node's own or only an ancest
 
 test "a total of money or of small integers panics at its own type's limit" {
   most = Usd.units(Int.max_value())
-  expect total_of(u8(254), "south", u8(1)) == 255
-  expect total_of(most - 0.01, "south", 0.01) == most
+  expect total_of(u8(254), "South", u8(1)) == 255
+  expect total_of(most - 0.01, "South", 0.01) == most
 
   sim.allow_panics(2)
-  expect tasks.isolated(() => total_of(u8(255), "south", u8(1))) fails tasks.StopReport {
+  expect tasks.isolated(() => total_of(u8(255), "South", u8(1))) fails tasks.StopReport {
     reason: :panic,
     ..,
   }
 
-  expect tasks.isolated(() => total_of(most, "south", 0.01)) fails tasks.StopReport {
+  expect tasks.isolated(() => total_of(most, "South", 0.01)) fails tasks.StopReport {
     reason: :panic,
     ..,
   }
 }
 
 test "a total of floats is what their + gives, and never panics" (first: F64, second: F64) {
-  expect total_of(F64.max_value(), "south", F64.max_value()) == F64.infinity()
+  expect total_of(F64.max_value(), "South", F64.max_value()) == F64.infinity()
 
-  total = total_of(first, "south", second)
+  total = total_of(first, "South", second)
   expect total == first + second or (total.is_nan() and (first + second).is_nan())
 }
 
 test "a total of Durations can reach their limit, and panics beyond it" {
-  expect total_of(1h, "south", 30m) == 90m
+  expect total_of(1h, "South", 30m) == 90m
 
   longest = Duration.from_ms(Int.max_value())
-  expect total_of(longest - 1h, "south", 1h) == longest
+  expect total_of(longest - 1h, "South", 1h) == longest
 
   sim.allow_panics(1)
-  expect tasks.isolated(() => total_of(longest, "south", 1h)) fails tasks.StopReport {
+  expect tasks.isolated(() => total_of(longest, "South", 1h)) fails tasks.StopReport {
     reason: :panic,
     ..,
   }
@@ -207,23 +207,23 @@ test "a large company's hours are never totaled as less than its divisions'" {
   // Each division has 50,000 people, who work 1,800 hours a year for two years.
   division = 1800h * 50_000 * 2
   sim.allow_panics(1)
-  expect tasks.isolated(() => total_of(division, "south", division)) fails tasks.StopReport {
+  expect tasks.isolated(() => total_of(division, "South", division)) fails tasks.StopReport {
     reason: :panic,
     ..,
   }
 }
 
 test "an unplaced fact says which it is" {
-  expect "{Unplaced<Text, Int> { index: 3, node: "oslo", date: 2019 }}"
-    == "fact 3 can't be counted, as oslo isn't alive on 2019"
+  expect "{Unplaced<Text, Int> { index: 3, node: "Lyon", date: 2019 }}"
+    == "fact 3 can't be counted, as Lyon isn't alive on 2019"
 }
 
 test "a caller can tell a refused change from an unplaced fact" {
-  var org = acme()
-  parent = each("south", "unknown")
+  var org = co()
+  parent = each("South", "unknown")
   problem = {
-    org.move("oslo", parent, 2024)
-    _ = org.totals([sale("oslo", 2019, 1)], :then)
+    org.move("Lyon", parent, 2024)
+    _ = org.totals([sale("Lyon", 2019, 1)], :then)
     "nothing"
   } catch failure {
     match failure {
@@ -232,5 +232,5 @@ test "a caller can tell a refused change from an unplaced fact" {
     }
   }
 
-  expect problem == if parent == "south" { "unplaced" } else { "refused" }
+  expect problem == if parent == "South" { "unplaced" } else { "refused" }
 }

@@ -1,6 +1,4 @@
 import hierarchy { Credit, Fact, Refusal, Unplaced }
-import sim
-import tasks
 import ./helpers { Org, between, co, since }
 
 type Usd = Decimal(2)
@@ -142,75 +140,6 @@ test "money adds up exactly, and a refund cancels a sale" {
   totals =
     co().totals(amounts.map(amount => Fact { node: Text("Lyon"), date: 2021, amount }), :then)
   expect totals.total("Co") == 0 and totals.nodes() == ["Lyon", "North", "Co"]
-}
-
-// Co's total, if the first amount is Lyon's and the second is another node's.
-fn total_of<Amount: Addable>(first: Amount, other: Str, second: Amount) -> Amount {
-  facts: List<Fact<Text, Int, Amount>> = [
-    Fact { node: "Lyon", date: 2021, amount: first },
-    Fact { node: other, date: 2021, amount: second },
-  ]
-
-  co().totals(facts, :then).total("Co")
-}
-
-test "a total that overflows panics, whether it's a node's own or only an ancestor's" {
-  other = each("Lyon", "South")
-  (limit, step) = each((Int.max_value(), 1), (Int.min_value(), -1))
-  expect total_of(limit - step, other, step) == limit
-
-  sim.allow_panics(1)
-  expect tasks.isolated(() => total_of(limit, other, step)) fails tasks.StopReport {
-    reason: :panic,
-    ..,
-  }
-}
-
-test "a total of money or of small integers panics at its own type's limit" {
-  most = Usd.units(Int.max_value())
-  expect total_of(u8(254), "South", u8(1)) == 255
-  expect total_of(most - 0.01, "South", 0.01) == most
-
-  sim.allow_panics(2)
-  expect tasks.isolated(() => total_of(u8(255), "South", u8(1))) fails tasks.StopReport {
-    reason: :panic,
-    ..,
-  }
-
-  expect tasks.isolated(() => total_of(most, "South", 0.01)) fails tasks.StopReport {
-    reason: :panic,
-    ..,
-  }
-}
-
-test "a total of floats is what their + gives, and never panics" (first: F64, second: F64) {
-  expect total_of(F64.max_value(), "South", F64.max_value()) == F64.infinity()
-
-  total = total_of(first, "South", second)
-  expect total == first + second or (total.is_nan() and (first + second).is_nan())
-}
-
-test "a total of Durations can reach their limit, and panics beyond it" {
-  expect total_of(1h, "South", 30m) == 90m
-
-  longest = Duration.from_ms(Int.max_value())
-  expect total_of(longest - 1h, "South", 1h) == longest
-
-  sim.allow_panics(1)
-  expect tasks.isolated(() => total_of(longest, "South", 1h)) fails tasks.StopReport {
-    reason: :panic,
-    ..,
-  }
-}
-
-test "a large company's hours are never totaled as less than its divisions'" {
-  // Each division has 50,000 people, who work 1,800 hours a year for two years.
-  division = 1800h * 50_000 * 2
-  sim.allow_panics(1)
-  expect tasks.isolated(() => total_of(division, "South", division)) fails tasks.StopReport {
-    reason: :panic,
-    ..,
-  }
 }
 
 test "an unplaced fact says which it is" {

@@ -1,9 +1,9 @@
 import hierarchy { Credit, Fact, Period, Unplaced }
 import random
-import ./model { Change, Date, Model, Node, Org, date_count, node_count, random_period, runs }
+import ./model { Change, Date, Model, Node, SmallOrg, date_count, node_count, random_period, runs }
 
 test "any changes have the same effects as in the model" (changes: List<Change>) {
-  var org = Org.new(), plain = Model.new()
+  var org = SmallOrg.new(), plain = Model.new()
   for change in changes { _ = apply_to_both(edit org, edit plain, change) }
   expect_same(org, plain)
 }
@@ -12,7 +12,7 @@ test "any changes have the same effects as in the model" (changes: List<Change>)
 test "long runs of changes have the same effects as in the model" {
   var outcomes = Set<Text>()
   for seed in 0..20 {
-    var rng = random.new(seed), org = Org.new(), plain = Model.new()
+    var rng = random.new(seed), org = SmallOrg.new(), plain = Model.new()
     for _ in 0..150 {
       outcomes.add(apply_to_both(edit org, edit plain, random_change(edit rng)))
       expect_same(org, plain)
@@ -29,7 +29,7 @@ test "long runs of changes have the same effects as in the model" {
 test "merges in a full tree have the same effects as in the model" {
   var outcomes = Set<Text>()
   for seed in 0..300 {
-    var rng = random.new(seed), org = Org.new(), plain = Model.new()
+    var rng = random.new(seed), org = SmallOrg.new(), plain = Model.new()
     fill(edit org, edit plain, edit rng)
     for _ in 0..15 {
       _ = apply_to_both(edit org, edit plain, random_change(edit rng))
@@ -45,7 +45,7 @@ test "merges in a full tree have the same effects as in the model" {
 test "adds and moves under merged parents have the same effects as in the model" {
   var outcomes = Set<Text>()
   for seed in 0..200 {
-    var rng = random.new(seed), org = Org.new(), plain = Model.new()
+    var rng = random.new(seed), org = SmallOrg.new(), plain = Model.new()
     fill(edit org, edit plain, edit rng)
     for _ in 0..4 {
       _ = apply_to_both(edit org, edit plain, random_merge(edit rng))
@@ -68,7 +68,7 @@ test "any facts have the same totals as in the model" (
   drawn: List<(Node, Date, i32)>,
   credit: Credit<Date>,
 ) {
-  var rng = random.new(seed), org = Org.new(), plain = Model.new()
+  var rng = random.new(seed), org = SmallOrg.new(), plain = Model.new()
   for _ in 0..40 {
     _ = apply_to_both(edit org, edit plain, random_change(edit rng))
   }
@@ -103,27 +103,27 @@ test "any facts have the same totals as in the model" (
 }
 
 test "a hierarchy is rebuilt from its links and merges, in any order" (seed: u8) {
-  var rng = random.new(seed), org = Org.new(), plain = Model.new()
+  var rng = random.new(seed), org = SmallOrg.new(), plain = Model.new()
   for _ in 0..40 {
     _ = apply_to_both(edit org, edit plain, random_change(edit rng))
   }
 
   var links = org.links(), merges = org.merges()
-  loaded = Org.from_links(links, merges)
+  loaded = SmallOrg.from_links(links, merges)
   expect loaded.links() == links and loaded.merges() == merges
   rng.shuffle(edit links)
   rng.shuffle(edit merges)
 
   // The nodes take the order of their first links.
   plain.order = Set.of(links.map(link => link.node)).keys()
-  expect_same(Org.from_links(links, merges), plain)
+  expect_same(SmallOrg.from_links(links, merges), plain)
 }
 
 test "a save and a load before each change make no difference" (seed: u8) {
-  var rng = random.new(seed), kept = Org.new(), reloaded = Org.new()
+  var rng = random.new(seed), kept = SmallOrg.new(), reloaded = SmallOrg.new()
   for _ in 0..40 {
     change = random_change(edit rng)
-    reloaded = Org.from_links(reloaded.links(), reloaded.merges())
+    reloaded = SmallOrg.from_links(reloaded.links(), reloaded.merges())
     apply(edit kept, change) catch _ {}
     apply(edit reloaded, change) catch _ {}
     expect reloaded.links() == kept.links() and reloaded.merges() == kept.merges()
@@ -131,7 +131,7 @@ test "a save and a load before each change make no difference" (seed: u8) {
 }
 
 // Adds every node for all time, each as a root or under an earlier one.
-fn fill(edit org: Org, edit plain: Model, edit rng: random.Rng) {
+fn fill(edit org: SmallOrg, edit plain: Model, edit rng: random.Rng) {
   for node in 0..node_count {
     parent = Node.of(rng.below(node + 1) - 1)
     _ = apply_to_both(edit org, edit plain, :add(node, parent, Period<Date>.since(0)))
@@ -165,7 +165,7 @@ fn random_merge(edit rng: random.Rng) -> Change {
 }
 
 // Returns what kind of outcome the change had.
-fn apply_to_both(edit org: Org, edit plain: Model, change: Change) -> Text {
+fn apply_to_both(edit org: SmallOrg, edit plain: Model, change: Change) -> Text {
   plain.apply(change) catch expected {
     apply(edit org, change) catch refusal {
       expect expected.allowed.has(refusal)
@@ -186,7 +186,7 @@ fn apply_to_both(edit org: Org, edit plain: Model, change: Change) -> Text {
   "made"
 }
 
-fn apply(edit org: Org, change: Change) {
+fn apply(edit org: SmallOrg, change: Change) {
   match change {
     :add(node, parent, period) => org.add(node, parent, period)
     :move(node, parent, date) => org.move(node, parent, date)
@@ -196,7 +196,7 @@ fn apply(edit org: Org, change: Change) {
   }
 }
 
-fn expect_same(org: Org, plain: Model) {
+fn expect_same(org: SmallOrg, plain: Model) {
   for date in 0..date_count { expect_same_tree(org, plain, date) }
   merges = org.merges()
   for node in 0..node_count {
@@ -216,7 +216,7 @@ fn expect_same(org: Org, plain: Model) {
   }
 }
 
-fn expect_same_tree(org: Org, plain: Model, date: Date) {
+fn expect_same_tree(org: SmallOrg, plain: Model, date: Date) {
   tree = org.tree_on(date)
   expect tree.roots == plain.nodes_at(:root, date)
   for node in 0..node_count {

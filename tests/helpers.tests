@@ -1,4 +1,4 @@
-import hierarchy { Hierarchy, Link, Period, Reason, Refusal }
+import hierarchy { Hierarchy, Link, Merge, Period, Reason, Refusal }
 
 // The examples count time in years.
 pub type Org = Hierarchy<Text, Int>
@@ -28,6 +28,10 @@ pub fn refused(change: fn() fails Refusal<Text, Int>) -> Refusal<Text, Int>? {
 
 pub fn link(node: Str, parent: Text?, period: Period<Int>) -> Link<Text, Int> {
   Link { node, parent, period }
+}
+
+pub fn merge(source: Str, target: Str, period: Period<Int>) -> Merge<Text, Int> {
+  Merge { source, target, period }
 }
 
 pub fn outline(org: Org, year: Int) -> Text {

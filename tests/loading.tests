@@ -1,8 +1,120 @@
-// Loads links and merges that may be wrong, and judges the outcome by looking at each date in turn.
+// Which links and merges load, and what the others are refused for.
 
-import hierarchy { Link, Merge, Period, Reason }
+import hierarchy { Link, Merge, Period, Reason, Refusal }
 import random
-import ./model { Date, Model, Node, Org, date_count, node_count, random_period }
+import ./helpers { Org, between, co, link, merge, refusal, refused, since }
+import ./model { Date, Model, Node, SmallOrg, date_count, node_count, random_period }
+
+fn load_refusal(links: [Link<Text, Int>], merges: [Merge<Text, Int>] = []) -> Refusal<Text, Int>? {
+  refused(() => { _ = Org.from_links(links, merges) })
+}
+
+test "links load even if each of two nodes was once the other's parent" {
+  org = Org.from_links([
+    link("a", "b", between(2020, 2022)),
+    link("a", none, since(2022)),
+    link("b", "a", since(2022)),
+    link("b", none, between(2020, 2022)),
+  ])
+  expect org.chain("a", 2021) == ["a", "b"] and org.chain("b", 2022) == ["b", "a"]
+}
+
+test "links that overlap, lack a parent or form a loop don't load" {
+  expect load_refusal([link("a", none, between(2020, 2023)), link("a", none, since(2022))])
+    == refusal(:already_alive("a"), between(2022, 2023))
+  expect load_refusal([link("a", "b", since(2020)), link("b", none, since(2021))])
+    == refusal(:orphan("a", "b"), between(2020, 2021))
+  expect load_refusal([link("a", "b", since(2020)), link("b", "a", since(2020))])
+    == refusal(:cycle("b", "a"), since(2020))
+}
+
+test "no links load as an empty hierarchy, and a link that's repeated is refused" {
+  expect Org.from_links([]).links().is_empty()
+  expect load_refusal([link("a", none, since(2020)), link("a", none, since(2020))])
+    == refusal(:already_alive("a"), since(2020))
+}
+
+test "a load is refused for an overlap first, and else for the oldest link that can't be made" {
+  orphans = [link("a", "b", since(2022)), link("a", "b", between(2020, 2022))].list()
+  expect load_refusal(orphans) == refusal(:orphan("a", "b"), between(2020, 2022))
+  expect load_refusal(orphans.reversed()) == refusal(:orphan("a", "b"), between(2020, 2022))
+  expect load_refusal(orphans + [link("a", none, since(2030))])
+    == refusal(:already_alive("a"), since(2030))
+}
+
+test "a merge loads after its target has closed, but not while its source is alive" {
+  var org = co()
+  org.merge("East", "South", 2026)
+  org.remove("South", since(2030))
+  expect Org.from_links(org.links(), org.merges()).merges() == [merge("East", "South", since(2026))]
+  expect load_refusal(org.links(), [merge("East", "South", since(2025))])
+    == refusal(:already_alive("East"), between(2025, 2026))
+}
+
+test "a merge loads even if its source and its target have no life left" {
+  var org = co()
+  org.merge("East", "South", 2020)
+  org.remove("South", since(2020))
+  var loaded = Org.from_links(org.links(), org.merges())
+  loaded.add("South", "Co", since(2030))
+  expect loaded.successor("East", 2029) is none and loaded.successor("East", 2030) == "South"
+}
+
+test "merges that overlap or lead in a circle don't load" {
+  expect load_refusal(co().links(), [
+    merge("a", "Co", since(2022)),
+    merge("a", "Co", between(2020, 2023)),
+  ]) == refusal(:already_merged("a"), between(2022, 2023))
+  expect load_refusal(co().links(), [merge("a", "a", since(2020))])
+    == refusal(:merge_cycle("a", "a"), since(2020))
+  expect load_refusal(co().links(), [
+    merge("c", "a", since(2022)),
+    merge("a", "b", between(2020, 2024)),
+    merge("b", "c", since(2020)),
+  ]) == refusal(:merge_cycle("c", "a"), between(2022, 2024))
+  expect "{refusal(:already_merged("a"), since(2020))}" == "a is already merged from 2020 on"
+}
+
+test "a link to a parent that's merged doesn't load" {
+  var org = co()
+  org.merge("North", "South", 2026)
+  expect load_refusal(org.links() + [link("Nice", "North", since(2024))], org.merges())
+    == refusal(:orphan("Nice", "North"), since(2026))
+}
+
+// These three take far longer than a test may if a load's work grows faster than its links do.
+test "a ship that has moved daily for ten years loads with 100,000 crates aboard" {
+  var org = Org.new()
+  for node in ["east", "west", "ship"] { org.add(node, none, since(0)) }
+  for crate in 0..100_000 { org.add("{crate}", "ship", since(0)) }
+  for day in 0..3650 {
+    org.move("ship", if day % 2 == 0 { "east" } else { "west" }, day)
+  }
+
+  links = org.links()
+  expect Org.from_links(links).links() == links
+}
+
+test "a node's 100,000 links load with the newest first" {
+  var org = Org.new()
+  for node in ["east", "west", "van"] { org.add(node, none, since(0)) }
+  for hour in 0..100_000 {
+    org.move("van", if hour % 2 == 0 { "east" } else { "west" }, hour)
+  }
+
+  expect Org.from_links(org.links().reversed()).links_of("van") == org.links_of("van")
+}
+
+test "a chain of 100,000 nodes that was closed and reopened loads" {
+  var org = Org.new()
+  for period in [between(0, 1), since(2)] {
+    org.add("0", none, period)
+    for depth in 1..100_000 { org.add("{depth}", "{depth - 1}", period) }
+  }
+
+  links = org.links()
+  expect Org.from_links(links).links() == links
+}
 
 test "any links load exactly if they're a forest" (links: List<Link<Node, Date>>) {
   _ = expect_right_load(links, [])
@@ -61,7 +173,7 @@ fn nearly_right_links(edit rng: random.Rng) -> List<Link<Node, Date>> {
   links
 }
 
-// Returns what kind of outcome the load had.
+// Judges a load by looking at each date in turn, and returns what kind of outcome it had.
 fn expect_right_load(links: [Link<Node, Date>], merges: [Merge<Node, Date>]) -> Text {
   var plain = Model.new()
   for link in links {
@@ -77,7 +189,7 @@ fn expect_right_load(links: [Link<Node, Date>], merges: [Merge<Node, Date>]) -> 
     }
   }
 
-  org = Org.from_links(links, merges) catch refusal {
+  org = SmallOrg.from_links(links, merges) catch refusal {
     for date in refusal.period.start..(refusal.period.end else date_count) {
       expect faults(links, merges, plain, date).has(refusal.reason)
     }

@@ -147,10 +147,3 @@ test "a move is refused for a parent with no successor, ahead of an earlier loop
   expect refused(() => org.move("North", "East", 2024))
     == refusal(:orphan("North", "East"), between(2030, 2032))
 }
-
-test "a load still refuses a link to a parent that's merged" {
-  org = planned()
-  links = org.links() + [link("Nice", "North", since(2024))]
-  expect refused(() => { _ = Org.from_links(links, org.merges()) })
-    == refusal(:orphan("Nice", "North"), since(2026))
-}

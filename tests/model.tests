@@ -18,7 +18,7 @@ pub type Change =
   | remove(Node, Period<Date>)
   | merge(Node, Node, Date)
 
-pub type Org = Hierarchy<Node, Date>
+pub type SmallOrg = Hierarchy<Node, Date>
 
 // The refusals that would be right for a change.
 pub data Refused { allowed: List<Refusal<Node, Date>> }

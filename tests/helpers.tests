@@ -20,6 +20,13 @@ pub fn co() -> Org {
   org
 }
 
+// The same, with North due to merge into South in 2026.
+pub fn co_with_merge() -> Org {
+  var org = co()
+  org.merge("North", "South", 2026)
+  org
+}
+
 // Tries a change, and returns its refusal if there was one.
 pub fn refused(change: fn() fails Refusal<Text, Int>) -> Refusal<Text, Int>? {
   change() catch problem { return problem }

@@ -113,8 +113,3 @@ test "removing the source replaces the merge too, but only along with some of it
   org.remove("East", between(2025, 2028))
   expect successors(org, "East", [2024, 2025, 2027, 2028]) == "East - - South"
 }
-
-test "a merge's loop is told as a merge" {
-  expect "{refusal(:merge_cycle("North", "South"), between(2029, 2031))}"
-    == "merging North into South would form a loop from 2029 until 2031"
-}

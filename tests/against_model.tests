@@ -1,6 +1,8 @@
 import hierarchy { Credit, Fact, Period, Unplaced }
 import random
-import ./model { Change, Date, Model, Node, SmallOrg, date_count, node_count, random_period, runs }
+import ./model {
+  Change, Date, Model, Node, SmallOrg, date_count, kind_of, node_count, random_period, runs,
+}
 
 test "any changes have the same effects as in the model" (changes: List<Change>) {
   var org = SmallOrg.new(), plain = Model.new()
@@ -169,14 +171,7 @@ fn apply_to_both(edit org: SmallOrg, edit plain: Model, change: Change) -> Text 
   plain.apply(change) catch expected {
     apply(edit org, change) catch refusal {
       expect expected.allowed.has(refusal)
-      return match refusal.reason {
-        :already_alive(_) => "already alive"
-        :already_merged(_) => "already merged"
-        :not_alive(_) => "not alive"
-        :orphan(_, _) => "orphan"
-        :cycle(node, parent) => if node == parent { "own parent" } else { "loop" }
-        :merge_cycle(source, target) => if source == target { "own target" } else { "merge loop" }
-      }
+      return kind_of(refusal.reason)
     }
 
     panic("a change was made that the model refuses")

@@ -3,7 +3,7 @@
 import hierarchy { Link, Merge, Period, Reason, Refusal }
 import random
 import ./helpers { Org, between, co, link, merge, refusal, refused, since }
-import ./model { Date, Model, Node, SmallOrg, date_count, node_count, random_period }
+import ./model { Date, Model, Node, SmallOrg, date_count, kind_of, node_count, random_period }
 
 fn load_refusal(links: [Link<Text, Int>], merges: [Merge<Text, Int>] = []) -> Refusal<Text, Int>? {
   refused(() => { _ = Org.from_links(links, merges) })
@@ -127,7 +127,7 @@ test "links that are nearly right load exactly if they're a forest" {
     outcomes.add(expect_right_load(nearly_right_links(edit rng), []))
   }
 
-  expect outcomes == Set.of(["loaded", "overlap", "orphan", "own parent", "loop"])
+  expect outcomes == Set.of(["loaded", "already alive", "orphan", "own parent", "loop"])
 }
 
 test "any links and merges load exactly if they're right" (
@@ -150,7 +150,8 @@ test "a few merges load exactly if they overlap nothing and lead in no circle" {
     outcomes.add(expect_right_load(links, merges))
   }
 
-  expect outcomes == Set.of(["loaded", "overlap", "merged twice", "own target", "circle"])
+  expect outcomes
+    == Set.of(["loaded", "already alive", "already merged", "own target", "merge loop"])
 }
 
 // Each node has two links that meet, and is under lower nodes, apart from a few slips.
@@ -194,14 +195,7 @@ fn expect_right_load(links: [Link<Node, Date>], merges: [Merge<Node, Date>]) -> 
       expect faults(links, merges, plain, date).has(refusal.reason)
     }
 
-    return match refusal.reason {
-      :already_alive(_) => "overlap"
-      :already_merged(_) => "merged twice"
-      :not_alive(_) => "not alive"
-      :orphan(_, _) => "orphan"
-      :cycle(node, parent) => if node == parent { "own parent" } else { "loop" }
-      :merge_cycle(source, target) => if source == target { "own target" } else { "circle" }
-    }
+    return kind_of(refusal.reason)
   }
 
   for date in 0..date_count {

@@ -118,6 +118,18 @@ pub fn random_period(edit rng: random.Rng) -> Period<Date> {
   Period { start, end: Date.of(start + 1 + rng.below(date_count)) }
 }
 
+// What kind of refusal this is, so that a test can check that its random input met every kind.
+pub fn kind_of(reason: Reason<Node>) -> Text {
+  match reason {
+    :already_alive(_) => "already alive"
+    :already_merged(_) => "already merged"
+    :not_alive(_) => "not alive"
+    :orphan(_, _) => "orphan"
+    :cycle(node, parent) => if node == parent { "own parent" } else { "loop" }
+    :merge_cycle(source, target) => if source == target { "own target" } else { "merge loop" }
+  }
+}
+
 fn is_in(period: Period<Date>, date: Date) -> Bool {
   period.start <= date < (period.end else date_count)
 }

@@ -1,4 +1,4 @@
-import hierarchy { Hierarchy, Link, Merge, Period, Reason, Refusal }
+import hierarchy { Credit, Fact, Hierarchy, Link, Merge, Period, Reason, Refusal }
 
 // The examples count time in years.
 pub type Org = Hierarchy<Text, Int>
@@ -43,4 +43,14 @@ pub fn merge(source: Str, target: Str, period: Period<Int>) -> Merge<Text, Int> 
 
 pub fn outline(org: Org, year: Int) -> Text {
   org.tree_on(year).outline().map(row => "{"-".repeat(row.depth)}{row.node}").join(" ")
+}
+
+pub fn sale(node: Str, date: Int, amount: Int) -> Fact<Text, Int, Int> {
+  Fact { node, date, amount }
+}
+
+// What's said when one fact can't be counted.
+pub fn complaint(org: Org, fact: Fact<Text, Int, Int>, credit: Credit<Int>) -> Text {
+  _ = org.totals([fact], credit) catch unplaced { return "{unplaced}" }
+  "nothing"
 }

@@ -2,7 +2,9 @@
 
 import hierarchy { Link, Merge, Period, Reason, Refusal }
 import random
-import ./helpers { Org, between, co, link, merge, refusal, refused, since }
+import ./helpers {
+  Org, between, co, co_with_merge, complaint, link, merge, refusal, refused, sale, since,
+}
 import ./model { Date, Model, Node, SmallOrg, date_count, kind_of, node_count, random_period }
 
 fn load_refusal(links: [Link<Text, Int>], merges: [Merge<Text, Int>] = []) -> Refusal<Text, Int>? {
@@ -60,6 +62,18 @@ test "a merge loads even if its source and its target have no life left" {
   expect loaded.successor("East", 2029) is none and loaded.successor("East", 2030) == "South"
 }
 
+test "a merge with a misspelled target loads, and inherited facts then go to an ancestor" {
+  saved = co_with_merge()
+  org = Org.from_links(
+    saved.links(),
+    saved.merges().map(right => Merge { ..right, target: "Suoth" }),
+  )
+  expect org.place("Lyon", 2030) == :under("South") and org.successor("North", 2030) is none
+  expect complaint(org, sale("North", 2025, 1), :on(2030))
+    == "fact 0 can't be counted, as North isn't alive on 2030"
+  expect org.totals([sale("North", 2025, 1)], :on_or_inherited(2030)).nodes() == ["Co"]
+}
+
 test "merges that overlap or lead in a circle don't load" {
   expect load_refusal(co().links(), [
     merge("a", "Co", since(2022)),
@@ -76,8 +90,7 @@ test "merges that overlap or lead in a circle don't load" {
 }
 
 test "a link to a parent that's merged doesn't load" {
-  var org = co()
-  org.merge("North", "South", 2026)
+  org = co_with_merge()
   expect load_refusal(org.links() + [link("Nice", "North", since(2024))], org.merges())
     == refusal(:orphan("Nice", "North"), since(2026))
 }

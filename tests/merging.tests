@@ -1,5 +1,5 @@
 import hierarchy { Refusal }
-import ./helpers { Org, between, co, link, outline, refusal, refused, since }
+import ./helpers { Org, between, co, co_with_merge, link, outline, refusal, refused, since }
 
 // A node's successor in each of these years, with "-" for none.
 fn successors(org: Org, node: Str, years: [Int]) -> Text {
@@ -36,6 +36,19 @@ test "a merge takes children that return or arrive later, and leaves a loan in f
     link("Lyon", "South", since(2029)),
   ]
   expect org.links_of("Nice") == [link("Nice", "South", since(2030))]
+}
+
+test "a child that comes after 200 others is found by a removal and by a merge" {
+  var org = co()
+  shops = List.filled_by(200, number => "Shop {number}")
+  for shop in shops { org.add(shop, "East", since(2030)) }
+  org.add("Metz", "East", between(2025, 2027))
+  problem = refused(() => org.remove("East", since(2024))) else panic("East was closed")
+  expect "{problem}" == "Metz would be left without its parent East from 2025 until 2027"
+
+  org.merge("East", "South", 2026)
+  expect org.children("South", 2026) == ["Metz"]
+  expect org.children("South", 2030).sorted() == shops.sorted()
 }
 
 test "children follow the target's own merge, whichever was entered first" {
@@ -104,6 +117,26 @@ test "adding the source again replaces the merge for that period, and gives no c
   org.add("North", "Co", between(2028, 2030))
   expect successors(org, "North", [2027, 2028, 2030]) == "South North South"
   expect org.place("Lyon", 2028) == :under("South")
+}
+
+test "a merge is called off by adding its source from its date, and moving the children back" {
+  var org = co_with_merge()
+  org.add("North", "Co", since(2026))
+  expect org.merges().is_empty() and org.lifetime("North") == [since(2020)]
+  for city in ["Lyon", "Lille"] {
+    expect org.periods_under(city, "South") == [since(2026)]
+    org.move(city, "North", 2026)
+  }
+
+  expect org.links() == co().links()
+}
+
+test "a source that's merged for its whole life comes last if it's added again" {
+  var org = co()
+  org.merge("North", "South", 2020)
+  expect org.lifetime("North").is_empty() and org.successor("North", 2020) == "South"
+  org.add("North", "Co", since(2030))
+  expect org.tree_on(2030).children("Co") == ["South", "East", "North"]
 }
 
 test "removing the source replaces the merge too, but only along with some of its life" {

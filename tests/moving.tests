@@ -48,6 +48,22 @@ test "the return from a move for a period stays, even if the node moves before i
   expect org.place("Lyon", 2031) == :under("North")
 }
 
+test "a move within a loan ends with the loan, and a move for a period makes the loan permanent" {
+  var org = co()
+  org.move_during("Lyon", "South", between(2025, 2027))
+  org.move("Lyon", "East", 2026)
+  expect org.links_of("Lyon") == [
+    link("Lyon", "North", between(2020, 2025)),
+    link("Lyon", "South", between(2025, 2026)),
+    link("Lyon", "East", between(2026, 2027)),
+    link("Lyon", "North", since(2027)),
+  ]
+
+  org.move_during("Lyon", "South", since(2026))
+  expect org.links_of("Lyon")
+    == [link("Lyon", "North", between(2020, 2025)), link("Lyon", "South", since(2025))]
+}
+
 test "a move that would form a loop years later is refused, with those years" {
   var org = co()
   org.move_during("South", "Lyon", between(2040, 2045))
@@ -210,6 +226,27 @@ test "a move is checked beyond the merge, and a temporary move isn't made longer
   org.move_during("Lyon", "East", between(2025, 2026))
   expect org.links_of("Lyon")[1..]
     == [link("Lyon", "East", between(2025, 2026)), link("Lyon", "South", since(2026))]
+}
+
+test "a move is refused for a loop that comes after its old parent's merge" {
+  var org = co()
+  org.move("East", "Lyon", 2028)
+  org.merge("North", "South", 2026)
+  before = copy org
+  problem = refused(() => org.move("Lyon", "East", 2025)) else panic("the move was made")
+  expect "{problem}" == "moving Lyon under East would form a loop from 2028 on"
+  expect org.links() == before.links() and org.merges() == before.merges()
+}
+
+test "a move outlasts its old parent's merge, and follows its new parent's" {
+  var org = co_with_merge()
+  org.merge("East", "Co", 2028)
+  org.move("Lyon", "East", 2025)
+  expect org.links_of("Lyon") == [
+    link("Lyon", "North", between(2020, 2025)),
+    link("Lyon", "East", between(2025, 2028)),
+    link("Lyon", "Co", since(2028)),
+  ]
 }
 
 test "a move that runs through a merge ends with the node's life" {

@@ -1,10 +1,10 @@
 // What `links` and `merges` give, and what a save and a load keep.
 
 import bytes { Bytes }
-import hierarchy { Fact, Hierarchy, Link, Merge, Period }
+import hierarchy { Hierarchy, Link, Merge, Period }
 import json { Json }
 import time { Date }
-import ./helpers { Org, between, co, link, merge, since }
+import ./helpers { Org, between, co, link, merge, sale, since }
 
 test "a node's links are joined where its parent stays the same" {
   var org = co()
@@ -41,8 +41,7 @@ test "one merge after another survives a save and a load, also in reverse order"
   expect loaded.periods_under("Lyon", "East") == [since(2028)]
   expect [2025, 2026, 2028].filter_map(year => loaded.successor("North", year))
     == ["North", "South", "East"]
-  sale = Fact<Text, Int, Int> { node: "North", date: 2024, amount: 100 }
-  expect loaded.totals([sale], :on(2029)).own("East") == 100
+  expect loaded.totals([sale("North", 2024, 100)], :on(2029)).own("East") == 100
 }
 
 test "a node that's removed for its whole life and added again comes last, saved or not" {

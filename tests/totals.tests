@@ -1,9 +1,7 @@
-import hierarchy { Credit, Fact, Refusal, Unplaced }
-import ./helpers { Org, between, co, since }
+import hierarchy { Fact, Refusal, Unplaced }
+import ./helpers { Org, between, co, co_with_merge, complaint, sale, since }
 
 type Usd = Decimal(2)
-
-fn sale(node: Str, date: Int, amount: Int) -> Fact<Text, Int, Int> { Fact { node, date, amount } }
 
 // Lyon moves from North to South in 2024.
 fn reorganized() -> Org {
@@ -66,12 +64,6 @@ test "a fact from after its node closed has nobody to inherit it" {
   }
 }
 
-// What's said when one fact can't be counted.
-fn complaint(org: Org, fact: Fact<Text, Int, Int>, credit: Credit<Int>) -> Text {
-  _ = org.totals([fact], credit) catch unplaced { return "{unplaced}" }
-  "nothing"
-}
-
 test "a late fact that can't be inherited is refused for its own date" {
   var org = co()
   org.remove("East", since(2024))
@@ -114,6 +106,17 @@ test "a fact follows one merge after another" {
   org.merge("South", "East", 2028)
   org.merge("North", "South", 2026)
   expect org.totals([sale("North", 2024, 100)], :on(2029)).own("East") == 100
+}
+
+test "a merged node that's added again takes its old facts back, on dates in its new life" {
+  var org = co_with_merge()
+  sales = [sale("North", 2025, 100), sale("Lyon", 2025, 1)]
+  expect org.totals(sales, :on(2029)).total("South") == 101
+
+  org.add("North", "East", since(2028))
+  totals = org.totals(sales, :on(2029))
+  expect totals.total("South") == 1 and totals.total("East") == 100 and totals.total("Co") == 101
+  expect org.totals(sales, :on(2027)).total("South") == 101
 }
 
 test "a closed node's fact is inherited by its merged parent's successor" {

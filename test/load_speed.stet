@@ -1,10 +1,9 @@
 // Checks that a load takes about as long for each link, however long a node's history is, whatever
 // is under that node, and in whatever order the links come.
 
-import hierarchy { Hierarchy, Link, Period }
+import hierarchy { Link, Period }
 import random
-
-type Org = Hierarchy<Text, Int>
+import ./support/harness { Org, Stopwatch, report }
 
 const link_count = 40_000
 
@@ -53,9 +52,9 @@ fn links_in_order(org: Org, order: Order) -> List<Link<Text, Int>> {
 }
 
 fn time_to_load(links: [Link<Text, Int>]) -> Duration {
-  start = Clock.monotonic()
+  watch = Stopwatch.new()
   org = Org.from_links(links)
-  elapsed = Clock.monotonic() - start
+  elapsed = watch.elapsed()
   if org.links().size != links.size { panic("the load lost links") }
   elapsed
 }
@@ -68,22 +67,18 @@ fn slowdown(links: [Link<Text, Int>]) -> Int {
   time_to_load(links) / time_to_load(plain.links())
 }
 
-fn main() -> u8 {
-  var code: u8 = 0
-  for shape in Shape.all {
-    org = build(shape)
-    for order in Order.all {
-      links = links_in_order(org, order)
+fn problem_of(shape: Shape) -> Text? {
+  org = build(shape)
+  for order in Order.all {
+    links = links_in_order(org, order)
 
-      // One slow load may be the machine's fault, so it gets a second try.
-      if slowdown(links) <= max_slowdown { continue }
-      times = slowdown(links)
-      if times > max_slowdown {
-        Console.print("{shape}, {order}: {times} times slower than plain links")
-        code = 1
-      }
-    }
+    // One slow load may be the machine's fault, so it gets a second try.
+    if slowdown(links) <= max_slowdown { continue }
+    times = slowdown(links)
+    if times > max_slowdown { return "{order} is {times} times slower than plain links" }
   }
 
-  code
+  none
 }
+
+fn main() -> u8 { report(Shape.all, problem_of) }

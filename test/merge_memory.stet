@@ -1,17 +1,14 @@
 // Checks that memory goes by the links that a hierarchy has, and not by those that it once had.
 
-import hierarchy { Hierarchy, Period }
+import hierarchy { Period }
 import unix { Process }
-
-type Org = Hierarchy<Text, Int>
+import ./support/harness { Org, member, report, team }
 
 const team_count = 2000
 const team_size = 8
 const memory_limit = 100_000_000
 
-fn team(number: Int) -> Text { "team {number}" }
-
-// In each, everyone passes through a row of teams on one date, and only the last link is kept.
+// In each, everyone passes through a series of teams on one date, and only the last link is kept.
 type Shape = merged | moved
 
 fn pass_along(shape: Shape) {
@@ -19,9 +16,8 @@ fn pass_along(shape: Shape) {
   for number in 0..team_count {
     org.add(team(number), none, Period.since(0))
     for seat in 0..team_size {
-      member = "member {number}.{seat}"
-      org.add(member, team(number), Period.since(0))
-      members.push(member)
+      org.add(member(number, seat), team(number), Period.since(0))
+      members.push(member(number, seat))
     }
   }
 
@@ -29,7 +25,7 @@ fn pass_along(shape: Shape) {
     match shape {
       :merged => org.merge(team(number - 1), team(number), 1)
       :moved => {
-        for member in members[..team_count] { org.move(member, team(number), 1) }
+        for mover in members[..team_count] { org.move(mover, team(number), 1) }
       }
     }
   }
@@ -39,15 +35,11 @@ fn pass_along(shape: Shape) {
   if arrived != expected { panic("a member was lost") }
 }
 
-fn main() -> u8 {
-  for shape in Shape.all {
-    pass_along(shape)
-    :ok(_, _, peak) = Process.resource_usage() else panic("the memory can't be measured")
-    if peak >= memory_limit {
-      Console.print("{shape}: {peak} bytes")
-      return 1
-    }
-  }
-
-  0
+// The peak is the whole process's, so once a shape is over the limit, the later ones are too.
+fn problem_of(shape: Shape) -> Text? {
+  pass_along(shape)
+  :ok(_, _, peak) = Process.resource_usage() else panic("the memory can't be measured")
+  if peak >= memory_limit { "the peak so far is {peak} bytes" } else { none }
 }
+
+fn main() -> u8 { report(Shape.all, problem_of) }

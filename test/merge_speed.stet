@@ -1,8 +1,7 @@
 // Checks that 10,000 merges in a company of 100,000 nodes are made, saved and loaded in good time.
 
-import hierarchy { Hierarchy, Period }
-
-type Org = Hierarchy<Text, Int>
+import hierarchy { Period }
+import ./support/harness { Org, Stopwatch, member, report, team }
 
 const node_count = 100_000
 const merge_count = 10_000
@@ -10,11 +9,9 @@ const merge_count = 10_000
 // Each shape takes well under a second, so this leaves room for a busy machine.
 const time_limit = 5s
 
-// In a row, each team is merged into the next. Those teams are empty, since every member would
+// In a series, each team is merged into the next. Those teams are empty, since every member would
 // otherwise need a link to each later team.
-type Shape = in_pairs | all_into_one | in_a_row_on_one_date | in_a_row | in_a_row_backdated
-
-fn team(number: Int) -> Text { "team {number}" }
+type Shape = in_pairs | all_into_one | in_series_on_one_date | in_series | in_series_backdated
 
 // There are two teams for each merge, in divisions of 100, and the other nodes are their members.
 fn company(shape: Shape) -> Org {
@@ -27,23 +24,24 @@ fn company(shape: Shape) -> Org {
   }
 
   first_staffed = if shape is :in_pairs | :all_into_one { 0 } else { merge_count }
-  for member in 0..node_count - 2 * merge_count {
-    org.add("member {member}", team(first_staffed + member % merge_count), always)
+  for turn in 0..node_count - 2 * merge_count {
+    number = first_staffed + turn % merge_count
+    org.add(member(number, turn / merge_count), team(number), always)
   }
 
   org
 }
 
-fn time_to_merge(shape: Shape) -> Duration {
+fn problem_of(shape: Shape) -> Text? {
   var org = company(shape)
-  start = Clock.monotonic()
+  watch = Stopwatch.new()
   for number in 0..merge_count {
     (source, target, date) = match shape {
       :in_pairs => (number, merge_count + number, 1 + number % 365)
       :all_into_one => (number, merge_count, 1 + number % 365)
-      :in_a_row_on_one_date => (number, number + 1, 1)
-      :in_a_row => (number, number + 1, 1 + number)
-      :in_a_row_backdated => (merge_count - number - 1, merge_count - number, merge_count - number)
+      :in_series_on_one_date => (number, number + 1, 1)
+      :in_series => (number, number + 1, 1 + number)
+      :in_series_backdated => (merge_count - number - 1, merge_count - number, merge_count - number)
     }
 
     org.merge(team(source), team(target), date)
@@ -51,18 +49,7 @@ fn time_to_merge(shape: Shape) -> Duration {
 
   loaded = Org.from_links(org.links().reversed(), org.merges().reversed())
   if loaded.successor(team(0), merge_count) != team(merge_count) { panic("a merge was lost") }
-  Clock.monotonic() - start
+  watch.problem(time_limit)
 }
 
-fn main() -> u8 {
-  var code: u8 = 0
-  for shape in Shape.all {
-    elapsed = time_to_merge(shape)
-    if elapsed > time_limit {
-      Console.print("{shape}: {elapsed}")
-      code = 1
-    }
-  }
-
-  code
-}
+fn main() -> u8 { report(Shape.all, problem_of) }

@@ -1,10 +1,9 @@
 // Checks that a parent's children are found in good time, however many it has had at other times,
 // however those came and went, and whichever call needs them.
 
-import hierarchy { Hierarchy, Period }
+import hierarchy { Period }
 import random
-
-type Org = Hierarchy<Text, Int>
+import ./support/harness { Org, Stopwatch, report }
 
 const days = 3650
 const parcels_a_day = 100
@@ -54,8 +53,8 @@ fn depot(shape: Shape) -> Org {
 }
 
 // Each day, this lists the parcels, hands them over to the van and closes the depot for the night.
-fn is_run_in_time(shape: Shape) -> Bool {
-  deadline = Clock.monotonic() + time_limit
+fn problem_of(shape: Shape) -> Text? {
+  watch = Stopwatch.new()
   var org = depot(shape)
   if not org.children("depot", morning(days)).is_empty() { panic("a parcel was left behind") }
   for day in 0..days {
@@ -65,20 +64,10 @@ fn is_run_in_time(shape: Shape) -> Bool {
 
     org.remove("depot", Period.between(night(day), morning(day + 1)))
     org.merge("depot", "van", morning(day))
-    if Clock.monotonic() > deadline { return false }
+    if watch.problem(time_limit) is some(problem) { return problem }
   }
 
-  true
+  none
 }
 
-fn main() -> u8 {
-  var code: u8 = 0
-  for shape in Shape.all {
-    if not is_run_in_time(shape) {
-      Console.print("{shape}: over {time_limit}")
-      code = 1
-    }
-  }
-
-  code
-}
+fn main() -> u8 { report(Shape.all, problem_of) }

@@ -1,8 +1,7 @@
-// Checks that a long row of merges takes about as long in any order of the same calls.
+// Checks that a long series of merges takes about as long in any order of the same calls.
 
-import hierarchy { Hierarchy, Period }
-
-type Org = Hierarchy<Text, Int>
+import hierarchy { Period }
+import ./support/harness { Org, Stopwatch, member, report, team }
 
 const team_count = 1000
 const max_slowdown = 3
@@ -18,16 +17,14 @@ table Shape    | members: Int | hires: Int | transfers: Int | has_day_off: Bool 
 
 type Call = merge(Int) | hire(Int) | transfer(Int)
 
-fn team(number: Int) -> Text { "team {number}" }
-
 fn company(shape: Shape) -> Org {
   var org = Org.new()
   day_off = Period.between(2 * team_count, 2 * team_count + 1)
   for number in 0..team_count {
     org.add(team(number), none, Period.since(0))
     for seat in 0..shape.members {
-      org.add("member {number}.{seat}", team(number), Period.since(0))
-      if shape.has_day_off { org.remove("member {number}.{seat}", day_off) }
+      org.add(member(number, seat), team(number), Period.since(0))
+      if shape.has_day_off { org.remove(member(number, seat), day_off) }
     }
   }
 
@@ -52,7 +49,7 @@ fn easy_order(shape: Shape) -> List<Call> {
 // This gives up once it's over the limit.
 fn time_of(shape: Shape, calls: [Call], limit: Duration) -> Duration {
   var org = company(shape)
-  start = Clock.monotonic()
+  watch = Stopwatch.new()
   for call in calls {
     match call {
       :merge(number) => org.merge(team(number), team(number + 1), number + 1)
@@ -60,12 +57,12 @@ fn time_of(shape: Shape, calls: [Call], limit: Duration) -> Duration {
       :transfer(number) => org.move("manager {number}", team(0), 0)
     }
 
-    if Clock.monotonic() - start > limit { return Clock.monotonic() - start }
+    if watch.elapsed() > limit { return watch.elapsed() }
   }
 
   everyone = team_count * shape.members + shape.hires + shape.transfers
   if org.children(team(team_count - 1), team_count).size != everyone { panic("someone was lost") }
-  Clock.monotonic() - start
+  watch.elapsed()
 }
 
 fn is_quick_in_reverse(shape: Shape) -> Bool {
@@ -74,14 +71,10 @@ fn is_quick_in_reverse(shape: Shape) -> Bool {
   time_of(shape, calls.reversed(), limit) <= limit
 }
 
-fn main() -> u8 {
-  var code: u8 = 0
-  for shape in Shape.all {
-    // One slow run may be the machine's fault, so it gets a second try.
-    if is_quick_in_reverse(shape) or is_quick_in_reverse(shape) { continue }
-    Console.print("{shape}: over {max_slowdown} times slower in reverse")
-    code = 1
-  }
-
-  code
+fn problem_of(shape: Shape) -> Text? {
+  // One slow run may be the machine's fault, so it gets a second try.
+  if is_quick_in_reverse(shape) or is_quick_in_reverse(shape) { return none }
+  "over {max_slowdown} times slower in reverse"
 }
+
+fn main() -> u8 { report(Shape.all, problem_of) }

@@ -2,11 +2,13 @@
 
 pub module
 
+part change_terms
 part changes
 part conditions
 part following
 part link_terms
 part links
+part load_terms
 part merge_rows
 part merge_terms
 part merging

@@ -1,5 +1,4 @@
-// What a list of links says, and what can be wrong with one. These are terms for claims, and none
-// is compiled.
+// What a list of links says. These are terms for claims, and none is compiled.
 
 part of hierarchy
 
@@ -58,58 +57,40 @@ spec fn are_successive<Id: Key + Copy + Owned, Time: Ordered + Copy + Owned>(
   }
 }
 
-spec fn is_listed_under<Id: Key + Copy + Owned, Time: Ordered + Copy + Owned>(
-  links: [Link<Id, Time>],
-  node: Id,
-  parent: Id,
-  date: Time,
-) -> Bool {
-  any link in links { link.is_about(node, date) and link.parent == parent }
-}
-
-spec fn is_linked_path<Id: Key + Copy + Owned, Time: Ordered + Copy + Owned>(
-  links: [Link<Id, Time>],
-  path: [Id],
-  date: Time,
-) -> Bool {
-  every i in 1..path.size { is_listed_under(links, path[i - 1], path[i], date) }
-}
-
-// Following that date's links up from `start` reaches `end`, if that isn't `start` itself.
-spec fn lead_up<Id: Key + Copy + Owned, Time: Ordered + Copy + Owned>(
-  links: [Link<Id, Time>],
-  start: Id,
-  end: Id,
-  date: Time,
-) -> Bool {
-  any path: List<Id> {
-    path.first() == start and path.has(end) and is_linked_path(links, path, date)
-  }
-}
-
-// The links themselves have this fault, on every date of the refusal's period.
-spec fn is_true_of_links<Id: Key + Copy + Owned, Time: Ordered + Copy + Owned>(
-  refused: Refusal<Id, Time>,
+// Each node is where one of the links says, or if none is about it, where it was before.
+spec fn has_written<Id: Key + Copy + Owned, Time: Ordered + Copy + Owned>(
+  chart: Chart<Id, Time>,
+  before: Chart<Id, Time>,
   links: [Link<Id, Time>],
 ) -> Bool {
-  every date: Time {
-    if refused.period.has(date) { have_fault(links, refused.reason, date) }
-  }
-}
-
-spec fn have_fault<Id: Key + Copy + Owned, Time: Ordered + Copy + Owned>(
-  links: [Link<Id, Time>],
-  reason: Reason<Id>,
-  date: Time,
-) -> Bool {
-  match reason {
-    :already_alive(node) => any j in 0..links.size {
-      links[j].is_about(node, date) and is_listed(links[..j], node, date)
+  every node: Id {
+    every date: Time {
+      if is_listed(links, node, date) {
+        any link in links {
+          link.is_about(node, date) and chart.place(node, date) == place_under(link.parent)
+        }
+      } else {
+        chart.place(node, date) == before.place(node, date)
+      }
     }
-    :orphan(child, parent) =>
-      is_listed_under(links, child, parent, date) and not is_listed(links, parent, date)
-    :cycle(node, parent) =>
-      is_listed_under(links, node, parent, date) and lead_up(links, parent, node, date)
-    :not_alive(_) | :already_merged(_) | :merge_cycle(_, _) => false
   }
+}
+
+// Merges as the links of the chart that holds them.
+spec fn as_links<Id: Key + Copy + Owned, Time: Ordered + Copy + Owned>(
+  merges: [Merge<Id, Time>],
+) -> [Link<Id, Time>] {
+  merges.map(merge => Link<Id, Time> {
+    node: merge.source,
+    parent: merge.target,
+    period: merge.period,
+  })
+}
+
+// It has all of these links and merges, and no others, and none is listed twice for any date.
+spec fn Hierarchy.is_saved_as(self, links: [Link<Id, Time>], merges: [Merge<Id, Time>]) -> Bool {
+  is_chart_of(@chart, links)
+    and never_overlap(links)
+    and is_chart_of(@merged, as_links(merges))
+    and never_overlap(as_links(merges))
 }

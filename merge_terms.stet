@@ -116,87 +116,3 @@ spec fn Hierarchy.is_handover(
     }
   }
 }
-
-// Each node is where one of the links says, or if none is about it, where it was before.
-spec fn has_written<Id: Key + Copy + Owned, Time: Ordered + Copy + Owned>(
-  chart: Chart<Id, Time>,
-  before: Chart<Id, Time>,
-  links: [Link<Id, Time>],
-) -> Bool {
-  every node: Id {
-    every date: Time {
-      if is_listed(links, node, date) {
-        any link in links {
-          link.is_about(node, date) and chart.place(node, date) == place_under(link.parent)
-        }
-      } else {
-        chart.place(node, date) == before.place(node, date)
-      }
-    }
-  }
-}
-
-// Merges as the links of the chart that holds them.
-spec fn as_links<Id: Key + Copy + Owned, Time: Ordered + Copy + Owned>(
-  merges: [Merge<Id, Time>],
-) -> [Link<Id, Time>] {
-  merges.map(merge => Link<Id, Time> {
-    node: merge.source,
-    parent: merge.target,
-    period: merge.period,
-  })
-}
-
-// It has all of these links and merges, and no others, and none is listed twice for any date.
-spec fn Hierarchy.is_saved_as(self, links: [Link<Id, Time>], merges: [Merge<Id, Time>]) -> Bool {
-  is_chart_of(@chart, links)
-    and never_overlap(links)
-    and is_chart_of(@merged, as_links(merges))
-    and never_overlap(as_links(merges))
-}
-
-// The merges have this fault, on every date of the refusal's period.
-spec fn is_true_of_merges<Id: Key + Copy + Owned, Time: Ordered + Copy + Owned>(
-  refused: Refusal<Id, Time>,
-  links: [Link<Id, Time>],
-  merges: [Link<Id, Time>],
-) -> Bool {
-  every date: Time {
-    if refused.period.has(date) {
-      have_merge_fault(merges, refused.reason, date)
-        and if refused.reason is :already_alive(source) { is_listed(links, source, date) }
-    }
-  }
-}
-
-// This is the merges' share of a fault, so it leaves out whether a source is alive.
-spec fn have_merge_fault<Id: Key + Copy + Owned, Time: Ordered + Copy + Owned>(
-  merges: [Link<Id, Time>],
-  reason: Reason<Id>,
-  date: Time,
-) -> Bool {
-  match reason {
-    :already_alive(source) => is_listed(merges, source, date)
-    :already_merged(source) => have_fault(merges, :already_alive(source), date)
-    :merge_cycle(source, target) => have_fault(merges, :cycle(source, target), date)
-    :not_alive(_) | :orphan(_, _) | :cycle(_, _) => false
-  }
-}
-
-// A saved merge can't be added to this hierarchy for this reason, on this date of its period.
-spec fn Hierarchy.clashes_with(
-  self,
-  merge: Merge<Id, Time>,
-  reason: Reason<Id>,
-  date: Time,
-) -> Bool {
-  merge.period.has(date) and match reason {
-    :already_alive(source) => source == merge.source and @is_alive(source, date)
-    :already_merged(source) => source == merge.source and @holds(:merged(source), date)
-    :merge_cycle(source, target) => source == merge.source
-      and target == merge.target
-      and not @is_alive(source, date)
-      and @holds(:ends_within(target, source), date)
-    :not_alive(_) | :orphan(_, _) | :cycle(_, _) => false
-  }
-}

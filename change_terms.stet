@@ -1,0 +1,203 @@
+// What an add, a move or a removal does, and what can be wrong with one. These are terms for
+// claims, and none is compiled.
+
+part of hierarchy
+
+// Where an add or a move would put its node on a date. That's under the parent's successor, if it
+// has one, and otherwise under a node that isn't alive.
+spec fn Hierarchy.destination(self, parent: Id?, date: Time) -> Place<Id> {
+  if parent is some(above) { :under(@merged.top(above, date)) } else { :root }
+}
+
+// Each change of the node's place after `start`, up to and including `last`, only passes it from
+// its parent to that parent's successor.
+spec fn Hierarchy.only_follows_merges(self, node: Id, start: Time, last: Time) -> Bool {
+  every date: Time {
+    if start <= date and @next_change(node, date) is some(next) and next <= last {
+      @place(node, date) is :under(parent)
+        and @heir(parent, next) is some(heir)
+        and @place(node, next) == :under(heir)
+    }
+  }
+}
+
+// This chart has the node at its destination throughout the period, and all else as it was.
+spec fn Hierarchy.puts_under(
+  self,
+  chart: Chart<Id, Time>,
+  node: Id,
+  parent: Id?,
+  period: Period<Time>,
+) -> Bool {
+  every other: Id {
+    every date: Time {
+      chart.place(other, date)
+        == if other == node and period.has(date) {
+          @destination(parent, date)
+        } else {
+          @place(other, date)
+        }
+    }
+  }
+}
+
+// The link takes the node to where the parent's merges end, within this period.
+spec fn Hierarchy.is_link_under(
+  self,
+  link: Link<Id, Time>,
+  node: Id,
+  parent: Id,
+  within: Period<Time>,
+) -> Bool {
+  link.node == node and every date: Time {
+    if link.period.has(date) {
+      within.has(date) and link.parent == @merged.top(parent, date)
+    }
+  }
+}
+
+spec fn Hierarchy.can_add(self, node: Id, parent: Id?, period: Period<Time>) -> Bool {
+  every date: Time {
+    if period.has(date) {
+      not @is_alive(node, date) and if parent is some(above) { @has_heir(above, date) }
+    }
+  }
+}
+
+spec fn Hierarchy.can_move(self, node: Id, parent: Id?, period: Period<Time>) -> Bool {
+  every date: Time {
+    if period.has(date) {
+      @is_alive(node, date) and @chart.can_put(node, @destination(parent, date), date)
+    }
+  }
+}
+
+// The node could go under this very parent, with no merges followed.
+spec fn Hierarchy.can_move_directly(self, node: Id, parent: Id?, period: Period<Time>) -> Bool {
+  every date: Time {
+    if period.has(date) {
+      @is_alive(node, date) and @chart.can_put(node, place_under(parent), date)
+    }
+  }
+}
+
+spec fn Hierarchy.can_remove(self, node: Id, period: Period<Time>) -> Bool {
+  (any date: Time { period.has(date) and @is_alive(node, date) }) and every date: Time {
+    if period.has(date) { @chart.can_put(node, :absent, date) }
+  }
+}
+
+spec fn Hierarchy.is_alive_throughout(self, node: Id, period: Period<Time>) -> Bool {
+  every date: Time {
+    if period.has(date) { @is_alive(node, date) }
+  }
+}
+
+// There's no parent, or else it's alive throughout the period.
+spec fn Hierarchy.is_living_parent(self, parent: Id?, period: Period<Time>) -> Bool {
+  if parent is some(above) { @is_alive_throughout(above, period) }
+}
+
+spec fn Hierarchy.is_absent_throughout(self, node: Id, period: Period<Time>) -> Bool {
+  every date: Time {
+    if period.has(date) { not @is_alive(node, date) }
+  }
+}
+
+// The node has no child in the part of the period that's before `end`.
+spec fn Hierarchy.is_childless_until(self, end: Time?, node: Id, period: Period<Time>) -> Bool {
+  every child: Id {
+    every date: Time {
+      if period.has(date) and is_before_end(date, end) { @place(child, date) != :under(node) }
+    }
+  }
+}
+
+// No child would be left without a parent in the part of the period that's before `end`.
+spec fn Hierarchy.strands_none_until(
+  self,
+  end: Time?,
+  parent: Id,
+  target: Id?,
+  period: Period<Time>,
+) -> Bool {
+  every child: Id {
+    every date: Time {
+      if period.has(date) and is_before_end(date, end) {
+        not @holds(:stranded(child, parent, target), date)
+      }
+    }
+  }
+}
+
+// The refusal names a child, and the whole of the first stretch in which it would have no parent.
+spec fn Hierarchy.is_orphan_refusal(
+  self,
+  refused: Refusal<Id, Time>,
+  parent: Id,
+  target: Id?,
+  period: Period<Time>,
+) -> Bool {
+  refused.reason is :orphan(child, named)
+    and named == (target else parent)
+    and @is_first_period(refused.period, :stranded(child, parent, target), period)
+}
+
+// A move is refused for the node's own lifetime, or else for a parent with no successor, or else
+// for a loop.
+spec fn Hierarchy.is_reason_for_move(
+  self,
+  reason: Reason<Id>,
+  node: Id,
+  period: Period<Time>,
+) -> Bool {
+  match reason {
+    :not_alive(_) => true
+    :orphan(_, _) => @is_alive_throughout(node, period)
+    :cycle(_, parent) => @is_alive_throughout(node, period) and every date: Time {
+      if period.has(date) { @has_heir(parent, date) }
+    }
+    :already_alive(_) | :already_merged(_) | :merge_cycle(_, _) => false
+  }
+}
+
+// The refusal is about this change, and names the whole of the first stretch in which its reason
+// holds. That is, up to and including its end, it has just the dates when the reason holds. The
+// place has the parent as the caller gave it.
+spec fn Hierarchy.is_true_refusal(
+  self,
+  refused: Refusal<Id, Time>,
+  node: Id,
+  period: Period<Time>,
+  place: Place<Id>,
+) -> Bool {
+  every date: Time {
+    if not is_past_end(date, refused.period.end) {
+      refused.period.has(date)
+        == (period.has(date) and @is_true_reason(refused.reason, node, place, date))
+    }
+  }
+}
+
+spec fn Hierarchy.is_true_reason(
+  self,
+  reason: Reason<Id>,
+  node: Id,
+  place: Place<Id>,
+  date: Time,
+) -> Bool {
+  match reason {
+    :already_alive(named) => named == node and @is_alive(node, date)
+    :not_alive(named) => named == node and not @is_alive(node, date)
+    :orphan(child, parent) => if place == :absent {
+      parent == node and @place(child, date) == :under(node)
+    } else {
+      child == node and place == :under(parent) and not @has_heir(parent, date)
+    }
+    :cycle(named, parent) => named == node
+      and place == :under(parent)
+      and @heir(parent, date) is some(heir)
+      and (heir == node or @chart.is_below(heir, node, date))
+    :already_merged(_) | :merge_cycle(_, _) => false
+  }
+}

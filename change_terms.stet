@@ -113,36 +113,6 @@ spec fn Hierarchy.is_childless_until(self, end: Time?, node: Id, period: Period<
   }
 }
 
-// No child would be left without a parent in the part of the period that's before `end`.
-spec fn Hierarchy.strands_none_until(
-  self,
-  end: Time?,
-  parent: Id,
-  target: Id?,
-  period: Period<Time>,
-) -> Bool {
-  every child: Id {
-    every date: Time {
-      if period.has(date) and is_before_end(date, end) {
-        not @holds(:stranded(child, parent, target), date)
-      }
-    }
-  }
-}
-
-// The refusal names a child, and the whole of the first stretch in which it would have no parent.
-spec fn Hierarchy.is_orphan_refusal(
-  self,
-  refused: Refusal<Id, Time>,
-  parent: Id,
-  target: Id?,
-  period: Period<Time>,
-) -> Bool {
-  refused.reason is :orphan(child, named)
-    and named == (target else parent)
-    and @is_first_period(refused.period, :stranded(child, parent, target), period)
-}
-
 // A move is refused for the node's own lifetime, or else for a parent with no successor, or else
 // for a loop.
 spec fn Hierarchy.is_reason_for_move(

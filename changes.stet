@@ -198,128 +198,3 @@ pub fn Hierarchy.remove(edit self, node: Id, period: Period<Time>) fails Refusal
 
   @write(node, period, :absent)
 }
-
-// The earliest child that would be left without a parent if its own were removed for a period, or
-// merged into a target.
-fn Hierarchy.first_orphan(
-  self,
-  parent: Id,
-  target: Id?,
-  within: Period<Time>,
-) -> Refusal<Id, Time>? {
-  claim if result is some(refused) { @is_orphan_refusal(refused, parent, target, within) }
-  claim @strands_none_until(result?.period.start, parent, target, within)
-
-  // Most targets always have a successor, and then no child has to be looked at.
-  at_risk = try @chart.time_as_parent(parent, within)
-  if target is some(named) and @first_period_when(:heirless(named), at_risk) is none { return none }
-
-  var earliest: Refusal<Id, Time>? = none
-  possible = @chart.possible_children(parent, within.start, within.end)
-  for child in possible {
-    invariant every done: Id {
-      every date: Time {
-        if possible.has(done)
-            and not _rest.has(done)
-            and within.has(date)
-            and is_before_end(date, earliest?.period.start) {
-          not @holds(:stranded(done, parent, target), date)
-        }
-      }
-    }
-
-    period = @first_period_when(:stranded(child, parent, target), within) else continue
-    if is_before_end(period.start, earliest?.period.start) {
-      earliest = Refusal { reason: :orphan(child, target else parent), period }
-    }
-  }
-
-  earliest
-}
-
-// Writes an add or a move that's been checked.
-fn Hierarchy.write_under(edit self, node: Id, parent: Id?, period: Period<Time>) {
-  proved require every date: Time {
-    if period.has(date) { @chart.can_put(node, @destination(parent, date), date) }
-  }
-
-  claim (old self).puts_under(@chart, node, parent, period)
-  claim @merged.is_edit_of(old @merged, node, period, :absent)
-
-  some(above) = parent else return @write(node, period, :root)
-  proof @stands_for_itself(above)
-
-  // Most parents are never merged, and nor is any during a load, so this saves them making a list.
-  if not @merged.histories.has(above) { return @write(node, period, :under(above)) }
-
-  // The parent's merges may lead through the node's own, so they're followed before that ends.
-  spec before = self
-  links = @links_under(node, above, period)
-  write_links(edit @chart, links)
-  if @merged.histories.has(node) { @merged.write(node, period, :absent) }
-  proof before.writes_put_under(links, @chart, node, above, period)
-  proof before.can_put_under_is_exact(node, parent, period)
-  proof before.merged.edit_keeps_loop_free(@merged, node, period, :absent)
-}
-
-// The links that put a node under whatever a parent's merges end at, on each date of a period.
-fn Hierarchy.links_under(self, node: Id, parent: Id, within: Period<Time>) -> List<Link<Id, Time>> {
-  claim every link in result { @is_link_under(link, node, parent, within) }
-  claim every date: Time {
-    if within.has(date) { is_listed(result, node, date) }
-  }
-
-  var found = List<Link<Id, Time>>(), date = within.start, hops = List<Hop<Id, Time>>()
-  loop {
-    invariant within.has(date) and @leads_through(parent, hops, date)
-    invariant every link in found { @is_link_under(link, node, parent, within) }
-    invariant every past: Time {
-      if within.start <= past < date { is_listed(found, node, past) }
-    }
-
-    (heir, until) = @follow_merges(parent, date, edit hops)
-    period = Period { start: date, end: earlier_end(until, within.end) }
-    found.push(Link { node, parent: heir, period })
-    next = until else return found
-    if not within.has(next) { return found }
-    date = next
-  }
-}
-
-// Puts a node in one place for a period. Its caller has to have shown that this leaves a forest.
-fn Hierarchy.write(edit self, node: Id, period: Period<Time>, place: Place<Id>) {
-  proved require every date: Time {
-    if period.has(date) { @chart.can_put(node, place, date) }
-  }
-
-  claim @chart.is_edit_of(old @chart, node, period, place)
-  claim @merged.is_edit_of(old @merged, node, period, :absent)
-
-  spec before = @chart
-  spec merged_before = @merged
-  @chart.write(node, period, place)
-  if @merged.histories.has(node) { @merged.write(node, period, :absent) }
-  proof before.edit_keeps_forest(@chart, node, period, place)
-  proof merged_before.edit_keeps_loop_free(@merged, node, period, :absent)
-}
-
-fn Hierarchy.refuse_if(
-  self,
-  condition: Condition<Id>,
-  within: Period<Time>,
-  take reason: Reason<Id>,
-) fails Refusal<Id, Time> {
-  claim succeeds == every date: Time { not (within.has(date) and @holds(condition, date)) }
-  claim if fails refused {
-    refused.reason == old reason and @is_first_period(refused.period, condition, within)
-  }
-
-  if @first_period_when(condition, within) is some(period) { fail Refusal { reason, period } }
-}
-
-fn place_under<Id: Key + Copy + Owned>(parent: Id?) -> Place<Id> {
-  claim (result == :root) == (parent is none)
-  claim every node: Id { (result == :under(node)) == (parent == node) }
-
-  if parent is some(above) { :under(above) } else { :root }
-}

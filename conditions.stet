@@ -269,10 +269,6 @@ spec fn Hierarchy.has_hops_for(
   }
 }
 
-spec fn Hierarchy.has_heir(self, target: Id?, date: Time) -> Bool {
-  target is some(node) and @heir(node, date) is not none
-}
-
 // The condition holds throughout `first`, and neither before it nor at its end.
 spec fn Hierarchy.is_first_period(
   self,

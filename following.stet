@@ -72,6 +72,16 @@ fn Hierarchy.follow_merges(
   }
 }
 
+// A node's successor, as a term for claims.
+internal spec fn Hierarchy.heir(self, node: Id, date: Time) -> Id? {
+  last = @merged.top(node, date)
+  if @is_alive(last, date) { last } else { none }
+}
+
+spec fn Hierarchy.has_heir(self, target: Id?, date: Time) -> Bool {
+  target is some(node) and @heir(node, date) is not none
+}
+
 // From this date until the hop's end, the node's merges end where the hop's do.
 spec fn Hierarchy.leads_by(self, node: Id, hop: Hop<Id, Time>, date: Time) -> Bool {
   every later: Time {

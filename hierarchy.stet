@@ -4,6 +4,7 @@ pub module
 
 part change_terms
 part changes
+part checks
 part conditions
 part following
 part link_terms
@@ -20,9 +21,10 @@ part proofs/restoring
 part refusal
 part totals
 part tree
+part writing
 
 import ./chart { Chart }
-import ./history
+import ./history { place_under }
 import ./period as periods { are_apart, covers, earlier_end, is_before_end, is_past_end }
 
 pub type Period<Time> = periods.Period<Time>
@@ -138,12 +140,6 @@ pub fn Hierarchy.periods_under(self, node: Id, ancestor: Id) -> List<Period<Time
 
   start = @chart.start(node) else return []
   @periods_when(:below(node, ancestor), Period.since(start))
-}
-
-// A node's successor, as a term for claims.
-internal spec fn Hierarchy.heir(self, node: Id, date: Time) -> Id? {
-  last = @merged.top(node, date)
-  if @is_alive(last, date) { last } else { none }
 }
 
 fn Hierarchy.is_child(self, node: Id, parent: Id, date: Time) -> Bool {

@@ -5,6 +5,14 @@ import ./period { Period, is_before_end }
 // Where a node is on some date: not alive, alive with no parent, or alive under a parent.
 pub type Place<Id: Key + Copy + Owned> = absent | root | under(Id)
 
+// The place of a node that has this parent, or none.
+internal fn place_under<Id: Key + Copy + Owned>(parent: Id?) -> Place<Id> {
+  claim (result == :root) == (parent is none)
+  claim every node: Id { (result == :under(node)) == (parent == node) }
+
+  if parent is some(above) { :under(above) } else { :root }
+}
+
 // A step lasts until the next one starts.
 internal data Step<Id: Key + Copy + Owned, Time: Ordered + Copy + Owned> {
   start: Time,

@@ -1,0 +1,171 @@
+// Writes the changes and merges that have passed their checks. Nothing here can be refused, so each
+// caller has to prove that its write leaves a forest.
+
+part of hierarchy
+
+// Puts a node in one place for a period, and ends any merge of it then.
+fn Hierarchy.write(edit self, node: Id, period: Period<Time>, place: Place<Id>) {
+  proved require every date: Time {
+    if period.has(date) { @chart.can_put(node, place, date) }
+  }
+
+  claim @chart.is_edit_of(old @chart, node, period, place)
+  claim @merged.is_edit_of(old @merged, node, period, :absent)
+
+  spec before = @chart
+  spec merged_before = @merged
+  @chart.write(node, period, place)
+  if @merged.histories.has(node) { @merged.write(node, period, :absent) }
+  proof before.edit_keeps_forest(@chart, node, period, place)
+  proof merged_before.edit_keeps_loop_free(@merged, node, period, :absent)
+}
+
+// Writes an add or a move.
+fn Hierarchy.write_under(edit self, node: Id, parent: Id?, period: Period<Time>) {
+  proved require every date: Time {
+    if period.has(date) { @chart.can_put(node, @destination(parent, date), date) }
+  }
+
+  claim (old self).puts_under(@chart, node, parent, period)
+  claim @merged.is_edit_of(old @merged, node, period, :absent)
+
+  some(above) = parent else return @write(node, period, :root)
+  proof @stands_for_itself(above)
+
+  // Most parents are never merged, and nor is any during a load, so this saves them making a list.
+  if not @merged.histories.has(above) { return @write(node, period, :under(above)) }
+
+  // The parent's merges may lead through the node's own, so they're followed before that ends.
+  spec before = self
+  links = @links_under(node, above, period)
+  write_links(edit @chart, links)
+  if @merged.histories.has(node) { @merged.write(node, period, :absent) }
+  proof before.writes_put_under(links, @chart, node, above, period)
+  proof before.can_put_under_is_exact(node, parent, period)
+  proof before.merged.edit_keeps_loop_free(@merged, node, period, :absent)
+}
+
+// Writes a merge.
+fn Hierarchy.hand_over(edit self, source: Id, target: Id, period: Period<Time>) {
+  proved require every date: Time {
+    if period.has(date) { @can_hand_over(source, target, date) }
+  }
+
+  claim @is_merge_of(old self, source, target, period)
+  claim @has_successors_after_merge(old self, source, target, period)
+
+  spec before = self
+  links = @handovers(source, target, period)
+  write_links(edit @chart, links)
+  spec handed = @chart
+  @chart.write(source, period, :absent)
+  @merged.write(source, period, :under(target))
+  proof before.writes_fold_source(links, handed, @chart, source, target, period)
+  proof before.fold_keeps_forest(@chart, source, target, period)
+  proof before.merged.edit_keeps_loop_free(@merged, source, period, :under(target))
+  proof before.fold_is_merge(self, source, target, period)
+}
+
+// Each link is written over those before it.
+fn write_links<Id: Key + Copy + Owned, Time: Ordered + Copy + Owned>(
+  edit chart: Chart<Id, Time>,
+  links: [Link<Id, Time>],
+) {
+  claim has_written(chart, old chart, links)
+
+  for link in links {
+    chart.write(link.node, link.period, place_under(link.parent))
+  }
+}
+
+// The links that put the source's children under the node that the target's merges end at.
+fn Hierarchy.handovers(self, source: Id, target: Id, within: Period<Time>) -> List<Link<Id, Time>> {
+  claim every link in result { @is_handover(link, source, target, within) }
+  claim every child: Id {
+    every date: Time {
+      if within.has(date) and @place(child, date) == :under(source) {
+        is_listed(result, child, date)
+      }
+    }
+  }
+
+  var found = List<Link<Id, Time>>()
+  possible = @chart.possible_children(source, within.start, within.end)
+  for child in possible {
+    invariant every link in found { @is_handover(link, source, target, within) }
+    invariant every done: Id {
+      every date: Time {
+        if possible.has(done)
+            and not _rest.has(done)
+            and within.has(date)
+            and @place(done, date) == :under(source) {
+          is_listed(found, done, date)
+        }
+      }
+    }
+
+    found.append(@handovers_of(child, source, target, within))
+  }
+
+  found
+}
+
+fn Hierarchy.handovers_of(
+  self,
+  child: Id,
+  source: Id,
+  target: Id,
+  within: Period<Time>,
+) -> List<Link<Id, Time>> {
+  claim every link in result { @is_handover(link, source, target, within) }
+  claim every date: Time {
+    if within.has(date) and @place(child, date) == :under(source) { is_listed(result, child, date) }
+  }
+
+  known = @chart.histories.get(child) else return []
+  var found = List<Link<Id, Time>>(), date = within.start, hops = List<Hop<Id, Time>>()
+  loop {
+    invariant within.has(date) and @leads_through(target, hops, date)
+    invariant every link in found { @is_handover(link, source, target, within) }
+    invariant every past: Time {
+      if within.start <= past < date and @place(child, past) == :under(source) {
+        is_listed(found, child, past)
+      }
+    }
+
+    var end = earlier_end(known.next_change(date), within.end)
+    if known.step_on(date)?.place is some(:under(parent)) and parent == source {
+      (heir, until) = @follow_merges(target, date, edit hops)
+      end = earlier_end(end, until)
+      found.push(Link { node: child, parent: heir, period: Period { start: date, end } })
+    }
+
+    next = end else return found
+    if not within.has(next) { return found }
+    date = next
+  }
+}
+
+// The links that put a node under whatever a parent's merges end at, on each date of a period.
+fn Hierarchy.links_under(self, node: Id, parent: Id, within: Period<Time>) -> List<Link<Id, Time>> {
+  claim every link in result { @is_link_under(link, node, parent, within) }
+  claim every date: Time {
+    if within.has(date) { is_listed(result, node, date) }
+  }
+
+  var found = List<Link<Id, Time>>(), date = within.start, hops = List<Hop<Id, Time>>()
+  loop {
+    invariant within.has(date) and @leads_through(parent, hops, date)
+    invariant every link in found { @is_link_under(link, node, parent, within) }
+    invariant every past: Time {
+      if within.start <= past < date { is_listed(found, node, past) }
+    }
+
+    (heir, until) = @follow_merges(parent, date, edit hops)
+    period = Period { start: date, end: earlier_end(until, within.end) }
+    found.push(Link { node, parent: heir, period })
+    next = until else return found
+    if not within.has(next) { return found }
+    date = next
+  }
+}

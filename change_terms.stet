@@ -64,6 +64,58 @@ spec fn Hierarchy.can_add(self, node: Id, parent: Id?, period: Period<Time>) -> 
   }
 }
 
+// A move for this period was rightly accepted. Its node is at its destination throughout, which is
+// under the parent itself if that's alive, and all else is as it was before.
+spec fn Hierarchy.is_move_of(
+  self,
+  before: Hierarchy<Id, Time>,
+  node: Id,
+  parent: Id?,
+  period: Period<Time>,
+) -> Bool {
+  before.is_verdict_on_move(true, node, parent, period)
+    and before.puts_under(@chart, node, parent, period)
+    and @merged.is_edit_of(before.merged, node, period, :absent)
+    and if before.is_living_parent(parent, period) {
+      @chart.is_edit_of(before.chart, node, period, place_under(parent))
+    }
+}
+
+// A move for this period was rightly refused, for the first reason that holds, and changed nothing.
+spec fn Hierarchy.is_refused_move(
+  self,
+  before: Hierarchy<Id, Time>,
+  refused: Refusal<Id, Time>,
+  node: Id,
+  parent: Id?,
+  period: Period<Time>,
+) -> Bool {
+  identical(self, before)
+    and before.is_verdict_on_move(false, node, parent, period)
+    and @is_true_refusal(refused, node, period, place_under(parent))
+    and @is_reason_for_move(refused.reason, node, period)
+}
+
+// Three accounts of whether a move is accepted: by its rule, by the harm that it would otherwise
+// do, and, if its parent is alive throughout, as though there were no merges.
+spec fn Hierarchy.is_verdict_on_move(
+  self,
+  is_accepted: Bool,
+  node: Id,
+  parent: Id?,
+  period: Period<Time>,
+) -> Bool {
+  is_accepted == @can_move(node, parent, period)
+    and (every forced: Chart<Id, Time> {
+      if @puts_under(forced, node, parent, period) {
+        is_accepted == (forced.is_forest() and @is_alive_throughout(node, period))
+      }
+    })
+    and if @is_living_parent(parent, period) {
+      is_accepted == @can_move_directly(node, parent, period)
+    }
+}
+
 spec fn Hierarchy.can_move(self, node: Id, parent: Id?, period: Period<Time>) -> Bool {
   every date: Time {
     if period.has(date) {
@@ -101,15 +153,6 @@ spec fn Hierarchy.is_living_parent(self, parent: Id?, period: Period<Time>) -> B
 spec fn Hierarchy.is_absent_throughout(self, node: Id, period: Period<Time>) -> Bool {
   every date: Time {
     if period.has(date) { not @is_alive(node, date) }
-  }
-}
-
-// The node has no child in the part of the period that's before `end`.
-spec fn Hierarchy.is_childless_until(self, end: Time?, node: Id, period: Period<Time>) -> Bool {
-  every child: Id {
-    every date: Time {
-      if period.has(date) and is_before_end(date, end) { @place(child, date) != :under(node) }
-    }
   }
 }
 

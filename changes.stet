@@ -74,28 +74,8 @@ pub fn Hierarchy.move(edit self, node: Id, parent: Id?, date: Time) fails Refusa
   }
 
   spec period = (old self).move_period(node, date)
-  claim if succeeds {
-    (old self).puts_under(@chart, node, parent, period)
-      and @merged.is_edit_of(old @merged, node, period, :absent)
-  }
-
-  claim if fails { identical(self, old self) }
-  claim succeeds == (old self).can_move(node, parent, period)
-  claim every forced: Chart<Id, Time> {
-    if (old self).puts_under(forced, node, parent, period) {
-      succeeds == (forced.is_forest() and (old self).is_alive_throughout(node, period))
-    }
-  }
-
-  claim if (old self).is_living_parent(parent, period) {
-    succeeds == (old self).can_move_directly(node, parent, period)
-      and if succeeds {
-        @chart.is_edit_of(old @chart, node, period, place_under(parent))
-      }
-  }
-
-  claim if fails refused { @is_true_refusal(refused, node, period, place_under(parent)) }
-  claim if fails refused { @is_reason_for_move(refused.reason, node, period) }
+  claim if succeeds { @is_move_of(old self, node, parent, period) }
+  claim if fails refused { @is_refused_move(old self, refused, node, parent, period) }
 
   @move_during(node, parent, @move_period(node, date))
 }
@@ -124,28 +104,8 @@ fn Hierarchy.move_period(self, node: Id, date: Time) -> Period<Time> {
 // The node has to be alive throughout. While the parent is merged, the node is under its successor.
 pub fn Hierarchy.move_during(edit self, node: Id, parent: Id?, period: Period<Time>)
     fails Refusal<Id, Time> {
-  claim if succeeds {
-    (old self).puts_under(@chart, node, parent, period)
-      and @merged.is_edit_of(old @merged, node, period, :absent)
-  }
-
-  claim if fails { identical(self, old self) }
-  claim succeeds == (old self).can_move(node, parent, period)
-  claim every forced: Chart<Id, Time> {
-    if (old self).puts_under(forced, node, parent, period) {
-      succeeds == (forced.is_forest() and (old self).is_alive_throughout(node, period))
-    }
-  }
-
-  claim if (old self).is_living_parent(parent, period) {
-    succeeds == (old self).can_move_directly(node, parent, period)
-      and if succeeds {
-        @chart.is_edit_of(old @chart, node, period, place_under(parent))
-      }
-  }
-
-  claim if fails refused { @is_true_refusal(refused, node, period, place_under(parent)) }
-  claim if fails refused { @is_reason_for_move(refused.reason, node, period) }
+  claim if succeeds { @is_move_of(old self, node, parent, period) }
+  claim if fails refused { @is_refused_move(old self, refused, node, parent, period) }
 
   proof @can_put_under_is_exact(node, parent, period)
   if parent is some(above) {
@@ -182,7 +142,7 @@ pub fn Hierarchy.remove(edit self, node: Id, period: Period<Time>) fails Refusal
   claim if fails refused {
     match refused.reason {
       :not_alive(_) => refused.period == period
-      :orphan(_, _) => @is_childless_until(refused.period.start, node, period)
+      :orphan(_, _) => @strands_none_until(refused.period.start, node, none, period)
       :already_alive(_) | :cycle(_, _) | :already_merged(_) | :merge_cycle(_, _) => false
     }
   }

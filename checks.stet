@@ -55,7 +55,8 @@ fn Hierarchy.first_orphan(
   earliest
 }
 
-// No child would be left without a parent in the part of the period that's before `end`.
+// No child would be left without a parent in the part of the period that's before `end`. With no
+// target to take them, that means that the parent has no children then.
 spec fn Hierarchy.strands_none_until(
   self,
   end: Time?,

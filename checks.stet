@@ -29,11 +29,11 @@ fn Hierarchy.first_orphan(
   claim @strands_none_until(result?.period.start, parent, target, within)
 
   // Most targets always have a successor, and then no child has to be looked at.
-  at_risk = try @chart.time_as_parent(parent, within)
+  at_risk = try @chart.index.time_as_parent(parent, within)
   if target is some(named) and @first_period_when(:heirless(named), at_risk) is none { return none }
 
   var earliest: Refusal<Id, Time>? = none
-  possible = @chart.possible_children(parent, within.start, within.end)
+  possible = @chart.index.possible_children(parent, within.start, within.end)
   for child in possible {
     invariant every done: Id {
       every date: Time {

@@ -152,8 +152,8 @@ fn Hierarchy.read_ends_within(
   }
 
   // With this, a long row of merges that's entered from its far end isn't followed for each.
-  if not @merged.may_have_children(ancestor, date)
-      and not @chart.may_have_children(ancestor, date)
+  if not @merged.index.may_have_children(ancestor, date)
+      and not @chart.index.may_have_children(ancestor, date)
       and node != ancestor {
     prove every later: Time {
       if date <= later { not @holds(:ends_within(node, ancestor), later) }
@@ -184,7 +184,7 @@ fn Hierarchy.read_below(self, node: Id, ancestor: Id, date: Time) -> Reading<Tim
   claim terminates
 
   // With this, loading a deep tree from the top down doesn't climb it again for each link.
-  if not @chart.may_have_children(ancestor, date) {
+  if not @chart.index.may_have_children(ancestor, date) {
     prove every later: Time {
       if date <= later { not @chart.is_below(node, ancestor, later) }
     } by {

@@ -51,7 +51,7 @@ pub fn Hierarchy.children(self, node: Id, date: Time) -> List<Id> {
   claim every child: Id { result.has(child) == (@place(child, date) == :under(node)) }
   claim result.all_distinct(child => child)
 
-  possible = @chart.possible_children(node, date, date)
+  possible = @chart.index.possible_children(node, date, date)
   possible.into_list().into_filtered(child => @is_child(child, node, date))
 }
 

@@ -90,7 +90,7 @@ fn Hierarchy.handovers(self, source: Id, target: Id, within: Period<Time>) -> Li
   }
 
   var found = List<Link<Id, Time>>()
-  possible = @chart.possible_children(source, within.start, within.end)
+  possible = @chart.index.possible_children(source, within.start, within.end)
   for child in possible {
     invariant every link in found { @is_handover(link, source, target, within) }
     invariant every done: Id {

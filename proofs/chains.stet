@@ -132,7 +132,7 @@ internal proof fn Chart.ancestor_is_parent(self, node: Id, ancestor: Id, date: T
   require @is_forest()
   decreases @chain(node, date).size
   claim if @is_below(node, ancestor, date) {
-    @place(ancestor, date) != :absent and @may_have_children(ancestor, date)
+    @place(ancestor, date) != :absent and @index.may_have_children(ancestor, date)
   }
 
   @chain_step(node, date)

@@ -14,7 +14,7 @@ internal proof fn Chart.top_step(self, node: Id, date: Time) {
 internal proof fn Chart.top_is_parent(self, node: Id, date: Time) {
   require @has_no_loops(date)
   decreases @trail(node, date).size
-  claim @top(node, date) == node or @may_have_children(@top(node, date), date)
+  claim @top(node, date) == node or @index.may_have_children(@top(node, date), date)
 
   @trail_step(node, date)
   if @place(node, date) is :under(parent) { @top_is_parent(parent, date) }

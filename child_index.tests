@@ -1,3 +1,4 @@
+import ./chart { Chart }
 import ./history { Place }
 import ./period { Period }
 
@@ -5,13 +6,11 @@ import ./period { Period }
 type Group = Int where 0 <= it <= 1
 type Date = Int where 0 <= it <= 3
 
-const group_size = 150
-
-// The most nodes that a parent may still list on a date when they aren't its children.
-const max_leftovers = 128
+// One group is too many for a parent's family, so its roster is used too.
+const group_size = max_first_children + 22
 
 // Each write is made to every node of a group.
-test "a chart lists a parent's children of each date, and few others" (
+test "a chart's index lists a parent's children of each date, and few others" (
   writes: List<(Group, Period<Date>, Place<Group>)>,
 ) {
   var chart = Chart<Int, Date>.new()
@@ -28,10 +27,10 @@ test "a chart lists a parent's children of each date, and few others" (
   nodes = chart.nodes()
   for parent in 0..=1 {
     for date in 0..=3 {
-      listed = chart.possible_children(parent, date, date)
+      listed = chart.index.possible_children(parent, date, date)
       children = nodes.filter(node => chart.place(node, date) == :under(parent))
       expect children.all(child => listed.has(child))
-      expect listed.size <= children.size + max_leftovers
+      expect listed.size <= children.size + max_first_children
     }
   }
 }

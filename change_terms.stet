@@ -3,10 +3,10 @@
 
 part of hierarchy
 
-// Where an add or a move would put its node on a date. That's under the parent's successor, if it
-// has one, and otherwise under a node that isn't alive.
-spec fn Hierarchy.destination(self, parent: Id?, date: Time) -> Place<Id> {
-  if parent is some(above) { :under(@merged.top(above, date)) } else { :root }
+// Where an add or a move would put its node on a date: under the end of the parent's merges, even
+// if that's closed.
+spec fn Hierarchy.place_under_end(self, parent: Id?, date: Time) -> Place<Id> {
+  if parent is some(above) { :under(@merged.trail_end(above, date)) } else { :root }
 }
 
 // Each change of the node's place after `start`, up to and including `last`, only passes it from
@@ -15,13 +15,14 @@ spec fn Hierarchy.only_follows_merges(self, node: Id, start: Time, last: Time) -
   every date: Time {
     if start <= date and @next_change(node, date) is some(next) and next <= last {
       @place(node, date) is :under(parent)
-        and @heir(parent, next) is some(heir)
-        and @place(node, next) == :under(heir)
+        and @spec_successor(parent, next) is some(successor)
+        and @place(node, next) == :under(successor)
     }
   }
 }
 
-// This chart has the node at its destination throughout the period, and all else as it was.
+// This chart has the node under the end of the parent's merges throughout the period, and all else
+// as it was.
 spec fn Hierarchy.puts_under(
   self,
   chart: Chart<Id, Time>,
@@ -33,7 +34,7 @@ spec fn Hierarchy.puts_under(
     every date: Time {
       chart.place(other, date)
         == if other == node and period.has(date) {
-          @destination(parent, date)
+          @place_under_end(parent, date)
         } else {
           @place(other, date)
         }
@@ -51,7 +52,7 @@ spec fn Hierarchy.is_link_under(
 ) -> Bool {
   link.node == node and every date: Time {
     if link.period.has(date) {
-      within.has(date) and link.parent == @merged.top(parent, date)
+      within.has(date) and link.parent == @merged.trail_end(parent, date)
     }
   }
 }
@@ -59,13 +60,13 @@ spec fn Hierarchy.is_link_under(
 spec fn Hierarchy.can_add(self, node: Id, parent: Id?, period: Period<Time>) -> Bool {
   every date: Time {
     if period.has(date) {
-      not @is_alive(node, date) and if parent is some(above) { @has_heir(above, date) }
+      not @is_alive(node, date) and if parent is some(above) { @has_successor(above, date) }
     }
   }
 }
 
-// A move for this period was rightly accepted. Its node is at its destination throughout, which is
-// under the parent itself if that's alive, and all else is as it was before.
+// A move for this period was rightly accepted. Its node is under the end of the parent's merges,
+// which is the parent itself if that's alive, and all else is as it was before.
 spec fn Hierarchy.is_move_of(
   self,
   before: Hierarchy<Id, Time>,
@@ -119,7 +120,7 @@ spec fn Hierarchy.is_verdict_on_move(
 spec fn Hierarchy.can_move(self, node: Id, parent: Id?, period: Period<Time>) -> Bool {
   every date: Time {
     if period.has(date) {
-      @is_alive(node, date) and @chart.can_put(node, @destination(parent, date), date)
+      @is_alive(node, date) and @chart.can_put(node, @place_under_end(parent, date), date)
     }
   }
 }
@@ -168,7 +169,7 @@ spec fn Hierarchy.is_reason_for_move(
     :not_alive(_) => true
     :orphan(_, _) => @is_alive_throughout(node, period)
     :cycle(_, parent) => @is_alive_throughout(node, period) and every date: Time {
-      if period.has(date) { @has_heir(parent, date) }
+      if period.has(date) { @has_successor(parent, date) }
     }
     :already_alive(_) | :already_merged(_) | :merge_cycle(_, _) => false
   }
@@ -205,12 +206,12 @@ spec fn Hierarchy.is_true_reason(
     :orphan(child, parent) => if place == :absent {
       parent == node and @place(child, date) == :under(node)
     } else {
-      child == node and place == :under(parent) and not @has_heir(parent, date)
+      child == node and place == :under(parent) and not @has_successor(parent, date)
     }
     :cycle(named, parent) => named == node
       and place == :under(parent)
-      and @heir(parent, date) is some(heir)
-      and (heir == node or @chart.is_below(heir, node, date))
+      and @spec_successor(parent, date) is some(successor)
+      and (successor == node or @chart.is_below(successor, node, date))
     :already_merged(_) | :merge_cycle(_, _) => false
   }
 }

@@ -44,13 +44,15 @@ pub fn Hierarchy.add(edit self, node: Id, parent: Id?, period: Period<Time>)
 
   @refuse_if(:alive(node), period, :already_alive(node))
   if parent is some(above) {
-    @refuse_if(:heirless(above), period, :orphan(node, above))
+    @refuse_if(:no_successor(above), period, :orphan(node, above))
 
     // A node that isn't alive has nothing below it, so adding it can't form a loop.
     prove every date: Time {
-      if period.has(date) { not @chart.is_below(@merged.top(above, date), node, date) }
+      if period.has(date) {
+        not @chart.is_below(@merged.trail_end(above, date), node, date)
+      }
     } by {
-      @chart.ancestor_is_parent(@merged.top(above, date), node, date)
+      @chart.ancestor_is_parent(@merged.trail_end(above, date), node, date)
     }
   }
 
@@ -66,7 +68,7 @@ pub fn Hierarchy.move(edit self, node: Id, parent: Id?, date: Time) fails Refusa
     every later: Time {
       @place(node, later)
         == if date <= later and (old self).only_follows_merges(node, date, later) {
-          (old self).destination(parent, later)
+          (old self).place_under_end(parent, later)
         } else {
           (old self).place(node, later)
         }
@@ -91,8 +93,8 @@ fn Hierarchy.move_period(self, node: Id, date: Time) -> Period<Time> {
     invariant date <= reached and @only_follows_merges(node, date, reached)
 
     is_passed_on = @place(node, reached) is :under(parent)
-      and @successor(parent, next) is some(heir)
-      and @is_child(node, heir, next)
+      and @successor(parent, next) is some(successor)
+      and @is_child(node, successor, next)
     if not is_passed_on { return Period { start: date, end: next } }
     reached = next
   }
@@ -115,7 +117,7 @@ pub fn Hierarchy.move_during(edit self, node: Id, parent: Id?, period: Period<Ti
   @refuse_if(:absent(node), period, :not_alive(node))
   if parent is some(above) {
     if above == node { fail Refusal { reason: :cycle(node, above), period } }
-    @refuse_if(:heirless(above), period, :orphan(node, above))
+    @refuse_if(:no_successor(above), period, :orphan(node, above))
     @refuse_if(:ends_within(above, node), period, :cycle(node, above))
   }
 

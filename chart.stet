@@ -1,6 +1,6 @@
 // Every node's history, with no rule about how they fit together. A Hierarchy adds the rules.
 
-part forest, proofs/chains, proofs/merges
+part forest, proofs/chains, proofs/trails
 
 import ./child_index { ChildIndex }
 import ./history { History, Place }

@@ -30,7 +30,9 @@ fn Hierarchy.first_orphan(
 
   // Most targets always have a successor, and then no child has to be looked at.
   at_risk = try @chart.index.time_as_parent(parent, within)
-  if target is some(named) and @first_period_when(:heirless(named), at_risk) is none { return none }
+  if target is some(named) and @first_period_when(:no_successor(named), at_risk) is none {
+    return none
+  }
 
   var earliest: Refusal<Id, Time>? = none
   possible = @chart.index.possible_children(parent, within.start, within.end)

@@ -4,19 +4,15 @@
 part of hierarchy
 
 type Condition<Id: Key + Copy + Owned> =
-  | alive(Id)
-  | absent(Id)
-  | merged(Id)
-  // The node has no successor.
-  | heirless(Id)
-  // The first node is directly under the second. The third, if there is one, is to take the
-  // second's children, and has no successor.
-  | stranded(Id, Id, Id?)
-  // The first node is somewhere under the second.
-  | below(Id, Id)
-  // The first node's merges end at the second or somewhere under it. If it isn't merged, they end
-  // at the first itself.
-  | ends_within(Id, Id)
+  | alive(node: Id)
+  | absent(node: Id)
+  | merged(node: Id)
+  | no_successor(node: Id)
+  // The child is directly under the parent, and there's no target with a successor to take it.
+  | stranded(child: Id, parent: Id, target: Id?)
+  | below(node: Id, ancestor: Id)
+  // The end of the node's merges is the ancestor, or is below it.
+  | ends_within(node: Id, ancestor: Id)
 
 // Whether a condition holds on some date, and when that may next change.
 type Reading<Time: Ordered + Copy + Owned> { holds: Bool, until: Time? }
@@ -85,14 +81,14 @@ fn Hierarchy.read(
       holds: @merged.place(node, date) != :absent,
       until: @merged.next_change(node, date),
     }
-    :heirless(node) => @read_heirless(node, date, edit hops)
-    :stranded(node, parent, target) => @read_stranded(node, parent, target, date, edit hops)
+    :no_successor(node) => @read_no_successor(node, date, edit hops)
+    :stranded(child, parent, target) => @read_stranded(child, parent, target, date, edit hops)
     :below(node, ancestor) => @read_below(node, ancestor, date)
     :ends_within(node, ancestor) => @read_ends_within(node, ancestor, date, edit hops)
   }
 }
 
-fn Hierarchy.read_heirless(
+fn Hierarchy.read_no_successor(
   self,
   node: Id,
   date: Time,
@@ -103,7 +99,7 @@ fn Hierarchy.read_heirless(
   claim is_before_end(date, result.until)
   claim every later: Time {
     if date <= later and is_before_end(later, result.until) {
-      @holds(:heirless(node), later) == result.holds
+      @holds(:no_successor(node), later) == result.holds
     }
   }
 
@@ -113,7 +109,7 @@ fn Hierarchy.read_heirless(
 
 fn Hierarchy.read_stranded(
   self,
-  node: Id,
+  child: Id,
   parent: Id,
   target: Id?,
   date: Time,
@@ -124,15 +120,15 @@ fn Hierarchy.read_stranded(
   claim is_before_end(date, result.until)
   claim every later: Time {
     if date <= later and is_before_end(later, result.until) {
-      @holds(:stranded(node, parent, target), later) == result.holds
+      @holds(:stranded(child, parent, target), later) == result.holds
     }
   }
 
-  until = @next_change(node, date)
-  if not @is_child(node, parent, date) { return Reading { holds: false, until } }
+  until = @next_change(child, date)
+  if not @is_child(child, parent, date) { return Reading { holds: false, until } }
   some(first) = target else return Reading { holds: true, until }
-  heirless = @read_heirless(first, date, edit hops)
-  Reading { holds: heirless.holds, until: earlier_end(until, heirless.until) }
+  lacking = @read_no_successor(first, date, edit hops)
+  Reading { holds: lacking.holds, until: earlier_end(until, lacking.until) }
 }
 
 fn Hierarchy.read_ends_within(
@@ -151,15 +147,15 @@ fn Hierarchy.read_ends_within(
     }
   }
 
-  // With this, a long row of merges that's entered from its far end isn't followed for each.
+  // With this, a long series of merges that's entered from its far end isn't followed for each.
   if not @merged.index.may_have_children(ancestor, date)
       and not @chart.index.may_have_children(ancestor, date)
       and node != ancestor {
     prove every later: Time {
       if date <= later { not @holds(:ends_within(node, ancestor), later) }
     } by {
-      @merged.top_is_parent(node, later)
-      @chart.ancestor_is_parent(@merged.top(node, later), ancestor, later)
+      @merged.trail_end_is_parent(node, later)
+      @chart.ancestor_is_parent(@merged.trail_end(node, later), ancestor, later)
     }
 
     return Reading { holds: false, until: none }
@@ -244,12 +240,12 @@ spec fn Hierarchy.holds(self, condition: Condition<Id>, date: Time) -> Bool {
     :alive(node) => @place(node, date) != :absent
     :absent(node) => @place(node, date) == :absent
     :merged(node) => @merged.place(node, date) != :absent
-    :heirless(node) => @heir(node, date) is none
-    :stranded(node, parent, target) =>
-      @place(node, date) == :under(parent) and not @has_heir(target, date)
+    :no_successor(node) => @spec_successor(node, date) is none
+    :stranded(child, parent, target) =>
+      @place(child, date) == :under(parent) and not @has_successor(target, date)
     :below(node, ancestor) => @chart.is_below(node, ancestor, date)
     :ends_within(node, ancestor) => {
-      last = @merged.top(node, date)
+      last = @merged.trail_end(node, date)
       last == ancestor or @chart.is_below(last, ancestor, date)
     }
   }
@@ -263,7 +259,7 @@ spec fn Hierarchy.has_hops_for(
   date: Time,
 ) -> Bool {
   match condition {
-    :heirless(node) | :stranded(_, _, some(node)) | :ends_within(node, _) =>
+    :no_successor(node) | :stranded(_, _, some(node)) | :ends_within(node, _) =>
       @leads_through(node, hops, date)
     :alive(_) | :absent(_) | :merged(_) | :stranded(_, _, none) | :below(_, _) => true
   }

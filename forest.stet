@@ -45,7 +45,7 @@ internal spec fn Chart.trail(self, node: Id, date: Time) -> [Id] {
 }
 
 // Where a node's trail ends.
-internal spec fn Chart.top(self, node: Id, date: Time) -> Id {
+internal spec fn Chart.trail_end(self, node: Id, date: Time) -> Id {
   opaque
   @trail(node, date).last() else node
 }

@@ -6,19 +6,19 @@ part change_terms
 part changes
 part checks
 part conditions
-part following
 part link_terms
 part links
 part load_terms
 part merge_rows
 part merge_terms
 part merging
-part proofs/folding
-part proofs/following
+part proofs/changes
 part proofs/loading
+part proofs/merging
 part proofs/outlines
 part proofs/restoring
 part refusal
+part successors
 part totals
 part tree
 part writing
@@ -71,26 +71,6 @@ pub fn Hierarchy.next_change(self, node: Id, date: Time) -> Time? {
   }
 
   @chart.next_change(node, date)
-}
-
-// The living node that stands for this one on a date. That's the node itself if it's alive, and its
-// target's successor if it's merged. Any other node has none.
-pub fn Hierarchy.successor(self, node: Id, date: Time) -> Id? {
-  claim result == @heir(node, date)
-  claim result
-    == if @is_alive(node, date) {
-      some(node)
-    } else if @merged.place(node, date) is :under(target) {
-      @heir(target, date)
-    } else {
-      none
-    }
-
-  claim terminates
-
-  proof @merged.top_step(node, date)
-  last = @end_of_merges(node, date)
-  if @is_alive(last, date) { last } else { none }
 }
 
 // A node and then its ancestors on a date, ending with a root. It's empty if the node isn't alive.

@@ -24,7 +24,8 @@ spec fn Hierarchy.is_merge_of(
       if period.has(date) and node == source {
         @place(node, date) == :absent
       } else if period.has(date) and before.place(node, date) == :under(source) {
-        before.heir(target, date) is some(heir) and @place(node, date) == :under(heir)
+        before.spec_successor(target, date) is some(successor)
+          and @place(node, date) == :under(successor)
       } else {
         @place(node, date) == before.place(node, date)
       }
@@ -43,10 +44,12 @@ spec fn Hierarchy.has_successors_after_merge(
 ) -> Bool {
   every date: Time {
     if period.has(date) {
-      @heir(source, date) == @heir(target, date)
-        and @heir(target, date) == before.heir(target, date)
+      @spec_successor(source, date) == @spec_successor(target, date)
+        and @spec_successor(target, date) == before.spec_successor(target, date)
     } else {
-      every node: Id { @heir(node, date) == before.heir(node, date) }
+      every node: Id {
+        @spec_successor(node, date) == before.spec_successor(node, date)
+      }
     }
   }
 }
@@ -112,7 +115,7 @@ spec fn Hierarchy.is_handover(
     if link.period.has(date) {
       within.has(date)
         and @place(link.node, date) == :under(source)
-        and link.parent == @merged.top(target, date)
+        and link.parent == @merged.trail_end(target, date)
     }
   }
 }

@@ -28,7 +28,7 @@ pub fn Hierarchy.merge(edit self, source: Id, target: Id, date: Time) fails Refu
       @leads_back(source, target, day) == @holds(:ends_within(target, source), day)
     }
   } by {
-    @only_top_leads_back(source, target, day)
+    @only_end_leads_back(source, target, day)
   }
 
   @refuse_if(:ends_within(target, source), period, :merge_cycle(source, target))

@@ -19,9 +19,11 @@ pub fn save_and_load<Id: Key + Copy + Owned, Time: Ordered + Copy + Owned>(
   merges = saved.merges()
   loaded = Hierarchy.from_links(links, merges)
   prove every node: Id {
-    every date: Time { loaded.heir(node, date) == saved.heir(node, date) }
+    every date: Time {
+      loaded.spec_successor(node, date) == saved.spec_successor(node, date)
+    }
   } by {
-    saved.has_same_heir(loaded, links, merges, node, date)
+    saved.has_same_successor(loaded, links, merges, node, date)
   }
 
   loaded

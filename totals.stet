@@ -71,7 +71,11 @@ pub fn Hierarchy.totals<Id: Key + Copy + Owned, Time: Ordered + Copy + Owned, Am
       and unplaced.date == match credit {
         :then => fact.date
         :on(chosen) => chosen
-        :on_or_inherited(chosen) => if @has_heir(fact.node, fact.date) { chosen } else { fact.date }
+        :on_or_inherited(chosen) => if @has_successor(fact.node, fact.date) {
+          chosen
+        } else {
+          fact.date
+        }
       }
   }
 
@@ -79,7 +83,7 @@ pub fn Hierarchy.totals<Id: Key + Copy + Owned, Time: Ordered + Copy + Owned, Am
   // it's only the chosen date if the fact had a chain of its own to pass up.
   claim if fails unplaced {
     facts.get(unplaced.index) is some(fact)
-      and not @has_heir(fact.node, unplaced.date)
+      and not @has_successor(fact.node, unplaced.date)
       and if credit is :on_or_inherited(_) and unplaced.date != fact.date {
         @credited(fact.node, fact.date, :then).size > 0
       }
@@ -147,7 +151,7 @@ pub fn Hierarchy.totals<Id: Key + Copy + Owned, Time: Ordered + Copy + Owned, Am
 
       // A living node would be its own successor, and so have a chain.
       prove not @is_alive(fact.node, date) by {
-        @merged.top_step(fact.node, date)
+        @merged.trail_end_step(fact.node, date)
         @chart.chain_step(fact.node, date)
       }
 
@@ -216,8 +220,9 @@ pub fn Hierarchy.credited_chain(self, node: Id, date: Time, credit: Credit<Time>
   nodes = @successor_chain(node, tree_date)
   if nodes.is_empty() and credit is :on_or_inherited(_) {
     ancestors = @successor_chain(node, date)
-    heir = ancestors.first_where(above => @successor(above, tree_date) is not none) else return []
-    return @successor_chain(heir, tree_date)
+    nearest =
+      ancestors.first_where(above => @successor(above, tree_date) is not none) else return []
+    return @successor_chain(nearest, tree_date)
   }
 
   nodes
@@ -240,19 +245,19 @@ fn Credit.tree_date(self, fact_date: Time) -> Time {
 spec fn Hierarchy.credited(self, node: Id, date: Time, credit: Credit<Time>) -> [Id] {
   opaque
   match credit {
-    :then => @heir_chain(node, date)
-    :on(chosen) => @heir_chain(node, chosen)
+    :then => @spec_successor_chain(node, date)
+    :on(chosen) => @spec_successor_chain(node, chosen)
     :on_or_inherited(chosen) => {
-      if @has_heir(node, chosen) { return @heir_chain(node, chosen) }
-      then = @heir_chain(node, date)
-      nearest = then.find_where(above => @has_heir(above, chosen)) else return []
-      @heir_chain(then[nearest], chosen)
+      if @has_successor(node, chosen) { return @spec_successor_chain(node, chosen) }
+      then = @spec_successor_chain(node, date)
+      nearest = then.find_where(above => @has_successor(above, chosen)) else return []
+      @spec_successor_chain(then[nearest], chosen)
     }
   }
 }
 
-spec fn Hierarchy.heir_chain(self, node: Id, date: Time) -> [Id] {
-  @chart.chain(@merged.top(node, date), date)
+spec fn Hierarchy.spec_successor_chain(self, node: Id, date: Time) -> [Id] {
+  @chart.chain(@merged.trail_end(node, date), date)
 }
 
 spec fn Hierarchy.is_any_credited<Id: Key + Copy + Owned, Time: Ordered + Copy + Owned, Amount: Addable>(

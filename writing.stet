@@ -23,7 +23,7 @@ fn Hierarchy.write(edit self, node: Id, period: Period<Time>, place: Place<Id>) 
 // Writes an add or a move.
 fn Hierarchy.write_under(edit self, node: Id, parent: Id?, period: Period<Time>) {
   proved require every date: Time {
-    if period.has(date) { @chart.can_put(node, @destination(parent, date), date) }
+    if period.has(date) { @chart.can_put(node, @place_under_end(parent, date), date) }
   }
 
   claim (old self).puts_under(@chart, node, parent, period)
@@ -135,9 +135,9 @@ fn Hierarchy.handovers_of(
 
     var end = earlier_end(known.next_change(date), within.end)
     if known.step_on(date)?.place is some(:under(parent)) and parent == source {
-      (heir, until) = @follow_merges(target, date, edit hops)
+      (last, until) = @follow_merges(target, date, edit hops)
       end = earlier_end(end, until)
-      found.push(Link { node: child, parent: heir, period: Period { start: date, end } })
+      found.push(Link { node: child, parent: last, period: Period { start: date, end } })
     }
 
     next = end else return found
@@ -161,9 +161,9 @@ fn Hierarchy.links_under(self, node: Id, parent: Id, within: Period<Time>) -> Li
       if within.start <= past < date { is_listed(found, node, past) }
     }
 
-    (heir, until) = @follow_merges(parent, date, edit hops)
+    (last, until) = @follow_merges(parent, date, edit hops)
     period = Period { start: date, end: earlier_end(until, within.end) }
-    found.push(Link { node, parent: heir, period })
+    found.push(Link { node, parent: last, period })
     next = until else return found
     if not within.has(next) { return found }
     date = next

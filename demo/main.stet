@@ -60,6 +60,6 @@ fn main() {
   // Lyon's own sales pass to Oslo.
   merged = first_of(2028, 1)
   territories.merge("Lyon", "Oslo", merged)
-  heir = territories.successor("Lyon", merged) else "nobody"
-  report("Restated once Lyon is part of {heir}", territories, sales, :on(merged), merged)
+  successor = territories.successor("Lyon", merged) else "nobody"
+  report("Restated once Lyon is part of {successor}", territories, sales, :on(merged), merged)
 }

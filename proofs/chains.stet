@@ -62,7 +62,7 @@ internal proof fn Chart.trail_is_path(self, node: Id, date: Time) {
   spec nodes = @trail(node, date)
   claim 0 < nodes.size <= @histories.size + 1 and nodes[0] == node
   claim @is_path(nodes, date) and @place(nodes[nodes.size - 1], date) is not :under(_)
-  claim nodes[nodes.size - 1] == @top(node, date)
+  claim nodes[nodes.size - 1] == @trail_end(node, date)
 
   @climb_is_path(node, date, @histories.size)
   if @place(nodes[nodes.size - 1], date) is :under(_) { @path_is_short(nodes, date) }

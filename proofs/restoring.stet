@@ -54,7 +54,7 @@ proof fn Hierarchy.circle_follows_rows(
       lead_up(rows, start, end, date)
     }
   } by {
-    @chart.ancestor_is_parent(@merged.top(start, date), end, date)
+    @chart.ancestor_is_parent(@merged.trail_end(start, date), end, date)
     @merged.trail_is_path(start, date)
     path_leads_up(rows, @merged.trail(start, date), start, end, date)
   }
@@ -71,7 +71,7 @@ proof fn Hierarchy.merges_are_not_refused(self, links: [Link<Id, Time>], rows: [
   }
 }
 
-internal proof fn Hierarchy.has_same_heir(
+internal proof fn Hierarchy.has_same_successor(
   self,
   other: Hierarchy<Id, Time>,
   links: [Link<Id, Time>],
@@ -80,7 +80,7 @@ internal proof fn Hierarchy.has_same_heir(
   date: Time,
 ) {
   require @is_saved_as(links, merges), other.is_saved_as(links, merges)
-  claim other.heir(node, date) == @heir(node, date)
+  claim other.spec_successor(node, date) == @spec_successor(node, date)
 
-  @merged.top_stays(other.merged, node, node, date)
+  @merged.trail_end_stays(other.merged, node, node, date)
 }

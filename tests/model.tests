@@ -92,7 +92,7 @@ pub fn Model.credited(self, node: Node, date: Date, credit: Credit<Date>) -> Lis
     :on(chosen) => @chain(@successor(node, chosen) else return [], chosen)
     :on_or_inherited(chosen) => {
       for above in [node].list() + @credited(node, date, :then) {
-        if @successor(above, chosen) is some(heir) { return @chain(heir, chosen) }
+        if @successor(above, chosen) is some(successor) { return @chain(successor, chosen) }
       }
 
       []
@@ -176,9 +176,9 @@ fn Model.stays_or_passes_on(self, node: Node, eve: Date, date: Date) -> Bool {
 
 fn Model.put_under(edit self, node: Node, parent: Node?, period: Period<Date>) {
   some(named) = parent else return @write(node, none, period, _ => :root)
-  heirs = List.filled_by(date_count, date => @successor(named, date))
-  refuse(:orphan(node, named), date => is_in(period, date) and heirs[date] is none)
-  @write(node, named, period, date => :under(heirs[date] else panic("that's an orphan")))
+  successors = List.filled_by(date_count, date => @successor(named, date))
+  refuse(:orphan(node, named), date => is_in(period, date) and successors[date] is none)
+  @write(node, named, period, date => :under(successors[date] else panic("that's an orphan")))
 }
 
 fn Model.merge(edit self, source: Node, target: Node, start: Date) {

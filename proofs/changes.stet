@@ -1,21 +1,22 @@
-// Lemmas about an add or a move that follows its parent's merges.
+// Lemmas about the writes of an add or a move.
 
 part of hierarchy
 
 // A node's merges end at itself while it isn't merged, and so while it's alive.
 proof fn Hierarchy.stands_for_itself(self, node: Id) {
   claim every date: Time {
-    if @merged.place(node, date) == :absent { @merged.top(node, date) == node }
+    if @merged.place(node, date) == :absent { @merged.trail_end(node, date) == node }
   } by {
     // A trail that's under nothing has no step to take.
-    @merged.top_step(node, date)
+    @merged.trail_end_step(node, date)
   }
 }
 
-// An add or a move leaves a forest just if its node can go to its destination on each date.
+// An add or a move leaves a forest just if its node can go under the end of its parent's merges on
+// each date.
 proof fn Hierarchy.can_put_under_is_exact(self, node: Id, parent: Id?, period: Period<Time>) {
   spec is_allowed = every date: Time {
-    if period.has(date) { @chart.can_put(node, @destination(parent, date), date) }
+    if period.has(date) { @chart.can_put(node, @place_under_end(parent, date), date) }
   }
 
   claim every after: Chart<Id, Time> {
@@ -28,7 +29,7 @@ proof fn Hierarchy.can_put_under_is_exact(self, node: Id, parent: Id?, period: P
     }
 
     prove every date: Time {
-      if period.has(date) and not @chart.can_put(node, @destination(parent, date), date) {
+      if period.has(date) and not @chart.can_put(node, @place_under_end(parent, date), date) {
         not after.is_forest()
       }
     } by {

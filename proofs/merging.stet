@@ -3,7 +3,7 @@
 part of hierarchy
 
 // The other nodes of a trail of merges are merged, so none is the source or is under anything.
-proof fn Hierarchy.only_top_leads_back(self, source: Id, target: Id, date: Time) {
+proof fn Hierarchy.only_end_leads_back(self, source: Id, target: Id, date: Time) {
   require @merged.place(source, date) == :absent
   claim @leads_back(source, target, date) == @holds(:ends_within(target, source), date)
 
@@ -22,7 +22,7 @@ spec fn Hierarchy.folds_to(
   opaque
   every date: Time {
     if period.has(date) {
-      chart.is_folded(@chart, source, @merged.top(target, date), date)
+      chart.is_folded(@chart, source, @merged.trail_end(target, date), date)
     } else {
       every node: Id { chart.place(node, date) == @place(node, date) }
     }
@@ -55,7 +55,7 @@ proof fn Hierarchy.writes_fold_source(
     every date: Time {
       handed.place(node, date)
         == if period.has(date) and @place(node, date) == :under(source) {
-          :under(@merged.top(target, date))
+          :under(@merged.trail_end(target, date))
         } else {
           @place(node, date)
         }
@@ -85,7 +85,7 @@ proof fn Hierarchy.fold_keeps_forest(
 
   prove every date: Time { chart.has_no_orphans(date) and chart.has_no_loops(date) } by {
     if period.has(date) {
-      @chart.merge_keeps_date(chart, source, @merged.top(target, date), date)
+      @chart.merge_keeps_date(chart, source, @merged.trail_end(target, date), date)
     } else {
       @chart.write_keeps_date(chart, source, date)
     }
@@ -110,19 +110,21 @@ proof fn Hierarchy.fold_is_merge(
 
   prove every date: Time {
     if period.has(date) {
-      after.heir(source, date) == after.heir(target, date)
-        and after.heir(target, date) == @heir(target, date)
+      after.spec_successor(source, date) == after.spec_successor(target, date)
+        and after.spec_successor(target, date) == @spec_successor(target, date)
     }
   } by {
-    after.merged.top_step(source, date)
-    @merged.top_stays(after.merged, source, target, date)
+    after.merged.trail_end_step(source, date)
+    @merged.trail_end_stays(after.merged, source, target, date)
   }
 
   prove every node: Id {
     every date: Time {
-      if not period.has(date) { after.heir(node, date) == @heir(node, date) }
+      if not period.has(date) {
+        after.spec_successor(node, date) == @spec_successor(node, date)
+      }
     }
   } by {
-    @merged.top_stays(after.merged, source, node, date)
+    @merged.trail_end_stays(after.merged, source, node, date)
   }
 }

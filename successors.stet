@@ -1,19 +1,49 @@
-// Follows a node's merges to where they end, on one date or on one after another.
+// Follows a node's merges, on one date or on one after another. There are two things to find:
+//
+// - The end of its merges is the last node that they lead to, or the node itself if it isn't
+//   merged. Every node has one, which may be closed.
+// - Its successor is that same node if it's alive, and otherwise it has none.
+//
+// Each has code that finds it, and a separate term that claims check the code against:
+//
+//                      Code                            Term
+//   End of its merges  end_of_merges, follow_merges    merged.trail_end
+//   Successor          successor                       spec_successor, has_successor
 
 part of hierarchy
 
 // A node's merges lead through this one, at least until this time.
 type Hop<Id: Key + Copy + Owned, Time: Ordered + Copy + Owned> { node: Id, until: Time? }
 
+// The living node that stands for this one on a date. That's the node itself if it's alive, and its
+// target's successor if it's merged. Any other node has none.
+pub fn Hierarchy.successor(self, node: Id, date: Time) -> Id? {
+  claim result == @spec_successor(node, date)
+  claim result
+    == if @is_alive(node, date) {
+      some(node)
+    } else if @merged.place(node, date) is :under(target) {
+      @spec_successor(target, date)
+    } else {
+      none
+    }
+
+  claim terminates
+
+  proof @merged.trail_end_step(node, date)
+  last = @end_of_merges(node, date)
+  if @is_alive(last, date) { last } else { none }
+}
+
 // The node that this one's merges end at on a date, alive or not.
 fn Hierarchy.end_of_merges(self, node: Id, date: Time) -> Id {
-  claim result == @merged.top(node, date)
+  claim result == @merged.trail_end(node, date)
   claim terminates
 
   var current = copy node
   loop {
     decreases @merged.trail(current, date).size
-    invariant @merged.top(node, date) == @merged.top(current, date)
+    invariant @merged.trail_end(node, date) == @merged.trail_end(current, date)
 
     proof @merged.trail_step(current, date)
     :under(target) = @merged.place(current, date) else return current
@@ -23,7 +53,7 @@ fn Hierarchy.end_of_merges(self, node: Id, date: Time) -> Id {
 
 // The same, along with when that may next change. A caller that goes forward in time passes the
 // same `hops` again, so that this carries on from the last that still stands, and not from the
-// start of a long row.
+// start of a long series.
 fn Hierarchy.follow_merges(
   self,
   node: Id,
@@ -34,7 +64,9 @@ fn Hierarchy.follow_merges(
   claim @leads_through(node, hops, date)
   claim is_before_end(date, result.1)
   claim every later: Time {
-    if date <= later and is_before_end(later, result.1) { @merged.top(node, later) == result.0 }
+    if date <= later and is_before_end(later, result.1) {
+      @merged.trail_end(node, later) == result.0
+    }
   }
 
   claim terminates
@@ -53,14 +85,14 @@ fn Hierarchy.follow_merges(
     invariant @leads_through(node, hops, date) and @leads_by(node, reached, date)
 
     prove every later: Time {
-      @merged.top(reached.node, later)
+      @merged.trail_end(reached.node, later)
         == if @merged.place(reached.node, later) is :under(next) {
-          @merged.top(next, later)
+          @merged.trail_end(next, later)
         } else {
           reached.node
         }
     } by {
-      @merged.top_step(reached.node, later)
+      @merged.trail_end_step(reached.node, later)
     }
 
     proof @merged.trail_step(reached.node, date)
@@ -73,20 +105,20 @@ fn Hierarchy.follow_merges(
 }
 
 // A node's successor, as a term for claims.
-internal spec fn Hierarchy.heir(self, node: Id, date: Time) -> Id? {
-  last = @merged.top(node, date)
+internal spec fn Hierarchy.spec_successor(self, node: Id, date: Time) -> Id? {
+  last = @merged.trail_end(node, date)
   if @is_alive(last, date) { last } else { none }
 }
 
-spec fn Hierarchy.has_heir(self, target: Id?, date: Time) -> Bool {
-  target is some(node) and @heir(node, date) is not none
+spec fn Hierarchy.has_successor(self, target: Id?, date: Time) -> Bool {
+  target is some(node) and @spec_successor(node, date) is not none
 }
 
 // From this date until the hop's end, the node's merges end where the hop's do.
 spec fn Hierarchy.leads_by(self, node: Id, hop: Hop<Id, Time>, date: Time) -> Bool {
   every later: Time {
     if date <= later and is_before_end(later, hop.until) {
-      @merged.top(node, later) == @merged.top(hop.node, later)
+      @merged.trail_end(node, later) == @merged.trail_end(hop.node, later)
     }
   }
 }

@@ -42,21 +42,6 @@ spec fn Hierarchy.puts_under(
   }
 }
 
-// The link takes the node to where the parent's merges end, within this period.
-spec fn Hierarchy.is_link_under(
-  self,
-  link: Link<Id, Time>,
-  node: Id,
-  parent: Id,
-  within: Period<Time>,
-) -> Bool {
-  link.node == node and every date: Time {
-    if link.period.has(date) {
-      within.has(date) and link.parent == @merged.trail_end(parent, date)
-    }
-  }
-}
-
 spec fn Hierarchy.can_add(self, node: Id, parent: Id?, period: Period<Time>) -> Bool {
   every date: Time {
     if period.has(date) {

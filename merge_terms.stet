@@ -102,20 +102,3 @@ spec fn Hierarchy.can_hand_over(self, source: Id, target: Id, date: Time) -> Boo
     and not @holds(:ends_within(target, source), date)
     and every child: Id { not @holds(:stranded(child, source, target), date) }
 }
-
-// The link takes a child of the source to where the target's merges end, within this period.
-spec fn Hierarchy.is_handover(
-  self,
-  link: Link<Id, Time>,
-  source: Id,
-  target: Id,
-  within: Period<Time>,
-) -> Bool {
-  every date: Time {
-    if link.period.has(date) {
-      within.has(date)
-        and @place(link.node, date) == :under(source)
-        and link.parent == @merged.trail_end(target, date)
-    }
-  }
-}

@@ -37,7 +37,7 @@ fn Hierarchy.write_under(edit self, node: Id, parent: Id?, period: Period<Time>)
 
   // The parent's merges may lead through the node's own, so they're followed before that ends.
   spec before = self
-  links = @links_under(node, above, period)
+  links = @links_under(node, above, source: none, period)
   write_links(edit @chart, links)
   if @merged.histories.has(node) { @merged.write(node, period, :absent) }
   proof before.writes_put_under(links, @chart, node, above, period)
@@ -80,7 +80,7 @@ fn write_links<Id: Key + Copy + Owned, Time: Ordered + Copy + Owned>(
 
 // The links that put the source's children under the node that the target's merges end at.
 fn Hierarchy.handovers(self, source: Id, target: Id, within: Period<Time>) -> List<Link<Id, Time>> {
-  claim every link in result { @is_handover(link, source, target, within) }
+  claim every link in result { @is_link_under(link, target, source, within) }
   claim every child: Id {
     every date: Time {
       if within.has(date) and @place(child, date) == :under(source) {
@@ -92,7 +92,7 @@ fn Hierarchy.handovers(self, source: Id, target: Id, within: Period<Time>) -> Li
   var found = List<Link<Id, Time>>()
   possible = @chart.index.possible_children(source, within.start, within.end)
   for child in possible {
-    invariant every link in found { @is_handover(link, source, target, within) }
+    invariant every link in found { @is_link_under(link, target, source, within) }
     invariant every done: Id {
       every date: Time {
         if possible.has(done)
@@ -104,40 +104,47 @@ fn Hierarchy.handovers(self, source: Id, target: Id, within: Period<Time>) -> Li
       }
     }
 
-    found.append(@handovers_of(child, source, target, within))
+    found.append(@links_under(child, target, source, within))
   }
 
   found
 }
 
-fn Hierarchy.handovers_of(
+// The links that put a node under the end of a parent's merges, on each date of a period. If a
+// source is given, they only cover the dates when the node is directly under that.
+fn Hierarchy.links_under(
   self,
-  child: Id,
-  source: Id,
-  target: Id,
+  node: Id,
+  parent: Id,
+  source: Id?,
   within: Period<Time>,
 ) -> List<Link<Id, Time>> {
-  claim every link in result { @is_handover(link, source, target, within) }
-  claim every date: Time {
-    if within.has(date) and @place(child, date) == :under(source) { is_listed(result, child, date) }
+  claim every link in result {
+    link.node == node and @is_link_under(link, parent, source, within)
   }
 
-  known = @chart.histories.get(child) else return []
+  claim every date: Time {
+    if @is_due(node, source, within, date) { is_listed(result, node, date) }
+  }
+
+  // Without a source, the node's own changes don't matter.
+  known = if source is none { none } else { @chart.histories.get(node) }
   var found = List<Link<Id, Time>>(), date = within.start, hops = List<Hop<Id, Time>>()
   loop {
-    invariant within.has(date) and @leads_through(target, hops, date)
-    invariant every link in found { @is_handover(link, source, target, within) }
-    invariant every past: Time {
-      if within.start <= past < date and @place(child, past) == :under(source) {
-        is_listed(found, child, past)
-      }
+    invariant within.has(date) and @leads_through(parent, hops, date)
+    invariant every link in found {
+      link.node == node and @is_link_under(link, parent, source, within)
     }
 
-    var end = earlier_end(known.next_change(date), within.end)
-    if known.step_on(date)?.place is some(:under(parent)) and parent == source {
-      (last, until) = @follow_merges(target, date, edit hops)
+    invariant every past: Time {
+      if past < date and @is_due(node, source, within, past) { is_listed(found, node, past) }
+    }
+
+    var end = earlier_end(known?.next_change(date), within.end)
+    if source is none or (known?.step_on(date)?.place is some(:under(above)) and above == source) {
+      (last, until) = @follow_merges(parent, date, edit hops)
       end = earlier_end(end, until)
-      found.push(Link { node: child, parent: last, period: Period { start: date, end } })
+      found.push(Link { node, parent: last, period: Period { start: date, end } })
     }
 
     next = end else return found
@@ -146,26 +153,22 @@ fn Hierarchy.handovers_of(
   }
 }
 
-// The links that put a node under whatever a parent's merges end at, on each date of a period.
-fn Hierarchy.links_under(self, node: Id, parent: Id, within: Period<Time>) -> List<Link<Id, Time>> {
-  claim every link in result { @is_link_under(link, node, parent, within) }
-  claim every date: Time {
-    if within.has(date) { is_listed(result, node, date) }
-  }
+// The date is in the period and, if there's a source, the node is directly under it then.
+spec fn Hierarchy.is_due(self, node: Id, source: Id?, within: Period<Time>, date: Time) -> Bool {
+  within.has(date) and if source is some(above) { @place(node, date) == :under(above) }
+}
 
-  var found = List<Link<Id, Time>>(), date = within.start, hops = List<Hop<Id, Time>>()
-  loop {
-    invariant within.has(date) and @leads_through(parent, hops, date)
-    invariant every link in found { @is_link_under(link, node, parent, within) }
-    invariant every past: Time {
-      if within.start <= past < date { is_listed(found, node, past) }
+// The link takes its node to the end of the parent's merges, on dates when it's due to go there.
+spec fn Hierarchy.is_link_under(
+  self,
+  link: Link<Id, Time>,
+  parent: Id,
+  source: Id?,
+  within: Period<Time>,
+) -> Bool {
+  every date: Time {
+    if link.period.has(date) {
+      @is_due(link.node, source, within, date) and link.parent == @merged.trail_end(parent, date)
     }
-
-    (last, until) = @follow_merges(parent, date, edit hops)
-    period = Period { start: date, end: earlier_end(until, within.end) }
-    found.push(Link { node, parent: last, period })
-    next = until else return found
-    if not within.has(next) { return found }
-    date = next
   }
 }

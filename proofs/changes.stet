@@ -46,7 +46,10 @@ proof fn Hierarchy.writes_put_under(
   parent: Id,
   period: Period<Time>,
 ) {
-  require every link in links { @is_link_under(link, node, parent, period) }
+  require every link in links {
+    link.node == node and @is_link_under(link, parent, none, period)
+  }
+
   require every date: Time {
     if period.has(date) { is_listed(links, node, date) }
   }

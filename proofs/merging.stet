@@ -38,7 +38,7 @@ proof fn Hierarchy.writes_fold_source(
   target: Id,
   period: Period<Time>,
 ) {
-  require every link in links { @is_handover(link, source, target, period) }
+  require every link in links { @is_link_under(link, target, source, period) }
   require every child: Id {
     every date: Time {
       if period.has(date) and @place(child, date) == :under(source) {

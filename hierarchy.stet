@@ -7,9 +7,8 @@ part changes
 part checks
 part conditions
 part link_terms
-part links
 part load_terms
-part merge_rows
+part loading
 part merge_terms
 part merging
 part proofs/changes
@@ -18,6 +17,7 @@ part proofs/merging
 part proofs/outlines
 part proofs/restoring
 part refusal
+part saving
 part successors
 part totals
 part tree

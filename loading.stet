@@ -1,102 +1,10 @@
-// A hierarchy as plain rows, for a caller to show, save and load.
+// Builds a hierarchy from saved links and merges, which may be in any order, or wrong.
 
 part of hierarchy
 
-// A node is alive for this period, under this parent or, if that's none, as a root.
-pub data Link<Id: Key + Copy + Owned, Time: Ordered + Copy + Owned> {
-  node: Id,
-  parent: Id?,
-  period: Period<Time>,
-}
-
-// A node's parents over its lifetime, in order. Two links only touch if their parents differ.
-pub fn Hierarchy.links_of(self, node: Id) -> List<Link<Id, Time>> {
-  claim every link in result { link.node == node and link.is_in(@chart) }
-  claim every date: Time {
-    if @is_alive(node, date) { is_listed(result, node, date) }
-  }
-
-  claim are_successive(result)
-
-  node_links(@chart, node)
-}
-
-fn node_links<Id: Key + Copy + Owned, Time: Ordered + Copy + Owned>(
-  chart: Chart<Id, Time>,
-  node: Id,
-) -> List<Link<Id, Time>> {
-  claim every link in result { link.node == node and link.is_in(chart) }
-  claim every date: Time {
-    if chart.place(node, date) != :absent { is_listed(result, node, date) }
-  }
-
-  claim are_successive(result)
-
-  var found = List<Link<Id, Time>>(), next = chart.start(node)
-  while next is some(start) {
-    invariant every link in found { link.node == node and link.is_in(chart) }
-    invariant every date: Time {
-      if chart.place(node, date) != :absent and is_before_end(date, next) {
-        is_listed(found, node, date)
-      }
-    }
-
-    invariant are_successive(found)
-    invariant if next is some(date) {
-      every link in found {
-        link.period.end is some(end)
-          and (end < date or (end == date and place_under(link.parent) != chart.place(node, date)))
-      }
-    }
-
-    period = Period { start, end: chart.next_change(node, start) }
-    match chart.place(node, start) {
-      :absent => {}
-      :root => found.push(Link { node, parent: none, period })
-      :under(parent) => found.push(Link { node, parent, period })
-    }
-
-    next = period.end
-  }
-
-  found
-}
-
-// The links of every node, from which, with its `merges`, `from_links` builds the same hierarchy.
-// If they're loaded in this order, its roots and siblings keep theirs.
-pub fn Hierarchy.links(self) -> List<Link<Id, Time>> {
-  claim is_chart_of(@chart, result)
-  claim never_overlap(result)
-
-  chart_links(@chart)
-}
-
-fn chart_links<Id: Key + Copy + Owned, Time: Ordered + Copy + Owned>(
-  chart: Chart<Id, Time>,
-) -> List<Link<Id, Time>> {
-  claim is_chart_of(chart, result)
-  claim never_overlap(result)
-
-  var found = List<Link<Id, Time>>()
-  nodes = chart.nodes()
-  for at, node in nodes {
-    invariant every link in found { nodes[..at].has(link.node) and link.is_in(chart) }
-    invariant never_overlap(found)
-    invariant every done in nodes[..at] {
-      every date: Time {
-        if chart.place(done, date) != :absent { is_listed(found, done, date) }
-      }
-    }
-
-    prove not nodes[..at].has(node)
-    found.append(node_links(chart, node))
-  }
-
-  found
-}
-
-// Builds a hierarchy from links and merges, each in any order. It fails if two rows of one node
-// overlap, or if on any date the links would leave a loop or an orphan, or the merges a circle.
+// Builds a hierarchy from links and merges, each in any order. It fails if two of them overlap
+// for one node, or if on any date the links would leave a loop or an orphan, or the merges a
+// circle.
 pub fn Hierarchy.from_links(
   links: [Link<Id, Time>],
   merges: [Merge<Id, Time>] = [],
@@ -203,4 +111,81 @@ fn Hierarchy.as_roots(links: [Link<Id, Time>], order: [Int]) -> Hierarchy<Id, Ti
 
   proof built.has_taken_all(links, order[..order.size])
   built
+}
+
+// Adds saved merges to a loaded chart, whose links already have the children where they went.
+fn Hierarchy.with_merges(
+  take chart: Chart<Id, Time>,
+  merges: [Merge<Id, Time>],
+) -> Hierarchy<Id, Time> fails Refusal<Id, Time> {
+  proved require chart.is_forest()
+  claim if succeeds { identical(result.chart, old chart) }
+  claim if succeeds {
+    is_chart_of(result.merged, as_links(merges)) and never_overlap(as_links(merges))
+  }
+
+  claim if fails refused {
+    every date: Time {
+      if refused.period.has(date) {
+        have_merge_fault(as_links(merges), refused.reason, date)
+          and if refused.reason is :already_alive(source) {
+            (old chart).place(source, date) != :absent
+          }
+      }
+    }
+  }
+
+  spec loaded = chart
+  var merged = Chart<Id, Time>.new()
+  for merge in merges { merged.enroll(merge.source) }
+
+  var built = Hierarchy { chart, merged }
+  rows = merges.map(merge => Link<Id, Time> {
+    node: merge.source,
+    parent: merge.target,
+    period: merge.period,
+  })
+
+  prove rows == as_links(merges)
+  order = oldest_first(rows)
+  for at, position in order {
+    invariant identical(built.chart, loaded)
+    invariant has_rows_of(built.merged, rows, order[..at])
+      and never_overlap_among(rows, order[..at])
+
+    merge = merges[position]
+    proof built.second_merge_is_fault(rows, order[..at], position)
+    proof built.circle_follows_rows(rows, order[..at], merge.target, merge.source)
+    built.restore(merge)
+  }
+
+  proof has_all_rows(built.merged, rows, order[..order.size])
+  built
+}
+
+fn Hierarchy.restore(edit self, merge: Merge<Id, Time>) fails Refusal<Id, Time> {
+  claim identical(@chart, old @chart)
+  claim if succeeds {
+    @merged.is_edit_of(old @merged, merge.source, merge.period, :under(merge.target))
+  }
+
+  claim if succeeds {
+    every date: Time {
+      if merge.period.has(date) { (old @merged).place(merge.source, date) == :absent }
+    }
+  }
+
+  claim if fails refused {
+    every date: Time {
+      if refused.period.has(date) { (old self).clashes_with(merge, refused.reason, date) }
+    }
+  }
+
+  Merge { source, target, period } = merge
+  @refuse_if(:alive(source), period, :already_alive(source))
+  @refuse_if(:merged(source), period, :already_merged(source))
+  @refuse_if(:ends_within(target, source), period, :merge_cycle(source, target))
+  spec before = @merged
+  @merged.write(source, period, :under(target))
+  proof before.edit_keeps_loop_free(@merged, source, period, :under(target))
 }

@@ -15,7 +15,6 @@ part proofs/changes
 part proofs/loading
 part proofs/merging
 part proofs/outlines
-part proofs/restoring
 part refusal
 part saving
 part successors

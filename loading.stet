@@ -1,6 +1,10 @@
-// Builds a hierarchy from saved links and merges, which may be in any order, or wrong.
+// Builds a hierarchy from saved links and merges, which may be in any order, or wrong. It enters
+// each node's lives, then moves the nodes under their parents, and last enters the merges.
 
 part of hierarchy
+
+// What a list of links is entered as: lives with no parent, or merges of each node into its parent.
+type Stage = lives | merges
 
 // Builds a hierarchy from links and merges, each in any order. It fails if two of them overlap
 // for one node, or if on any date the links would leave a loop or an orphan, or the merges a
@@ -20,14 +24,25 @@ pub fn Hierarchy.from_links(
     saved.merges_are_not_refused(links, as_links(merges))
   }
 
-  Hierarchy.with_merges(load_chart(links), merges)
+  var built = load_links(links)
+
+  // The links already have the children where the merges sent them.
+  merge_links = merges.map(merge => Link<Id, Time> {
+    node: merge.source,
+    parent: merge.target,
+    period: merge.period,
+  })
+
+  prove merge_links == as_links(merges)
+  built.enter_all(:merges, merge_links, oldest_first(merge_links))
+  built
 }
 
-fn load_chart<Id: Key + Copy + Owned, Time: Ordered + Copy + Owned>(
+fn load_links<Id: Key + Copy + Owned, Time: Ordered + Copy + Owned>(
   links: [Link<Id, Time>],
-) -> Chart<Id, Time> fails Refusal<Id, Time> {
+) -> Hierarchy<Id, Time> fails Refusal<Id, Time> {
   claim if succeeds {
-    result.is_forest() and is_chart_of(result, links) and never_overlap(links)
+    is_chart_of(result.chart, links) and result.has_no_merges() and never_overlap(links)
   }
 
   claim if fails refused { is_true_of_links(refused, links) }
@@ -37,13 +52,12 @@ fn load_chart<Id: Key + Copy + Owned, Time: Ordered + Copy + Owned>(
     forest_is_not_refused(saved, links)
   }
 
-  // Taking the oldest first means that no link has to be checked against later moves, or put in
-  // front of them.
   order = oldest_first(links)
 
   // Every node starts as a root, so that a child's link can come before its parent's. Any part of
   // a forest is a forest, so then a move is only refused if the links as a whole are wrong.
-  var built = Hierarchy.as_roots(links, order)
+  var built = Hierarchy<Id, Time>.new()
+  built.enter_all(:lives, links, order)
   for at, position in order {
     invariant every i, other in links {
       every date: Time {
@@ -72,10 +86,11 @@ fn load_chart<Id: Key + Copy + Owned, Time: Ordered + Copy + Owned>(
     built.move_during(link.node, link.parent, link.period)
   }
 
-  built.chart
+  built
 }
 
-// The links' positions, in the order of their starts.
+// The links' positions, in the order of their starts. Taken in this order, no link has to be
+// checked against later moves, or put in front of them.
 fn oldest_first<Id: Key + Copy + Owned, Time: Ordered + Copy + Owned>(
   links: [Link<Id, Time>],
 ) -> List<Int> {
@@ -86,106 +101,76 @@ fn oldest_first<Id: Key + Copy + Owned, Time: Ordered + Copy + Owned>(
   order
 }
 
-// Gives each node its lifetime, and no parent. The links are taken in the given order, but the
-// nodes are ranked by their first links in the list.
-fn Hierarchy.as_roots(links: [Link<Id, Time>], order: [Int]) -> Hierarchy<Id, Time>
+// Fills the chart that's for this stage. The links are taken in the given order, but the nodes are
+// ranked by their first links in the list.
+fn Hierarchy.enter_all(edit self, stage: Stage, links: [Link<Id, Time>], order: [Int])
     fails Refusal<Id, Time> {
-  proved require is_reordering(order, links.size)
-  claim if succeeds {
-    result.has_only_roots(links) and result.has_no_merges() and never_overlap(links)
+  proved require is_reordering(order, links.size) and @is_ready_for(stage, links)
+  claim @keeps_other_chart(stage, old self)
+  claim if succeeds { @has_entered_all(stage, links) and never_overlap(links) }
+  claim if fails refused {
+    every date: Time {
+      if refused.period.has(date) { @has_fault_in(stage, links, refused.reason, date) }
+    }
   }
 
-  claim if fails refused { is_true_of_links(refused, links) }
+  spec before = self
+  var ranked = Chart<Id, Time>.new()
+  for link in links { ranked.enroll(link.node) }
+  match stage {
+    :lives => @chart = ranked
+    :merges => @merged = ranked
+  }
 
-  var chart = Chart<Id, Time>.new()
-  for link in links { chart.enroll(link.node) }
-
-  var built = Hierarchy { chart, merged: Chart.new() }
   for at, position in order {
-    invariant built.has_roots_of(links, order[..at]) and never_overlap_among(links, order[..at])
+    invariant @keeps_other_chart(stage, before)
+    invariant @has_entered(stage, links, order[..at]) and never_overlap_among(links, order[..at])
 
     link = links[position]
-    proof built.second_life_is_fault(links, order[..at], position)
-    built.add(link.node, none, link.period)
+    target = if stage == :merges { link.parent } else { none }
+    spec earlier = self
+    proof @second_entry_is_fault(stage, links, order[..at], position)
+    if target is some(into) {
+      proof @circle_follows_links(links, order[..at], into, link.node)
+    }
+
+    @enter(link.node, target, link.period)
+    proof earlier.entry_adds_link(self, stage, links, order, at)
   }
 
-  proof built.has_taken_all(links, order[..order.size])
-  built
+  proof @last_entry_completes(stage, links, order[..order.size])
 }
 
-// Adds saved merges to a loaded chart, whose links already have the children where they went.
-fn Hierarchy.with_merges(
-  take chart: Chart<Id, Time>,
-  merges: [Merge<Id, Time>],
-) -> Hierarchy<Id, Time> fails Refusal<Id, Time> {
-  proved require chart.is_forest()
-  claim if succeeds { identical(result.chart, old chart) }
+// Enters a merge of a node into a target or, if there's none, a life as a root.
+fn Hierarchy.enter(edit self, node: Id, target: Id?, period: Period<Time>) fails Refusal<Id, Time> {
   claim if succeeds {
-    is_chart_of(result.merged, as_links(merges)) and never_overlap(as_links(merges))
+    if target is some(into) {
+      identical(@chart, old @chart)
+        and @merged.is_edit_of(old @merged, node, period, :under(into))
+        and every date: Time {
+          if period.has(date) { (old @merged).place(node, date) == :absent }
+        }
+    } else {
+      @chart.is_edit_of(old @chart, node, period, :root)
+        and @merged.is_edit_of(old @merged, node, period, :absent)
+        and (old self).is_absent_throughout(node, period)
+    }
   }
 
+  claim if fails { identical(self, old self) }
   claim if fails refused {
     every date: Time {
       if refused.period.has(date) {
-        have_merge_fault(as_links(merges), refused.reason, date)
-          and if refused.reason is :already_alive(source) {
-            (old chart).place(source, date) != :absent
-          }
+        period.has(date) and @clashes_with(node, target, refused.reason, date)
       }
     }
   }
 
-  spec loaded = chart
-  var merged = Chart<Id, Time>.new()
-  for merge in merges { merged.enroll(merge.source) }
-
-  var built = Hierarchy { chart, merged }
-  rows = merges.map(merge => Link<Id, Time> {
-    node: merge.source,
-    parent: merge.target,
-    period: merge.period,
-  })
-
-  prove rows == as_links(merges)
-  order = oldest_first(rows)
-  for at, position in order {
-    invariant identical(built.chart, loaded)
-    invariant has_rows_of(built.merged, rows, order[..at])
-      and never_overlap_among(rows, order[..at])
-
-    merge = merges[position]
-    proof built.second_merge_is_fault(rows, order[..at], position)
-    proof built.circle_follows_rows(rows, order[..at], merge.target, merge.source)
-    built.restore(merge)
-  }
-
-  proof has_all_rows(built.merged, rows, order[..order.size])
-  built
-}
-
-fn Hierarchy.restore(edit self, merge: Merge<Id, Time>) fails Refusal<Id, Time> {
-  claim identical(@chart, old @chart)
-  claim if succeeds {
-    @merged.is_edit_of(old @merged, merge.source, merge.period, :under(merge.target))
-  }
-
-  claim if succeeds {
-    every date: Time {
-      if merge.period.has(date) { (old @merged).place(merge.source, date) == :absent }
-    }
-  }
-
-  claim if fails refused {
-    every date: Time {
-      if refused.period.has(date) { (old self).clashes_with(merge, refused.reason, date) }
-    }
-  }
-
-  Merge { source, target, period } = merge
-  @refuse_if(:alive(source), period, :already_alive(source))
-  @refuse_if(:merged(source), period, :already_merged(source))
-  @refuse_if(:ends_within(target, source), period, :merge_cycle(source, target))
+  @refuse_if(:alive(node), period, :already_alive(node))
+  some(into) = target else return @write(node, period, :root)
+  @refuse_if(:merged(node), period, :already_merged(node))
+  @refuse_if(:ends_within(into, node), period, :merge_cycle(node, into))
   spec before = @merged
-  @merged.write(source, period, :under(target))
-  proof before.edit_keeps_loop_free(@merged, source, period, :under(target))
+  @merged.write(node, period, :under(into))
+  proof before.edit_keeps_loop_free(@merged, node, period, :under(into))
 }

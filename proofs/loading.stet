@@ -1,6 +1,56 @@
-// Lemmas about loading links, and terms for a hierarchy that's partly loaded.
+// Lemmas about loading. Merges are given here as the links of the chart that holds them.
 
 part of hierarchy
+
+// If the next link's node has a place already, two links overlap, whichever is earlier in the list.
+proof fn Hierarchy.second_entry_is_fault(
+  self,
+  stage: Stage,
+  links: [Link<Id, Time>],
+  taken: [Int],
+  next: Int,
+) {
+  require @has_entered(stage, links, taken), 0 <= next < links.size, not taken.has(next)
+
+  spec node = links[next].node
+  claim every date: Time {
+    if links[next].period.has(date) and @place_in(stage, node, date) != :absent {
+      have_fault(links, :already_alive(node), date)
+    }
+  }
+}
+
+// Entering the next link where its node had no place leaves the earlier links as they were.
+proof fn Hierarchy.entry_adds_link(
+  self,
+  after: Hierarchy<Id, Time>,
+  stage: Stage,
+  links: [Link<Id, Time>],
+  order: [Int],
+  at: Int,
+) {
+  require 0 <= at < order.size, 0 <= order[at] < links.size
+  require @has_entered(stage, links, order[..at]), never_overlap_among(links, order[..at])
+  require every node: Id {
+    every date: Time {
+      if links[order[at]].is_about(node, date) {
+        @place_in(stage, node, date) == :absent
+          and after.place_in(stage, node, date) == links[order[at]].place_in(stage)
+      } else {
+        after.place_in(stage, node, date) == @place_in(stage, node, date)
+      }
+    }
+  }
+
+  claim after.has_entered(stage, links, order[..at + 1])
+  claim never_overlap_among(links, order[..at + 1])
+}
+
+proof fn Hierarchy.last_entry_completes(self, stage: Stage, links: [Link<Id, Time>], taken: [Int]) {
+  require @has_entered(stage, links, taken), never_overlap_among(links, taken)
+  require every i in 0..links.size { taken.has(i) }
+  claim @has_entered_all(stage, links) and never_overlap(links)
+}
 
 proof fn Hierarchy.chain_follows_links(
   self,
@@ -19,6 +69,26 @@ proof fn Hierarchy.chain_follows_links(
   path_leads_up(links, @chart.chain(start, date), start, end, date)
 }
 
+// Nothing is under a node that isn't alive, so only merges can lead to it.
+proof fn Hierarchy.circle_follows_links(
+  self,
+  links: [Link<Id, Time>],
+  taken: [Int],
+  start: Id,
+  end: Id,
+) {
+  require @has_entered(:merges, links, taken)
+  claim every date: Time {
+    if not @is_alive(end, date) and @holds(:ends_within(start, end), date) {
+      lead_up(links, start, end, date)
+    }
+  } by {
+    @chart.ancestor_is_parent(@merged.trail_end(start, date), end, date)
+    @merged.trail_is_path(start, date)
+    path_leads_up(links, @merged.trail(start, date), start, end, date)
+  }
+}
+
 proof fn path_leads_up<Id: Key + Copy + Owned, Time: Ordered + Copy + Owned>(
   links: [Link<Id, Time>],
   path: List<Id>,
@@ -31,30 +101,6 @@ proof fn path_leads_up<Id: Key + Copy + Owned, Time: Ordered + Copy + Owned>(
     path.has(end),
     is_linked_path(links, path, date)
   claim lead_up(links, start, end, date)
-}
-
-spec fn Hierarchy.has_only_roots(self, links: [Link<Id, Time>]) -> Bool {
-  every node: Id {
-    every date: Time {
-      @place(node, date) == if is_listed(links, node, date) { :root } else { :absent }
-    }
-  }
-}
-
-spec fn Hierarchy.has_no_merges(self) -> Bool {
-  every node: Id {
-    every date: Time { @merged.place(node, date) == :absent }
-  }
-}
-
-// It has the lifetimes that the links give, and some of the parents.
-spec fn Hierarchy.is_part_of(self, links: [Link<Id, Time>]) -> Bool {
-  every node: Id {
-    every date: Time {
-      @is_alive(node, date) == is_listed(links, node, date)
-        and if @place(node, date) is :under(parent) { is_listed_under(links, node, parent, date) }
-    }
-  }
 }
 
 // A forest's own links have no fault that a load could refuse them for.
@@ -100,59 +146,27 @@ proof fn forest_is_not_refused<Id: Key + Copy + Owned, Time: Ordered + Copy + Ow
   }
 }
 
-// It has each position in a list of this size once, and nothing else.
-spec fn is_reordering(order: [Int], size: Int) -> Bool {
-  (every position: Int { order.has(position) == (0 <= position < size) })
-    and order.all_distinct(position => position)
-}
-
-// It has the links at these positions, as roots, and nothing else.
-spec fn Hierarchy.has_roots_of(self, links: [Link<Id, Time>], taken: [Int]) -> Bool {
-  every node: Id {
-    every date: Time {
-      @place(node, date) == if is_listed_among(links, taken, node, date) { :root } else { :absent }
+// A hierarchy's own merges have no fault that a load could refuse them for.
+proof fn Hierarchy.merges_are_not_refused(self, links: [Link<Id, Time>], merges: [Link<Id, Time>]) {
+  require is_chart_of(@chart, links), is_chart_of(@merged, merges), never_overlap(merges)
+  claim every refused: Refusal<Id, Time> { not is_true_of_merges(refused, links, merges) } by {
+    date = refused.period.start
+    if refused.reason is :merge_cycle(source, target) {
+      has_no_cycle(@merged, merges, source, target, date)
     }
   }
 }
 
-spec fn is_listed_among<Id: Key + Copy + Owned, Time: Ordered + Copy + Owned>(
+internal proof fn Hierarchy.has_same_successor(
+  self,
+  other: Hierarchy<Id, Time>,
   links: [Link<Id, Time>],
-  taken: [Int],
+  merges: [Merge<Id, Time>],
   node: Id,
   date: Time,
-) -> Bool {
-  any i, link in links { taken.has(i) and link.is_about(node, date) }
-}
+) {
+  require @is_saved_as(links, merges), other.is_saved_as(links, merges)
+  claim other.spec_successor(node, date) == @spec_successor(node, date)
 
-spec fn never_overlap_among<Id: Key + Copy + Owned, Time: Ordered + Copy + Owned>(
-  links: [Link<Id, Time>],
-  taken: [Int],
-) -> Bool {
-  every j in 0..links.size {
-    every i in 0..j {
-      every date: Time {
-        if taken.has(i) and taken.has(j) {
-          not (links[i].period.has(date) and links[j].is_about(links[i].node, date))
-        }
-      }
-    }
-  }
-}
-
-// If the next link's node is alive already, two links overlap, whichever is earlier in the list.
-proof fn Hierarchy.second_life_is_fault(self, links: [Link<Id, Time>], taken: [Int], next: Int) {
-  require @has_roots_of(links, taken), 0 <= next < links.size, not taken.has(next)
-
-  spec node = links[next].node
-  claim every date: Time {
-    if links[next].period.has(date) and @is_alive(node, date) {
-      have_fault(links, :already_alive(node), date)
-    }
-  }
-}
-
-proof fn Hierarchy.has_taken_all(self, links: [Link<Id, Time>], taken: [Int]) {
-  require @has_roots_of(links, taken), never_overlap_among(links, taken)
-  require every i in 0..links.size { taken.has(i) }
-  claim @has_only_roots(links) and never_overlap(links)
+  @merged.trail_end_stays(other.merged, node, node, date)
 }

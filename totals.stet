@@ -63,19 +63,15 @@ pub fn Hierarchy.totals<Id: Key + Copy + Owned, Time: Ordered + Copy + Owned, Am
   credit: Credit<Time>,
 ) -> Totals<Id, Amount> fails Unplaced<Id, Time> {
   claim succeeds == every fact in facts { @credited(fact.node, fact.date, credit).size > 0 }
+
+  // The refusal names the first fact that has no chain.
   claim if fails unplaced {
     facts.get(unplaced.index) is some(fact)
-      and fact.node == unplaced.node
-      and not @is_alive(unplaced.node, unplaced.date)
+      and unplaced.node == fact.node
+      and unplaced.date == @spec_unplaced_date(fact.node, fact.date, credit)
       and @credited(fact.node, fact.date, credit).size == 0
-      and unplaced.date == match credit {
-        :then => fact.date
-        :on(chosen) => chosen
-        :on_or_inherited(chosen) => if @has_successor(fact.node, fact.date) {
-          chosen
-        } else {
-          fact.date
-        }
+      and every index, earlier in facts {
+        if index < unplaced.index { @credited(earlier.node, earlier.date, credit).size > 0 }
       }
   }
 
@@ -87,12 +83,6 @@ pub fn Hierarchy.totals<Id: Key + Copy + Owned, Time: Ordered + Copy + Owned, Am
       and if credit is :on_or_inherited(_) and unplaced.date != fact.date {
         @credited(fact.node, fact.date, :then).size > 0
       }
-  }
-
-  claim if fails unplaced {
-    every index, fact in facts {
-      if index < unplaced.index { @credited(fact.node, fact.date, credit).size > 0 }
-    }
   }
 
   claim if succeeds {
@@ -145,17 +135,7 @@ pub fn Hierarchy.totals<Id: Key + Copy + Owned, Time: Ordered + Copy + Owned, Am
 
     nodes = @credited_chain(fact.node, fact.date, credit)
     if nodes.is_empty() {
-      has_nowhere_to_start =
-        credit is :on_or_inherited(_) and @successor_chain(fact.node, fact.date).is_empty()
-      date = if has_nowhere_to_start { fact.date } else { credit.tree_date(fact.date) }
-
-      // A living node would be its own successor, and so have a chain.
-      prove not @is_alive(fact.node, date) by {
-        @merged.trail_end_step(fact.node, date)
-        @chart.chain_step(fact.node, date)
-      }
-
-      fail Unplaced { index, node: fact.node, date }
+      fail Unplaced { index, node: fact.node, date: @unplaced_date(fact.node, fact.date, credit) }
     }
 
     sums.add(nodes, fact.amount)
@@ -163,6 +143,15 @@ pub fn Hierarchy.totals<Id: Key + Copy + Owned, Time: Ordered + Copy + Owned, Am
 
   prove facts[..facts.size] == facts
   sums
+}
+
+// The date that a refusal gives for a fact that has no chain. With inheritance, a fact starts from
+// the chain of its own date, so that date is to blame if its node had no successor then.
+fn Hierarchy.unplaced_date(self, node: Id, date: Time, credit: Credit<Time>) -> Time {
+  claim result == @spec_unplaced_date(node, date, credit)
+
+  if credit is :on_or_inherited(_) and @successor(node, date) is none { return date }
+  credit.tree_date(date)
 }
 
 // Counts an amount under one chain.
@@ -256,7 +245,20 @@ spec fn Hierarchy.credited(self, node: Id, date: Time, credit: Credit<Time>) -> 
   }
 }
 
+spec fn Hierarchy.spec_unplaced_date(self, node: Id, date: Time, credit: Credit<Time>) -> Time {
+  match credit {
+    :then => date
+    :on(chosen) => chosen
+    :on_or_inherited(chosen) => if @has_successor(node, date) { chosen } else { date }
+  }
+}
+
 spec fn Hierarchy.spec_successor_chain(self, node: Id, date: Time) -> [Id] {
+  claim (result.size > 0) == @has_successor(node, date) by {
+    // Only a living node has a chain.
+    @chart.chain_step(@merged.trail_end(node, date), date)
+  }
+
   @chart.chain(@merged.trail_end(node, date), date)
 }
 

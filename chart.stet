@@ -56,8 +56,8 @@ internal fn Chart.enroll(edit self, node: Id) {
 internal fn Chart.write(edit self, node: Id, period: Period<Time>, place: Place<Id>) {
   claim @is_edit_of(old self, node, period, place)
 
-  blank = History<Id, Time>.new(@next_rank())
-  edit known = @histories.get_or_insert(node, blank)
+  rank = @next_rank()
+  edit known = @histories.get_or_insert_by(node, () => History.new(rank))
   @index.record(node, known, period, place)
   known.set(period, place)
 

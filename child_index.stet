@@ -72,7 +72,7 @@ internal fn ChildIndex.possible_children(self, node: Id, first: Time, last: Time
 }
 
 // Takes note that a node is about to be put in a place for a period. `known` is its history so far.
-internal fn ChildIndex.record(
+internal inline fn ChildIndex.record(
   edit self,
   node: Id,
   known: History<Id, Time>,
@@ -99,7 +99,8 @@ internal fn ChildIndex.record(
   if not @rosters.is_empty() { cut_stays(edit @rosters, node, known, whole) }
 
   :under(parent) = place else return
-  edit family = @families.get_or_insert(parent, Family { first_children: Set(), until: whole.end })
+  edit family =
+    @families.get_or_insert_by(parent, () => Family { first_children: Set(), until: whole.end })
   family.until = later_end(family.until, whole.end)
   if family.first_children.size < max_first_children {
     family.first_children.add(node)

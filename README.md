@@ -1,7 +1,10 @@
 # hierarchy
-A Stet package for things that get moved around a tree, such as teams, sales territories and product categories. It keeps each node's lifetime and parents over time, so a move can take effect last spring or next year. On every date the living nodes form a forest, and a change that would leave a loop or an orphan on any date is refused with the period concerned.
+This is a Stet package for things that get moved around a tree, such as teams, sales territories and product categories. It keeps each node's lifetime and parents over time, so a move can take effect last spring or next year. You can ask for the tree on any date, and total dated facts under the ancestors that they had then or have on a date that you choose.
 
-Add it to a program with `stet add DIR me/hierarchy`, where DIR is this folder.
+On every date the living nodes form a forest. A change that would leave a loop or an orphan, even years later, is refused with the period concerned.
+
+## An example
+Add the package to your program with `stet add DIR me/hierarchy`, where DIR is this folder.
 
 ```stet
 import me/hierarchy { Fact, Hierarchy, Period }
@@ -9,165 +12,113 @@ import me/hierarchy { Fact, Hierarchy, Period }
 fn main() {
   // Nodes are named by Texts here, and time is counted in years.
   var org = Hierarchy<Text, Int>.new()
-  org.add("North", none, Period.since(2020))
-  org.add("South", none, Period.since(2020))
+  org.add("Co", none, Period.since(2020))
+  org.add("North", "Co", Period.since(2020))
+  org.add("South", "Co", Period.since(2020))
   org.add("Lyon", "North", Period.since(2020))
   org.move("Lyon", "South", 2026)
+  Console.print("In 2027, Lyon's chain is {org.chain("Lyon", 2027).join(", ")}")
 
-  // Prints "moving South under Lyon would form a loop from 2026 on".
-  org.move("South", "Lyon", 2022) catch refusal { Console.print("{refusal}") }
-
-  // Prints "[from 2020 until 2026]".
-  Console.print("{org.periods_under("Lyon", "North")}")
+  // This would be harmless in 2022, but not once Lyon has moved.
+  org.move("South", "Lyon", 2022) catch refusal { Console.print("Refused: {refusal}") }
 
   sales: List<Fact<Text, Int, Int>> = [
     Fact { node: "Lyon", date: 2025, amount: 40 },
     Fact { node: "Lyon", date: 2026, amount: 2 },
   ]
 
-  Console.print("{org.totals(sales, :then).total("South")}")  // 2
-  Console.print("{org.totals(sales, :on(2026)).total("South")}")  // 42
+  Console.print("South sold {org.totals(sales, :then).total("South")}")
+  Console.print("Restated for 2026, it sold {org.totals(sales, :on(2026)).total("South")}")
 }
 ```
 
-A node's id can be anything that's a key of a Map. A time can be of any ordered type, such as a `time.Date`, a Moment, a number or a `(year, quarter)` tuple. demo/main.stet is a longer example, with dates and money.
+It prints this:
 
-## Periods
-`Period.since(start)` never ends. `Period.between(start, end)` includes its start and not its end, and fails with `EmptyPeriod` unless the start comes first. A period has `start`, `end`, `has(date)` and `overlap(other)`.
+```text
+In 2027, Lyon's chain is Lyon, South, Co
+Refused: moving South under Lyon would form a loop from 2026 on
+South sold 2
+Restated for 2026, it sold 42
+```
 
-## Changes
-A parent of `none` makes the node a root. A node that moves takes its descendants with it. An add or a move follows its parent's merges, as described under Merges.
+An id can be anything that's a key of a Map, and a time can be of any ordered type, such as a `time.Date` or a `(year, quarter)` tuple. demo/main.stet is a longer example, with dates and money, and `stet doc hierarchy.stet -v` describes every call.
+
+## Making changes
+`Period.since(start)` never ends. `Period.between(start, end)` leaves out its end, and fails unless the start comes first. A parent of `none` makes a node a root, and a node that moves takes its descendants with it.
 
 | Call | What it does |
 |-|-|
-| `add(node, parent, period)` | Brings a node to life. It can be added again for a period when it isn't alive. |
-| `move(node, parent, date)` | Changes its parent from that date until its life ends or its parent next changes, other than to that parent's successor. |
-| `move_during(node, parent, period)` | Changes its parent for exactly that period, in place of any moves in it. |
-| `remove(node, period)` | Takes it out for that period. `Period.since(date)` closes it for good. |
-| `merge(source, target, date)` | Folds the source into the target, as described under Merges. |
+| `add(node, parent, period)` | It brings a node to life, for any period when it isn't alive already. |
+| `move(node, parent, date)` | It changes the parent from that date until the node's next move, or the end of its life. |
+| `move_during(node, parent, period)` | It changes the parent for exactly that period, in place of any moves in it, as for a loan. |
+| `remove(node, period)` | It takes the node out for that period. Move its children away first. |
+| `merge(source, target, date)` | It closes the source and gives its children to the target, until the source's next life or merge, if one is recorded. |
 
-So a backdated `move` leaves later moves in force, with two exceptions. One is a move on the date of a merge, as described under Merges. For the other, the hierarchy keeps each node's parent on each date, and not the calls that you made, so a move leaves no trace once the node has the same parent just before it. Say that Lyon is under North. Move it to South in 2028, and then to South in 2026, and it has one link to South, from 2026 on. A move to East in 2027 then lasts forever, and not until 2028. To choose when a move ends, use `move_during`.
+A change that's refused affects nothing. It fails with a `Refusal`, which prints as a sentence and has a `reason` and a `period`. To make several changes or none, make them to a draft (`var draft = org`), and then keep it (`org = draft`).
 
-The return at the end of a `move_during` counts as a later move. If Lyon is lent from North to South for 2030, and is then moved to East in 2027, it still goes back to North in 2031.
+A node's *successor* is the living node that stands for it on a date. A living node is its own successor, a merged node has its target's, and any other node has none. Children go to the successor, so if North merges into South in 2026, a node that you add or move under North is under South from 2026 on. A node that you move out of North in 2025 stays where you sent it.
 
-Each change may fail with a `Refusal`, which prints as a sentence, and has a `period` and a `reason`:
-
-| Reason | During that period |
-|-|-|
-| `:cycle(node, parent)` | The node would be under itself, by way of the parent or its successor. |
-| `:orphan(child, parent)` | The child would be alive, and its parent wouldn't be, nor have a successor to take the child. A removal or a load looks for no successor. |
-| `:already_alive(node)` | The node to be added, or the source of a merge to be loaded, is alive. |
-| `:not_alive(node)` | The node to be moved, removed, merged or merged into isn't. |
-| `:merge_cycle(source, target)` | The source would be merged into itself, or into something under it. |
-| `:already_merged(source)` | A merge to be loaded overlaps another of its source. |
-
-Each change has to leave a forest by itself, so move a node's children before you close it, or merge it instead. To make several changes or none, make them to a copy (`var draft = org`), and then keep it (`org = draft`).
-
-## Merges
-`org.merge("North", "South", 2026)` folds North into South. The merge's period runs from that date until the source's next life or merge that's already recorded, or else forever. In that period the source isn't alive, and whatever was directly under it is under the target's successor instead, including children that were due to arrive later.
-
-On any date, a living node is its own successor, a merged node has its target's successor, and any other node has none. `successor(node, date)` returns it.
-
-A merge is refused for the first of these that applies:
-1. The source isn't alive on the date: `:not_alive(source)`, until it next is.
-2. The source is the target: `:merge_cycle`.
-3. The target isn't alive on the date: `:not_alive(target)`.
-4. A child would be orphaned, because the target has no successor then: `:orphan(child, target)`.
-5. The target, or a node that it's merged into, is the source or is under it: `:merge_cycle`.
-
-Adding the source again, or removing it, replaces the merge during that change's period, and gives no children back. The target can be closed or merged like any other node.
-
-`add`, `move` and `move_during` may name a parent that's merged, or is going to be. On each date of the change's period, the node goes under the successor that this parent has before the change. So after the merge above, `org.add("Nice", "North", Period.since(2024))` puts Nice under North until 2026, and under South from then on. If the parent has no successor on some date, the change is refused with `:orphan`, and if its successor is the node or is under it, with `:cycle`. Both name the parent as you gave it.
-
-A `move` out of a parent that's due to merge outlasts the merge. It runs through each date on which the node only passes from its parent to that parent's successor, as things stand before the move. So moving Lyon or Nice from North to East in 2025 keeps it there after 2026, and is refused if East closes in 2028. `next_change` still gives the date of the merge, and `move_during` keeps to its period.
-
-Only the links and merges decide this, and not the calls that made them. So **a move that you entered to that same successor, on the very date of the merge, is run through too.** If you move Lyon to South in 2026, merge North into South in 2026, and then move Lyon to East in 2025, it stays under East.
-
-## Questions
+## Asking questions
 | Call | What it returns |
 |-|-|
-| `tree_on(date)` | The whole tree, with `roots`, `children(node)` and `outline()`, which lists each node and its depth as an indented report would. |
-| `place(node, date)` | `:absent`, `:root` or `:under(parent)`. A merged node is absent. There are also `is_alive(node, date)` and `next_change(node, date)`. |
-| `chain(node, date)` | The node and then its ancestors, or an empty list if it isn't alive. |
-| `children(node, date)` | The nodes directly under it. |
+| `tree_on(date)` | The whole tree, with `roots`, `children(node)` and an `outline()` of each node and its depth. |
+| `place(node, date)` | `:absent`, `:root` or `:under(parent)`. See also `is_alive` and `next_change`. |
+| `chain(node, date)` | The node and then its ancestors, or nothing if it isn't alive. |
+| `children(node, date)` | The nodes directly under it, in no promised order. |
+| `successor(node, date)` | Its successor, or none. |
 | `lifetime(node)` | The periods when it's alive. |
 | `periods_under(node, ancestor)` | The periods when it's anywhere under that ancestor. |
-| `links_of(node)`, `links()` | One node's links, or everyone's, each with a `node`, a `parent` and a `period`. |
-| `successor(node, date)` | The living node that stands for it, or none. |
-| `merges()` | Every `Merge`, each with a `source`, a `target` and a `period`. |
+| `links_of(node)` | Its parents, each with a period. |
 
-To save a hierarchy, store its `links()` and its `merges()` in tables, or in a record of yours that's Json or Bytes. `Hierarchy.from_links(links, merges)` loads them in any order. It refuses links that overlap or don't form a forest, and merges that overlap a life or another merge of their source, or lead in a circle. It doesn't follow merges, so a link's parent has to be alive. Links that were saved without merges load by `from_links(links)`, so **start saving the merges before you make one,** or its source will come back as simply closed. To keep the order of roots and siblings, load them in the order that `links()` gave.
-
-## Totals
-`totals(facts, credit)` adds up facts whose amounts are Ints, Decimals, floats or Durations. In its result, `total(node)` includes what's under the node, `own(node)` doesn't, and `nodes()` lists all that were credited, including any that have since closed.
+## Totaling facts
+`totals(facts, credit)` adds up Ints, Decimals, floats or Durations. In its result, `total(node)` includes what's under the node, `own(node)` doesn't, and `nodes()` lists all that were credited.
 
 | Credit | A fact counts toward |
 |-|-|
 | `:then` | Its node's successor on the fact's date, and the ancestors that this had then. |
-| `:on(date)` | Its node's successor on that date, and the ancestors that this has then. |
-| `:on_or_inherited(date)` | The same. But if there's no such successor, the fact passes up the chain that `:then` would give it, to the first node that has a successor on that date, and counts toward that successor. |
+| `:on(date)` | Its node's successor on the chosen date, and the ancestors that this has then. |
+| `:on_or_inherited(date)` | The same. If there's no such successor, the fact passes up its `:then` chain to the first node that has one, and counts toward that successor and its ancestors. |
 
-A fact is never dropped. If one has no chain, the call fails with `Unplaced`, which gives its position in the list, its own node, and a date on which that node has no successor. That's the fact's own date for `:then`, and the chosen one for `:on`. For `:on_or_inherited`, it's the fact's own date if its node has no successor then, and otherwise the chosen one. `credited_chain(node, date, credit)` returns one fact's chain, so you can set such facts aside first, or work out something other than a sum.
+A fact is never dropped. If one has no chain to count toward, the call fails with `Unplaced`, which names it. `credited_chain(node, date, credit)` returns one fact's chain, so you can set such facts aside first.
 
-Amounts are added with `+`, in the order of the list. The call panics if a running total of integers, Decimals or Durations overflows, even if later facts would bring it back. A Duration holds about 320 million hours, which 100,000 people work in two years, so total such times as Ints of seconds. A total of floats is rounded, and can reach infinity.
+## Saving and loading
+Store `links()` and `merges()` in tables, or in a record of yours that's Json or Bytes. `Hierarchy.from_links(links, merges)` loads them in any order, and refuses any that overlap or would leave a loop or an orphan. Load them in the order that `links()` gave to keep the order of roots and siblings. If there are no merges, `from_links(links)` is enough.
+
+## Surprises
+The hierarchy keeps each node's parent on each date, and not the calls that you made. That explains most of these.
+
+- **A move that's dated within a loan ends with the loan.** If Lyon is lent from North until 2027, and you then move it to East in 2026, it still goes back to North in 2027. It does that after a move that's dated before the loan, too. To make a loan permanent, give the move a period, as in `move_during("Lyon", "South", Period.since(2026))`.
+- **A move that no longer changes the parent is forgotten.** Move Lyon to South in 2028, and then to South in 2026. A move to East in 2027 now lasts forever, and not until 2028.
+- **A move on the date of a merge can be taken for part of it.** Move Lyon to South in 2026, and merge North into South in 2026. If you then move Lyon to East in 2025, it stays under East.
+- **A new team needs a new id.** Adding a merged id again takes its old facts back from the target, in totals on any date in its new life.
+- **Calling off a merge doesn't bring the children back.** Add the source again from the merge's date, and then move each child back yourself.
+- **A load doesn't notice a misspelled or missing merge.** Its source then has no successor, so `:on` refuses the source's facts, and `:on_or_inherited` gives them to an ancestor with no warning. Always save the merges with the links.
+- **A draft copies the whole hierarchy,** so making one for each small change is slow.
+- **A running total that overflows panics,** even if later facts would bring it back. A Duration holds about 320 million hours, which 100,000 people work in two years, so total such times as Ints of seconds.
 
 ## Speed
-A fact or a `chain` takes one lookup for each ancestor. A move climbs from the new parent once for each time that its chain changes during the period. `tree_on` looks at every node. `children`, `remove` and `merge` look at the children of their own date or period, and at most 128 others. They skip the links of other times in batches, so ten years of daily lists for a depot that gets 100 new parcels a day take well under a second. A backdated change takes longer for each later move of its node or its parent, so enter old history oldest first. `from_links` does that itself, whatever order the links are in. In bench/main.stet, a company of 100,000 nodes takes 200,000 moves in about half a second, and totals a million facts in a little over two.
+In bench/main.stet, a company of 100,000 nodes takes 200,000 moves in about half a second, and totals a million facts in about two. A backdated change takes longer for each later move of its node or its parent, so enter old history oldest first, as `from_links` does by itself. Finding a parent's children stays quick however many it has had at other times.
 
-A `successor`, or a fact, takes one more lookup for each merge that it follows. A merge writes a link for each of the source's children each time that the target's successor changes. Ten thousand merges of small teams in a company of 100,000 take about a tenth of a second. Long rows of teams that are each merged into the next cost more, since every member needs a link to each later team. A row of 1,000 teams of eight makes four million links, and takes 600 MB and from 2 to 5 seconds, whichever merge is entered first. If a row's merges are all on one date, few links are kept, but each merge still hands over everyone so far. A row of 2,000 teams of eight takes about 4 seconds and 30 MB.
-
-An add or a move under a merged parent writes a link each time that the parent's successor changes. Adding 100,000 nodes under teams that merge, and moving each to another, takes about 0.4 seconds. Adding 1,000 nodes under the first of a row of 1,000 merges on different dates makes a million links, and takes about half a second, before or after the merges are entered.
+A long series of teams that each merge into the next is costly, since every member needs a link to each later team. A series of 1,000 teams of eight takes 600 MB and from 2 to 5 seconds. If the merges are all on one date it takes little memory, but the time still grows with the square of its length.
 
 ## What's proved
-The proofs are for Ints as ids, times and amounts. The calls that the demo makes are also proved for Texts, dates and Decimals. Other types, such as Moments, tuples, floats and Durations, run the same code, but aren't proved.
+The proofs are for Ints as ids, times and amounts. The calls that the demo makes are also proved for Texts, dates and Decimals. Other types run the same code, but aren't proved. Each proof is about a call that returns or is refused.
 
-Each rule says what's true once a call has returned or been refused. The rules don't show that a call can't panic or run forever.
-
-Always:
-- On every date, no living node is under itself or under a parent that isn't alive, whatever calls were made. Nor do merges lead in a circle, and no node is both alive and merged.
-- A refused change or merge affects nothing.
-
-Adds, moves and removals:
-- On each date of its period, an add or a move puts its node under the successor that its parent had before the change, or makes it a root if it was given no parent. A removal takes its node out. Each ends any merge of the node for that period, and changes no other place or merge.
-- A `move` lasts until the first change of its node's place that isn't from a parent to that parent's successor, and changes nothing from then on.
-- Each is refused exactly when it would leave a loop or an orphan, add a node that's alive, move one that isn't, or remove nothing.
-- If the parent is alive throughout the period, merges make no difference to where the node goes, or to whether the change is refused.
-- A refusal gives a true reason, and the whole of the first stretch of the change's period in which that reason holds. An add's or a move's refusal names the parent as you gave it.
-- If several things are wrong, the node's own lifetime is reported first, then a parent with no successor, and then a loop. Only an add gives `:already_alive`, and only a move gives `:cycle`.
-- If a removal would orphan several children, it names one of those that would be orphaned first. The period is that child's alone, so others may be orphans for longer.
-
-Merges:
-- A merge takes its source out, and records its target, for just the period that's described under Merges. The source's children of each date go under the target's successor, and no other place or merge changes.
-- In that period the source has the target's successor. Outside it, no node's successor changes.
-- A merge is refused exactly when one of its five reasons holds. The refusal gives the first of them, with the whole of its first stretch. If several children would be orphaned, it names one of the first, with that child's period alone.
-
-Questions:
-- `successor` gives a living node itself, a merged node its target's successor, and any other node none.
-- `tree_on`, `chain`, `children`, `lifetime` and `periods_under` agree with each node's parent on every date. No node is listed twice. Periods come in order, and never touch or overlap.
-- A date's `outline` has each living node once and no other. Roots have a depth of 0, and every other node is indented one step under its parent.
-
-Saving and loading:
-- `links` and `links_of` give a node exactly one link for each date when it's alive, with its parent of that date, and none for any other date. Those of `links_of` are in order, and only touch if their parents differ.
-- `merges` gives a node exactly one row for each date when it's merged, with its target of that date, and none for any other date.
-- `from_links` accepts links and merges, in any order, exactly when no node has two rows for one date, the links always form a forest, and the merges never lead in a circle. What it builds has those links and merges, and no others.
-- A refused load names a real fault, which lasts for all of the period that it gives, and perhaps longer.
-- A hierarchy's own links and merges always load, and give each node the same place and successor on every date.
-
-Totals:
-- Each fact is credited to one whole chain, as the table under Totals says. Each node's `total` and `own` are the sums of exactly the facts that are credited to it, and `nodes` lists just the credited nodes, once each.
-- `totals` fails exactly when a fact has no chain. It names the first such fact, with the date that's described under Totals, on which its node has no successor.
+- Whatever calls are made, the living nodes form a forest on every date, merges never lead in a circle, and no node is both alive and merged.
+- Each add, move, removal and merge does what's described above for just its own period, and changes nothing else. If it's refused, it changes nothing at all.
+- An add, a move or a removal is refused exactly when it would leave a loop or an orphan, add a node that's alive, move one that isn't, or remove nothing. A merge is refused exactly when one of the five reasons in NOTES.md holds.
+- A refused change gives the first reason that holds, in the order in NOTES.md, with the whole of its first stretch. An orphan that it names is one of the earliest.
+- `successor`, `tree_on`, `chain`, `children`, `lifetime`, `periods_under`, `links_of`, `links` and `merges` agree with each node's parent or target on every date, and list nothing twice. The periods of a node's life, or under an ancestor, come in order and never touch. An outline has each living node once, one step under its parent.
+- A hierarchy's own links and merges always load, and give each node the same place and successor on every date. Others load exactly when no node has two of them for one date and they leave no loop or orphan. A refused load names a real fault.
+- Each fact is credited to the one whole chain that the table above gives it, and each total is the sum of exactly the facts that are credited to its node. `totals` fails exactly when a fact has no chain, and names the first such fact, with a date on which its node has no successor.
 
 ## What's only tested
-These are compared with a plain model that keeps a whole tree for each date, or checked by examples:
-- The order of roots and siblings, in a tree and in its outline, and that a merge, a save and a load keep it.
-- That the rows of `merges` are in order, and are joined where they touch and have the same target.
-- Which fault a load is refused for if it has several, and how much of its period is named.
-- Writing links and merges as JSON or bytes, and reading them back.
-- The text of messages.
-- That a total of Durations is exact unless it panics, and that one of floats is what `+` gives.
-- How long a load takes, for a few shapes of long history with their links in several orders, how long 10,000 merges take, and how long adds and moves under merged parents take.
-- That a long row of merges takes about as long in either order.
-- How long it takes to find children where turnover is high, and that overwritten links give back their memory.
-- That calls other than `chain` and `successor` come to an end, and that no call panics except as below.
-
-Two things are checked at run time, and panic: a sum of integers, Decimals or Durations that overflows, and a period that's built by hand with no dates in it, or that starts at NaN. Each has a test.
+These are compared with a plain model that keeps a whole tree for each date, or checked by examples and scripts:
+- Roots and siblings keep their order, also through a merge, a save and a load.
+- `merges` gives its periods in order, and joins those that touch and have the same target.
+- A load with several faults is refused for the one that NOTES.md says, and names the expected part of its period.
+- Links and merges can be written as JSON or bytes and read back, and messages have the expected text.
+- A total of Durations is exact unless it panics, and one of floats is what `+` gives.
+- Loads, merges, changes under merged parents and searches for children finish in good time at large sizes, and overwritten links give back their memory.
+- Calls come to an end, which is only proved of `chain` and `successor`.
+- No call panics, except for a total that overflows, or a period that's built by hand and is empty or starts at NaN. Those are checked at run time.

@@ -205,8 +205,8 @@ fn expect_same(org: SmallOrg, plain: Model) {
 
     for above in 0..node_count {
       expect org.periods_under(node, above) == runs(date => plain.ancestors(node, date).has(above))
-      rows = merges.filter(merge => merge.source == node and merge.target == above)
-      expect rows.map(merge => merge.period) == runs(date => plain.targets[date][node] == above)
+      into = merges.filter(merge => merge.source == node and merge.target == above)
+      expect into.map(merge => merge.period) == runs(date => plain.targets[date][node] == above)
     }
   }
 }

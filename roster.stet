@@ -37,11 +37,14 @@ internal fn Roster.children(self, first: Time, last: Time?) -> List<Id> {
 
   var found = List<Id>()
   for at, shelf in @shelves {
+    // Nothing is missed on the shelves so far, whether they were searched or skipped.
     invariant every done in @shelves[..at] { has_found(found, done.stays, first, last) }
 
     if not reaches(shelf.span, first, last) { continue }
     for position, stay in shelf.stays {
       invariant every done in @shelves[..at] { has_found(found, done.stays, first, last) }
+
+      // Nor on this shelf, up to here.
       invariant has_found(found, shelf.stays[..position], first, last)
 
       if reaches(stay.period, first, last) { found.push(stay.child) }

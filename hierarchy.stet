@@ -23,7 +23,7 @@ part tree
 part writing
 
 import ./chart { Chart }
-import ./history { place_under }
+import ./history { History, place_under }
 import ./period as periods { are_apart, covers, earlier_end, is_before_end, is_past_end }
 
 pub type Period<Time> = periods.Period<Time>

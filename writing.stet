@@ -127,8 +127,8 @@ fn Hierarchy.links_under(
     if @is_due(node, source, within, date) { is_listed(result, node, date) }
   }
 
-  // Without a source, the node's own changes don't matter.
-  known = if source is none { none } else { @chart.histories.get(node) }
+  // Without a source, the node's own changes don't matter. Without `read`, this would be a copy.
+  known: read History<Id, Time>? = if source is none { none } else { @chart.histories.get(node) }
   var found = List<Link<Id, Time>>(), date = within.start, hops = List<Hop<Id, Time>>()
   loop {
     invariant within.has(date) and @leads_through(parent, hops, date)

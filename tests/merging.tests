@@ -60,6 +60,19 @@ test "children follow the target's own merge, whichever was entered first" {
   expect successors(org, "North", [2025, 2026, 2028]) == "North South East"
 }
 
+// This takes far longer than a test may if each merge goes through the whole of a child's history.
+test "a van that has moved 100,000 times is handed over by 20,000 merges" {
+  var org = Org.new()
+  for depot in 0..=20_000 { org.add("depot {depot}", none, since(0)) }
+  org.add("van", none, since(0))
+  for hour in 0..=100_000 { org.move("van", "depot {hour % 2}", hour) }
+  for depot in 0..20_000 {
+    org.merge("depot {depot}", "depot {depot + 1}", 100_001 + depot)
+  }
+
+  expect org.place("van", 120_000) == :under("depot 20000")
+}
+
 test "a merge is refused for a loop, a target that isn't alive or an orphan" {
   var org = co()
   expect refused_merge(org, "North", "North", 2026)
